@@ -1,0 +1,52 @@
+import ./helpers { step_named }
+
+fn interval(scale: Scale, low: Str, high: Str) -> Interval {
+  Interval.between(scale, step_named(low), step_named(high))
+}
+
+test "an interval is counted in steps and in semitones, either way up" {
+  expect interval(:major, "C3", "E4") == Interval { steps: 9, semitones: 16 }
+  expect interval(:minor, "E4", "C3") == Interval { steps: 9, semitones: 15 }
+}
+
+test "four steps aren't always a fifth" {
+  expect interval(:major, "C4", "G4").is_fifth() and interval(:major, "C3", "G4").is_fifth()
+  tritone = interval(:major, "B3", "F4")
+  expect not tritone.is_fifth() and not tritone.is_consonant() and not tritone.is_singable()
+}
+
+test "the same semitones can be sweet or sour, depending on the steps" {
+  sixth = interval(:harmonic, "C4", "A4")
+  augmented_fifth = interval(:harmonic, "E4", "B4")
+  expect sixth.semitones == 8 and augmented_fifth.semitones == 8
+  expect sixth.is_consonant() and not augmented_fifth.is_consonant()
+  expect interval(:harmonic, "C4", "E4").is_singable()
+  expect not interval(:harmonic, "A4", "B4").is_singable()
+}
+
+test "intervals have their usual names" {
+  expect interval(:major, "C4", "C4").full_name() == "a perfect unison"
+  expect interval(:major, "E4", "F4").full_name() == "a minor second"
+  expect interval(:major, "F4", "B4").full_name() == "an augmented fourth"
+  expect interval(:major, "B3", "F4").full_name() == "a diminished fifth"
+  expect interval(:harmonic, "B3", "A4").full_name() == "a diminished seventh"
+  expect interval(:major, "C3", "C4").full_name() == "a perfect octave"
+  expect interval(:major, "C3", "C5").full_name() == "a perfect octave plus an octave"
+  expect interval(:major, "C3", "E4").full_name() == "a major third plus an octave"
+  expect interval(:minor, "G2", "E5").full_name() == "a minor sixth plus two octaves"
+}
+
+test "every interval is judged as its name says" {
+  for scale in Scale.all {
+    for one in 0..20 {
+      for other in 0..20 {
+        it = Interval.between(scale, one, other)
+        name = it.short_name()
+        expect it.is_fifth() == (name == "a perfect fifth")
+        expect it.is_octave() == (name is "a perfect unison" | "a perfect octave")
+        is_sweet = name is "a major third" | "a minor third" | "a major sixth" | "a minor sixth"
+        expect it.is_consonant() == (is_sweet or it.is_fifth() or it.is_octave())
+      }
+    }
+  }
+}
