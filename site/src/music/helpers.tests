@@ -1,4 +1,5 @@
 // Tests name notes as in C major, so in a minor scale "E4" stands for E♭4.
+import ./rules { Stance, Turn }
 import ./scale { Scale, Step }
 
 pub fn step_named(name: Str) -> Step {
@@ -7,4 +8,13 @@ pub fn step_named(name: Str) -> Step {
   }
 
   panic("there's no {name} on the staircase")
+}
+
+pub fn first_turn(player: Str) -> Turn {
+  Turn { scale: :major, before: none, player: step_named(player) }
+}
+
+pub fn turn_after(player: Str, partner: Str, then: Str, partner_climb: Int = 0) -> Turn {
+  before = Stance { player: step_named(player), partner: step_named(partner), partner_climb }
+  Turn { scale: :major, before, player: step_named(then) }
 }
