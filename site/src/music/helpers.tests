@@ -1,4 +1,5 @@
 // Tests name notes as in C major, so in a minor scale "E4" stands for E♭4.
+import ./duet { Note }
 import ./rules { Stance, Turn }
 import ./scale { Scale, Step }
 
@@ -17,4 +18,8 @@ pub fn first_turn(player: Str) -> Turn {
 pub fn turn_after(player: Str, partner: Str, then: Str, partner_climb: Int = 0) -> Turn {
   before = Stance { player: step_named(player), partner: step_named(partner), partner_climb }
   Turn { scale: :major, before, player: step_named(then) }
+}
+
+pub fn melody(names: Str) -> List<Note> {
+  names.words().list().map(name => Note { step: step_named(name) })
 }

@@ -1,0 +1,31 @@
+import ./helpers { melody }
+
+fn replies(song: Song) -> Text {
+  song.duet().map(beat => song.scale.note_name(beat.reply)).join(" ")
+}
+
+test "a rising scale drives the partner down, and then corners it" {
+  song = Song { melody: melody("C4 D4 E4 F4 G4 A4 B4") }
+  expect replies(song) == "C3 B2 A2 A2 G2 C3 B2"
+  expect song.duet().map(beat => beat.is_cornered())
+    == [false, false, false, false, false, true, false]
+  expect song.duet()[5].broken == [Rule.contrary]
+}
+
+test "the same melody gets other replies when a rule is off" {
+  var song = Song { melody: melody("E4 F4 G4 A4") }
+
+  // The last reply isn't A2, since that would be a second octave in a row.
+  expect replies(song) == "C3 A2 G2 C3"
+  song.rulebook.switch(:contrary, false)
+
+  // Now it follows, but not to D3 at the end, which would be a second fifth in a row.
+  expect replies(song) == "C3 D3 C3 C3"
+}
+
+test "an empty melody makes an empty duet" { expect Song {}.duet().is_empty() }
+
+test "a delay is rounded to a tick, and a long pause is cut short" {
+  expect [0ms, 59ms, 61ms, 400ms, 2h].map(ticks_in) == [1, 1, 2, 10, 26]
+  expect Note { step: 10 }.wait() == 400ms
+}
