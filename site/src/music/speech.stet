@@ -1,0 +1,114 @@
+// What the partner says about its choices.
+import ./duet { Beat }
+import ./partner
+import ./rules { Rule, Turn }
+import ./scale { PartnerStep, partner_steps }
+
+pub data Speech { headline: Text, reason: Text }
+
+pub fn explain(beat: Beat, ranked: [Rule]) -> Speech {
+  if beat.is_cornered() { return confess(beat) }
+  Speech { headline: describe_move(beat, ranked), reason: give_reason(beat, ranked) }
+}
+
+// Why the partner did or didn't answer with `step`.
+pub fn verdict(beat: Beat, ranked: [Rule], step: PartnerStep) -> Text {
+  name = beat.turn.scale.note_name(step)
+  if step == beat.reply { return "{name} is my reply." }
+  broken = partner.broken_rules(beat.turn, ranked, step)
+  if broken.is_empty() {
+    return "{name} is legal, but I like {reply_name(beat)} better."
+  }
+
+  "{name} would {in_a_list(broken.map(rule => objection(beat.turn, rule, step)))}."
+}
+
+// The interval between the two voices, by name and by both counts.
+pub fn measure(beat: Beat) -> Text {
+  harmony = beat.turn.harmony(beat.reply)
+  steps = harmony.steps.with_noun("step", "steps")
+  semitones = harmony.semitones.with_noun("semitone", "semitones")
+  "{reply_name(beat)} and {player_name(beat.turn)} make {harmony.full_name()}: {steps}, {semitones}."
+}
+
+fn confess(beat: Beat) -> Speech {
+  offenses = in_a_list(beat.broken.map(rule => objection(beat.turn, rule, beat.reply)))
+  Speech {
+    headline: "Cornered! I break {quote_rules(beat.broken)}.",
+    reason: "No note is legal. {reply_name(beat)} does the least harm, though it has to {offenses}.",
+  }
+}
+
+fn describe_move(beat: Beat, ranked: [Rule]) -> Text {
+  (turn, name) = (beat.turn, reply_name(beat))
+  if turn.before is none {
+    return "You begin on {player_name(turn)}, so I begin on {name}."
+  }
+
+  climb = turn.partner_climb(beat.reply)
+  (your_way, my_way) = (direction(turn.player_climb()), direction(climb))
+  if ranked.has(:step_back) and turn.owed_climb() is not none {
+    return "I’ve just leapt, so I step back {my_way} to {name}."
+  }
+
+  match turn.motion(beat.reply) {
+    :opposite => "You go {your_way}, so I go {my_way} to {name}."
+    :same_way => "You go {your_way}, and I come along to {name}."
+    :partner_waits => "You go {your_way}, but I stay on {name}."
+    :player_waits if climb == 0 => "You stay put, and I stay on {name}."
+    :player_waits => "You stay put, so I wander {my_way} to {name}."
+  }
+}
+
+fn give_reason(beat: Beat, ranked: [Rule]) -> Text {
+  turn = beat.turn
+  legal_count = partner.legal_replies(turn, ranked).size
+  choice = if legal_count == 1 {
+    "{reply_name(beat)} is my only legal note."
+  } else {
+    "Of my {legal_count} legal notes, I like {reply_name(beat)} best."
+  }
+
+  if ranked.has(:contrary) and is_out_of_stairs(turn) {
+    return "I can’t go any further {direction(-turn.player_climb())}. {choice}"
+  }
+
+  wish = partner.first_wish(turn, ranked)
+  rule = partner.broken_rules(turn, ranked, wish).first() else return choice
+  "I wanted {turn.scale.note_name(wish)}, but it would {objection(turn, rule, wish)}. {choice}"
+}
+
+fn is_out_of_stairs(turn: Turn) -> Bool {
+  turn.player_climb() != 0 and not partner_steps.any(step => turn.motion(step) == :opposite)
+}
+
+// What's wrong with a step that breaks this rule, worded to follow "would".
+fn objection(turn: Turn, rule: Rule, step: PartnerStep) -> Text {
+  match rule {
+    :sweet => "clash with your {player_name(turn)} ({turn.harmony(step).short_name()})"
+    :below if step == turn.player => "share your step"
+    :below => "pass you on the stairs"
+    :fifths => "make a second bare fifth in a row"
+    :octaves => "make a second octave in a row"
+    :singable => "make an awkward jump ({turn.stride(step).full_name()})"
+    :step_back => "skip the step back from my leap"
+    :contrary => "follow you {direction(turn.player_climb())}"
+  }
+}
+
+fn reply_name(beat: Beat) -> Text { beat.turn.scale.note_name(beat.reply) }
+
+fn player_name(turn: Turn) -> Text { turn.scale.note_name(turn.player) }
+
+fn direction(climb: Int) -> Str {
+  if climb > 0 { "up" } else { "down" }
+}
+
+pub fn quote_rules(quoted: [Rule]) -> Text { in_a_list(quoted.map(rule => "“{rule.title}”")) }
+
+// Joins phrases as in "a, b and c".
+fn in_a_list(phrases: [Text]) -> Text {
+  last = phrases.last() else return ""
+  if phrases.size == 1 { return last }
+  "{phrases[..phrases.size - 1].join(", ")} and {last}"
+}

@@ -1,0 +1,70 @@
+import ./duet
+import ./helpers { first_turn, step_named, turn_after }
+
+fn said(turn: Turn, ranked: [Rule]) -> Text {
+  speech = explain(duet.answer(turn, ranked), ranked)
+  "{speech.headline} {speech.reason}"
+}
+
+test "it says where it begins" {
+  expect said(first_turn("E4"), Rule.all)
+    == "You begin on E4, so I begin on C3. Of my 7 legal notes, I like C3 best."
+}
+
+test "it names the note that it wanted, and the rule that barred it" {
+  expect said(turn_after("E4", "C3", then: "F4"), Rule.all)
+    == "You go up, so I go down to A2. I wanted B2, but it would clash with your F4 (a diminished fifth). A2 is my only legal note."
+  expect said(turn_after("A4", "D3", then: "G4"), [:sweet, :fifths])
+    == "You go down, so I go up to E3. I wanted C3, but it would make a second bare fifth in a row. Of my 5 legal notes, I like E3 best."
+}
+
+test "it says when it's stepping back, but only while that rule is on" {
+  turn = turn_after("A4", "C3", then: "B4", partner_climb: 3)
+  expect said(turn, Rule.all)
+    == "I’ve just leapt, so I step back down to B2. B2 is my only legal note."
+  expect said(turn, [:contrary]).starts_with("You go up, so I go down to B2.")
+}
+
+test "it says when it has run out of stairs" {
+  expect said(turn_after("E4", "G2", then: "G4"), Rule.all)
+    == "You go up, but I stay on G2. I can’t go any further down. G2 is my only legal note."
+}
+
+test "it describes following, and a repeated note" {
+  expect said(turn_after("E4", "C3", then: "F4"), [:sweet])
+    .starts_with("You go up, and I come along to D3.")
+  expect said(turn_after("G4", "C3", then: "G4"), Rule.all)
+    .starts_with("You stay put, so I wander down to B2.")
+  expect said(turn_after("E4", "C3", then: "E4"), Rule.all)
+    .starts_with("You stay put, and I stay on C3.")
+}
+
+test "when it's cornered, it names every rule that it breaks" {
+  expect said(turn_after("E4", "G2", then: "F4"), Rule.all)
+    == "Cornered! I break “Be contrary”. No note is legal. A2 does the least harm, though it has to follow you up."
+  expect said(turn_after("C4", "G2", then: "C5", partner_climb: 3), Rule.all)
+    .starts_with("Cornered! I break “Step back after a leap” and “Be contrary”.")
+}
+
+test "it has a verdict on every step" {
+  beat = duet.answer(turn_after("E4", "C3", then: "D4"), Rule.all)
+  expect verdict(beat, Rule.all, step_named("D3")) == "D3 is my reply."
+  expect verdict(beat, Rule.all, step_named("F3")) == "F3 is legal, but I like D3 better."
+  expect verdict(beat, Rule.all, step_named("A2"))
+    == "A2 would clash with your D4 (a perfect fourth) and follow you down."
+  expect verdict(beat, Rule.all, step_named("D4"))
+    == "D4 would share your step and make an awkward jump (a major second plus an octave)."
+}
+
+test "it measures the harmony both ways" {
+  expect measure(duet.answer(first_turn("E4"), Rule.all))
+    == "C3 and E4 make a major third plus an octave: 9 steps, 16 semitones."
+}
+
+test "it names just the rules that it breaks" (turn: Turn, ranked: List<Rule>) {
+  beat = duet.answer(turn, ranked)
+  headline = explain(beat, ranked).headline
+  for rule in Rule.all {
+    expect headline.contains(rule.title) == (ranked.has(rule) and turn.breaks(rule, beat.reply))
+  }
+}
