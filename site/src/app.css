@@ -1,0 +1,35 @@
+.page {
+  max-width: 1440px;
+  margin: 0 auto;
+  padding: 10px 20px 24px;
+  background: none;
+}
+
+header {
+  display: flex;
+  flex-wrap: wrap;
+  align-items: center;
+  gap: 8px 20px;
+  margin-bottom: 10px;
+}
+
+h1 {
+  margin: 0;
+  color: var(--player);
+  font-size: 1.7rem;
+}
+
+h1 em { color: var(--partner); }
+
+main {
+  display: grid;
+  grid-template-columns: minmax(0, 1fr) 330px;
+  align-items: start;
+  gap: 16px;
+}
+
+.instrument {
+  display: grid;
+  grid-template-columns: minmax(0, 1fr);
+  gap: 10px;
+}

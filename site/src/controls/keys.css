@@ -1,0 +1,37 @@
+.keys {
+  display: grid;
+  grid-template-columns: repeat(10, minmax(0, 1fr));
+  gap: 6px;
+}
+
+.key {
+  display: grid;
+  justify-items: center;
+  gap: 3px;
+  padding: 7px 0 8px;
+  border-radius: 6px 6px 12px 12px;
+  background: var(--paper);
+  box-shadow: inset 0 -4px #0002;
+  color: var(--paper-ink);
+  line-height: 1.2;
+  touch-action: manipulation;
+  user-select: none;
+  transition: background 0.12s, translate 0.08s;
+}
+
+.key:hover { background: #fff; }
+
+.key.sounding {
+  background: var(--player);
+  translate: 0 2px;
+}
+
+.name { font: 700 1.15rem / 1.1 var(--font-heading); }
+
+.cap {
+  min-width: 1.6em;
+  border: 1px solid #25213f55;
+  border-radius: 4px;
+  font-size: 0.72rem;
+  text-align: center;
+}

@@ -1,0 +1,43 @@
+// The player's ten notes, on the screen and on the computer's keyboard.
+import ../music/scale { PlayerStep, player_steps }
+import ../session
+
+// These name physical keys, so that the notes stay in a row on any layout.
+const home_row: List<Text> = [
+  "KeyA", "KeyS", "KeyD", "KeyF", "KeyG", "KeyH", "KeyJ", "KeyK", "KeyL", "Semicolon",
+]
+
+const home_row_caps: List<Text> = ["A", "S", "D", "F", "G", "H", "J", "K", "L", ";"]
+
+// Plays the note that a key stands for, if it stands for one.
+pub fn play_key(event: KeyEvent) {
+  if event.ctrl or event.meta or event.alt or event.in_text_field { return }
+  position = home_row.find(event.code) else return
+  event.prevent_default()
+  if not event.repeat { session.play(player_steps[position]) }
+}
+
+pub view Keys() {
+  <div class="keys" role="group" aria-label="Your notes">
+    for position, step in player_steps key step {
+      <Key step={step} cap={home_row_caps[position]}/>
+    }
+  </div>
+}
+
+view Key(step: PlayerStep, cap: Str) {
+  live name = session.song.scale.note_name(step)
+
+  // An instrument sounds on the way down. A click that counts no presses came from the keyboard or
+  // a screen reader.
+  <button
+    class="plain key"
+    class.sounding={session.shown?.turn.player == step}
+    aria-label={@name}
+    on.pointerdown={if event.button == 0 { session.play(step) }}
+    on.click={if event.click_count == 0 { session.play(step) }}
+  >
+    <span class="name">{@name}</span>
+    <span class="cap">{cap}</span>
+  </button>
+}

@@ -1,0 +1,19 @@
+// The partner's speech bubble.
+import ../music/speech
+import ../session
+
+pub view Bubble() {
+  <div class="bubble" class.cornered={session.shown?.is_cornered() else false} role="status">
+    if session.shown is some(beat) {
+      said = speech.explain(beat, session.ranked)
+      <p class="headline">{said.headline}</p>
+      <p class="reason">{said.reason}</p>
+      <p class="measure">{speech.measure(beat)}</p>
+    } else {
+      <p class="headline">"I’m Contra, and I disagree."</p>
+      <p class="reason">
+        "Play a melody on the keys below. Whichever way you go, I’ll go the other, and I’ll never break a rule. Unless you corner me."
+      </p>
+    }
+  </div>
+}

@@ -1,0 +1,31 @@
+// Where things go in the drawing of the staircase, in the units of its viewBox.
+import ../music/scale { Scale, Step }
+
+pub const height = 430
+
+// The top of the lowest step.
+const ground = 282
+
+// A riser is as tall as its interval, so the half steps can be seen.
+const semitone_height = 5
+
+// There's a landing at each end of the stairs, for a door.
+pub data Layout { step_width: Int, landing: Int }
+
+pub const roomy = Layout { step_width: 42, landing: 80 }
+
+pub fn Layout.width(self) -> Int { 2 * @landing + 20 * @step_width }
+
+pub fn Layout.left(self, step: Step) -> Int { @landing + step * @step_width }
+
+pub fn Layout.middle(self, step: Step) -> Int { @left(step) + @step_width / 2 }
+
+pub fn tread(scale: Scale, step: Step) -> Int {
+  ground - semitone_height * (scale.pitch(step) - scale.pitch(0))
+}
+
+test "a half step rises half as far as a whole one" {
+  expect tread(:major, 3) - tread(:major, 4) == 10
+  expect tread(:major, 5) - tread(:major, 6) == 5
+  expect tread(:minor, 4) - tread(:minor, 5) == 5
+}
