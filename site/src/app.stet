@@ -1,19 +1,25 @@
+import icons { Icon }
 import widgets/shortcuts { Command }
 import ./controls/keys { Keys }
 import ./session
+import ./sound/speaker { Speaker, WebSpeaker }
 import ./stage/stage { Stage }
 
-type Action = step_up | step_down
+with Speaker = WebSpeaker {}
+
+type Action = step_up | step_down | mute
 
 const commands: List<Command<Action>> = [
   Command { id: :step_up, label: "Step up", keys: "up" },
   Command { id: :step_down, label: "Step down", keys: "down" },
+  Command { id: :mute, label: "Turn the sound off or on", keys: "m" },
 ]
 
 fn run(chosen: Action) {
   match chosen {
     :step_up => session.climb(1)
     :step_down => session.climb(-1)
+    :mute => session.toggle_mute()
   }
 }
 
@@ -32,6 +38,12 @@ view Page() {
   >
     <header>
       <h1>"The " <em>"Contrary"</em> " Duet"</h1>
+      <div class="row end">
+        <button class="ghost" on.click={session.toggle_mute()}>
+          <Icon name={if session.is_muted { icons.volume_x } else { icons.volume_2 }}/>
+          if session.is_muted { "Unmute" } else { "Mute" }
+        </button>
+      </div>
     </header>
     <main>
       <div class="instrument">

@@ -1,7 +1,7 @@
 import test_tabs { css, open_tab, role }
-import ./helpers { headline, play_keys, standing }
+import ./helpers { SilentSpeaker, headline, heard, play_keys, standing }
 
-with test_tabs
+with test_tabs, Speaker = SilentSpeaker {}
 
 test "the partner answers a key at once, and says why" {
   tab = open_tab("/")
@@ -57,4 +57,19 @@ test "a rising scale corners the partner, which names the rule" {
   play_keys(tab, "asdfgh")
   expect headline(tab) == "Cornered! I break “Be contrary”."
   expect standing(tab) == "A4 C3"
+}
+
+test "both voices sound at their pitches, with a knock for a corner" {
+  tab = open_tab("/")
+  play_keys(tab, "dfgh")
+  expect heard() == ["330/131", "349/110", "392/98", "440/131!"]
+}
+
+test "a muted duet goes on in silence" {
+  tab = open_tab("/")
+  tab.click("Mute")
+  play_keys(tab, "d")
+  tab.press("m")
+  play_keys(tab, "f")
+  expect heard() == ["349/110"]
 }

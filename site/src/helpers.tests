@@ -1,4 +1,6 @@
 import test_tabs { BrowserTab, css }
+import ./sound/speaker { Speaker }
+import ./sound/synth { Chord }
 
 // Plays a melody on the computer's keyboard, with one letter for each note.
 pub fn play_keys(tab: BrowserTab, letters: Str) {
@@ -10,4 +12,20 @@ pub fn headline(tab: BrowserTab) -> Text { tab.texts(css(".headline")).join("") 
 // The names of the steps that the player and the partner are on.
 pub fn standing(tab: BrowserTab) -> Text {
   (tab.texts(css(".has-player")) + tab.texts(css(".has-partner"))).join(" ")
+}
+
+pub data SilentSpeaker {}
+
+pub SilentSpeaker is Speaker {
+  fn play(self, _chord: Chord) {}
+  fn wake(self) {}
+}
+
+// Every chord so far, as the player's and the partner's hertz. A "!" is the knock of a corner.
+pub fn heard() -> List<Text> {
+  Speaker.play.calls.map(call => {
+    chord = call.args.chord
+    knock = if chord.is_cornered { "!" } else { "" }
+    "{chord.player.to_fixed(0)}/{chord.partner.to_fixed(0)}{knock}"
+  })
 }

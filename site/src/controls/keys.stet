@@ -1,6 +1,7 @@
 // The player's ten notes, on the screen and on the computer's keyboard.
 import ../music/scale { PlayerStep, player_steps }
 import ../session
+import ../sound/speaker { Speaker }
 
 // These name physical keys, so that the notes stay in a row on any layout.
 const home_row: List<Text> = [
@@ -35,7 +36,7 @@ view Key(step: PlayerStep, cap: Str) {
     class.sounding={session.shown?.turn.player == step}
     aria-label={@name}
     on.pointerdown={if event.button == 0 { session.play(step) }}
-    on.click={if event.click_count == 0 { session.play(step) }}
+    on.click={if event.click_count == 0 { session.play(step) } else { Speaker.wake() }}
   >
     <span class="name">{@name}</span>
     <span class="cap">{cap}</span>
