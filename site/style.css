@@ -20,7 +20,7 @@
   --alarm: #ff8279;
 }
 
-body {
+html, body {
   background: var(--night);
   color: var(--ink);
 }

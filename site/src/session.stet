@@ -7,6 +7,9 @@ import ./sound/synth { Chord }
 pub var song = Song {}
 pub var is_muted = false
 
+// Counts the chords that have been struck, so that a repeated one can be animated too.
+pub var cue = 0
+
 pub live ranked = @song.rulebook.active()
 pub live beats = @song.duet()
 
@@ -15,7 +18,7 @@ pub live shown = @beats.last()
 
 pub fn play(step: PlayerStep) {
   @song.melody.push(Note { step })
-  sound_shown()
+  strike()
 }
 
 // Moves the player up or down from its last note. At either end of its range, it stays put.
@@ -26,7 +29,8 @@ pub fn climb(steps: Int) {
 
 pub fn toggle_mute() { @is_muted = not @is_muted }
 
-fn sound_shown() {
+fn strike() {
+  @cue += 1
   if not @is_muted and @shown is some(beat) { Speaker.play(chord_of(beat)) }
 }
 

@@ -4,7 +4,7 @@ import ./rules { Rule, Turn }
 import ./scale { PartnerStep, partner_steps }
 
 // C3, where the partner likes to start.
-const home: PartnerStep = 3
+pub const home: PartnerStep = 3
 
 // Here and below, `ranked` has the active rules, with the highest first.
 pub fn is_legal(turn: Turn, ranked: [Rule], reply: PartnerStep) -> Bool {

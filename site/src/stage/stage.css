@@ -4,7 +4,7 @@
   overflow: hidden;
   border: 1px solid var(--edge);
   border-radius: 16px;
-  background: linear-gradient(165deg, #15143a 0%, #2a2461 45%, #6a3f7a 100%);
+  background: linear-gradient(171deg, #1b1a4e 0%, #3b3187 28%, #8a4f96 52%, #e58a7f 68%);
 }
 
 svg {
@@ -14,13 +14,13 @@ svg {
 }
 
 .stone {
-  fill: #232149;
+  fill: #1b1a3c;
   transition: fill 0.25s;
 }
 
 .stair { transition: transform 0.4s; }
-.stair:nth-of-type(odd) .stone { fill: #282652; }
-.tread { fill: #6b67a8; }
+.stair:nth-of-type(odd) .stone { fill: #201f46; }
+.tread { fill: #8782cf; }
 
 .stair text {
   fill: var(--faint);
@@ -29,7 +29,7 @@ svg {
   text-anchor: middle;
 }
 
-.stair.has-partner { --voice: var(--partner); }
-.stair.has-player { --voice: var(--player); }
+.stair.has-partner, .partner-door { --voice: var(--partner); }
+.stair.has-player, .player-door { --voice: var(--player); }
 .stair:is(.has-player, .has-partner) :is(.tread, text) { fill: var(--voice); }
-.stair:is(.has-player, .has-partner) .stone { fill: color-mix(in srgb, var(--voice) 18%, #232149); }
+.stair:is(.has-player, .has-partner) .stone { fill: color-mix(in srgb, var(--voice) 18%, #1b1a3c); }

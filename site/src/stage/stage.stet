@@ -1,31 +1,67 @@
 // The staircase, with the two doorkeepers on it.
+import ../music/partner
 import ../music/scale { Step, middle_c }
 import ../session
 import ./bubble { Bubble }
-import ./layout { Layout }
+import ./keepers { Cantus, Contra, Keeper }
+import ./layout
+import ./scenery { Door, Sky }
 
 const plan = layout.roomy
 
 pub view Stage() {
-  live player: Step = session.shown?.turn.player else middle_c
-  live partner: Step = session.shown?.reply else 3
+  live player_step: Step = session.shown?.turn.player else middle_c
+  live partner_step: Step = session.shown?.reply else partner.home
 
   <section class="stage" aria-label="The staircase">
     <Bubble/>
     <svg viewBox="0 0 {plan.width()} {layout.height}">
+      <Sky width={plan.width()}/>
       <Landings/>
       for step in 0..20 {
-        <Stair step={step} has_player={step == @player} has_partner={step == @partner}/>
+        <Stair step={step} has_player={step == @player_step} has_partner={step == @partner_step}/>
       }
+      <Keepers player_step={@player_step} partner_step={@partner_step}/>
     </svg>
   </section>
+}
+
+// Each one faces the way that it has just moved, and otherwise they stand back to back.
+view Keepers(player_step: Step, partner_step: Step) {
+  live scale = session.song.scale
+  live player_climb = session.shown.map(beat => beat.turn.player_climb()) else 0
+  live partner_climb = session.shown.map(beat => beat.stance().partner_climb) else 0
+
+  // When they share a step, they have to shuffle apart.
+  live elbow_room = if player_step == partner_step { 13 } else { 0 }
+
+  <Keeper
+    id="partner"
+    x={plan.middle(partner_step) - @elbow_room}
+    y={layout.tread(@scale, partner_step)}
+    faces_left={@partner_climb <= 0}
+    cue={session.cue}
+  >
+    <Contra is_cornered={session.shown?.is_cornered() else false}/>
+  </Keeper>
+  <Keeper
+    id="player"
+    x={plan.middle(player_step) + @elbow_room}
+    y={layout.tread(@scale, player_step)}
+    faces_left={@player_climb < 0}
+    cue={session.cue}
+  >
+    <Cantus/>
+  </Keeper>
 }
 
 view Landings() {
   live top = layout.tread(session.song.scale, 19)
   live bottom = layout.tread(session.song.scale, 0)
 
-  <rect class="stone" y={@bottom} width={plan.landing} height={layout.height}/>
+  <Door class="partner-door" x={plan.landing / 2} y={@bottom}/>
+  <Door class="player-door" x={plan.width() - plan.landing / 2} y={@top}/>
+  <rect class="stone" y={@bottom} width={plan.landing + 1} height={layout.height}/>
   <rect
     class="stone"
     x={plan.width() - plan.landing}
@@ -44,7 +80,7 @@ view Stair(step: Step, has_player: Bool, has_partner: Bool) {
     class.has-partner={has_partner}
     style.transform="translate({plan.left(step)}px, {layout.tread(@scale, step)}px)"
   >
-    <rect class="stone" width={plan.step_width} height={layout.height}/>
+    <rect class="stone" width={plan.step_width + 1} height={layout.height}/>
     <rect class="tread" width={plan.step_width} height="4" rx="1"/>
     <text x={plan.step_width / 2} y="20">{@scale.note_name(step)}</text>
   </g>

@@ -1,0 +1,24 @@
+import test_tabs { BrowserTab, css, open_tab }
+import ../helpers { SilentSpeaker, play_keys }
+import ../sound/speaker { Speaker }
+
+with test_tabs, Speaker = SilentSpeaker {}
+
+fn place_of(tab: BrowserTab, keeper: Str) -> Text { tab.attribute(css(keeper), "style") else "" }
+
+test "each doorkeeper stands on its own note" {
+  tab = open_tab("/")
+  play_keys(tab, "df")
+
+  // A2 is one step and two semitones up the stairs, and F4 is 13 steps and 22 semitones up.
+  expect place_of(tab, "#partner").contains("translate(143px, 272px)")
+  expect place_of(tab, "#player").contains("translate(647px, 172px)")
+}
+
+test "the partner looks flustered only while it's cornered" {
+  tab = open_tab("/")
+  play_keys(tab, "dfgh")
+  expect tab.count(css(".contra.cornered")) == 1
+  play_keys(tab, "j")
+  expect tab.count(css(".contra.cornered")) == 0
+}
