@@ -1,5 +1,6 @@
 import icons { Icon }
 import widgets/shortcuts { Command }
+import widgets/tooltips
 import ./controls/keys { Keys }
 import ./session
 import ./sound/speaker { Speaker, WebSpeaker }
@@ -51,5 +52,6 @@ view Page() {
         <Keys/>
       </div>
     </main>
+    <tooltips.Tooltips/>
   </div>
 }

@@ -1,6 +1,7 @@
 // What's being played, and every way to change it.
-import ./music/duet { Beat, Note, Song }
-import ./music/scale { PlayerStep, middle_c }
+import ./music/duet { Note, Song }
+import ./music/rules { Rule, Turn }
+import ./music/scale { PartnerStep, PlayerStep, middle_c }
 import ./sound/speaker { Speaker }
 import ./sound/synth { Chord }
 
@@ -9,6 +10,9 @@ pub var is_muted = false
 
 // Counts the chords that have been struck, so that a repeated one can be animated too.
 pub var cue = 0
+
+// The step that the player has asked the partner about.
+pub var asked: PartnerStep? = none
 
 pub live ranked = @song.rulebook.active()
 pub live beats = @song.duet()
@@ -29,16 +33,33 @@ pub fn climb(steps: Int) {
 
 pub fn toggle_mute() { @is_muted = not @is_muted }
 
-fn strike() {
-  @cue += 1
-  if not @is_muted and @shown is some(beat) { Speaker.play(chord_of(beat)) }
+pub fn is_broken(rule: Rule) -> Bool { @shown?.broken.has(rule) else false }
+
+// Sounds the shown beat as if the partner had answered with `step`. Asking again puts the question
+// away.
+pub fn ask(step: PartnerStep) {
+  beat = @shown else return
+  if @asked == step {
+    @asked = none
+  } else {
+    @asked = step
+    sound(beat.turn, step, is_cornered: false)
+  }
 }
 
-fn chord_of(beat: Beat) -> Chord {
-  scale = beat.turn.scale
-  Chord {
-    player: scale.frequency(beat.turn.player),
-    partner: scale.frequency(beat.reply),
-    is_cornered: beat.is_cornered(),
-  }
+fn strike() {
+  beat = @shown else return
+  @cue += 1
+  @asked = none
+  sound(beat.turn, beat.reply, is_cornered: beat.is_cornered())
+}
+
+fn sound(turn: Turn, reply: PartnerStep, is_cornered: Bool) {
+  if @is_muted { return }
+  scale = turn.scale
+  Speaker.play(Chord {
+    player: scale.frequency(turn.player),
+    partner: scale.frequency(reply),
+    is_cornered,
+  })
 }

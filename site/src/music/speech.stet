@@ -6,33 +6,35 @@ import ./scale { PartnerStep, partner_steps }
 
 pub data Speech { headline: Text, reason: Text }
 
-pub fn explain(beat: Beat, ranked: [Rule]) -> Speech {
+fn explain(beat: Beat, ranked: [Rule]) -> Speech {
   if beat.is_cornered() { return confess(beat) }
   Speech { headline: describe_move(beat, ranked), reason: give_reason(beat, ranked) }
 }
 
 // Why the partner did or didn't answer with `step`.
-pub fn verdict(beat: Beat, ranked: [Rule], step: PartnerStep) -> Text {
-  name = beat.turn.scale.note_name(step)
-  if step == beat.reply { return "{name} is my reply." }
+pub fn discuss(beat: Beat, ranked: [Rule], step: PartnerStep) -> Speech {
+  if step == beat.reply { return explain(beat, ranked) }
   broken = partner.broken_rules(beat.turn, ranked, step)
-  if broken.is_empty() {
-    return "{name} is legal, but I like {reply_name(beat)} better."
+  reason = if broken.is_empty() {
+    "It’s perfectly legal. I just like {reply_name(beat)} better."
+  } else {
+    "It would {objections(beat.turn, broken, step)}."
   }
 
-  "{name} would {in_a_list(broken.map(rule => objection(beat.turn, rule, step)))}."
+  Speech { headline: "Why not {beat.turn.scale.note_name(step)}?", reason }
 }
 
 // The interval between the two voices, by name and by both counts.
-pub fn measure(beat: Beat) -> Text {
-  harmony = beat.turn.harmony(beat.reply)
+pub fn measure(turn: Turn, step: PartnerStep) -> Text {
+  harmony = turn.harmony(step)
+  notes = "{turn.scale.note_name(step)} and {player_name(turn)}"
   steps = harmony.steps.with_noun("step", "steps")
   semitones = harmony.semitones.with_noun("semitone", "semitones")
-  "{reply_name(beat)} and {player_name(beat.turn)} make {harmony.full_name()}: {steps}, {semitones}."
+  "{notes} make {harmony.full_name()}: {steps}, {semitones}."
 }
 
 fn confess(beat: Beat) -> Speech {
-  offenses = in_a_list(beat.broken.map(rule => objection(beat.turn, rule, beat.reply)))
+  offenses = objections(beat.turn, beat.broken, beat.reply)
   Speech {
     headline: "Cornered! I break {quote_rules(beat.broken)}.",
     reason: "No note is legal. {reply_name(beat)} does the least harm, though it has to {offenses}.",
@@ -80,6 +82,10 @@ fn give_reason(beat: Beat, ranked: [Rule]) -> Text {
 
 fn is_out_of_stairs(turn: Turn) -> Bool {
   turn.player_climb() != 0 and not partner_steps.any(step => turn.motion(step) == :opposite)
+}
+
+fn objections(turn: Turn, broken: [Rule], step: PartnerStep) -> Text {
+  in_a_list(broken.map(rule => objection(turn, rule, step)))
 }
 
 // What's wrong with a step that breaks this rule, worded to follow "would".

@@ -46,18 +46,19 @@ test "when it's cornered, it names every rule that it breaks" {
     .starts_with("Cornered! I break “Step back after a leap” and “Be contrary”.")
 }
 
-test "it has a verdict on every step" {
+test "it can say why it passed over any step" {
   beat = duet.answer(turn_after("E4", "C3", then: "D4"), Rule.all)
-  expect verdict(beat, Rule.all, step_named("D3")) == "D3 is my reply."
-  expect verdict(beat, Rule.all, step_named("F3")) == "F3 is legal, but I like D3 better."
-  expect verdict(beat, Rule.all, step_named("A2"))
-    == "A2 would clash with your D4 (a perfect fourth) and follow you down."
-  expect verdict(beat, Rule.all, step_named("D4"))
-    == "D4 would share your step and make an awkward jump (a major second plus an octave)."
+  expect discuss(beat, Rule.all, step_named("D3")).headline == "You go down, so I go up to D3."
+  expect discuss(beat, Rule.all, step_named("F3"))
+    == Speech { headline: "Why not F3?", reason: "It’s perfectly legal. I just like D3 better." }
+  expect discuss(beat, Rule.all, step_named("A2")).reason
+    == "It would clash with your D4 (a perfect fourth) and follow you down."
+  expect discuss(beat, Rule.all, step_named("D4")).reason
+    == "It would share your step and make an awkward jump (a major second plus an octave)."
 }
 
 test "it measures the harmony both ways" {
-  expect measure(duet.answer(first_turn("E4"), Rule.all))
+  expect measure(first_turn("E4"), step_named("C3"))
     == "C3 and E4 make a major third plus an octave: 9 steps, 16 semitones."
 }
 

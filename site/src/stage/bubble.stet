@@ -5,10 +5,11 @@ import ../session
 pub view Bubble() {
   <div class="bubble" class.cornered={session.shown?.is_cornered() else false} role="status">
     if session.shown is some(beat) {
-      said = speech.explain(beat, session.ranked)
+      step = session.asked else beat.reply
+      said = speech.discuss(beat, session.ranked, step)
       <p class="headline">{said.headline}</p>
       <p class="reason">{said.reason}</p>
-      <p class="measure">{speech.measure(beat)}</p>
+      <p class="measure">{speech.measure(beat.turn, step)}</p>
     } else {
       <p class="headline">"I’m Contra, and I disagree."</p>
       <p class="reason">

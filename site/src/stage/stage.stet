@@ -6,6 +6,7 @@ import ./bubble { Bubble }
 import ./keepers { Cantus, Contra, Keeper }
 import ./layout
 import ./scenery { Door, Sky }
+import ./wall { Wall }
 
 const plan = layout.roomy
 
@@ -21,6 +22,7 @@ pub view Stage() {
       for step in 0..20 {
         <Stair step={step} has_player={step == @player_step} has_partner={step == @partner_step}/>
       }
+      <Wall plan={plan}/>
       <Keepers player_step={@player_step} partner_step={@partner_step}/>
     </svg>
   </section>

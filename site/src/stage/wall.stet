@@ -1,0 +1,73 @@
+// The wall under the stairs shows the partner's reasoning. It has a row for each active rule and a
+// column for each step in the partner's range, with a cross wherever the rule bars the step.
+import ../music/duet { Beat }
+import ../music/partner
+import ../music/scale { PartnerStep, partner_steps }
+import ../session
+import ./layout { Layout }
+
+const top = 312
+const row_height = 16
+
+fn row_middle(rank: Int) -> Int { top + rank * row_height + row_height / 2 }
+
+pub view Wall(plan: Layout) {
+  live labels_left = plan.left(partner_steps.size)
+
+  <g class="wall">
+    <rect class="plaque" x={@labels_left} y={top - 26} width={plan.width()} height={layout.height}/>
+    <text class="caption" x={@labels_left + 12} y={top - 8}>
+      if session.ranked.is_empty() {
+        "No rules: anything goes."
+      } else {
+        "Which rule bars which step?"
+      }
+    </text>
+    for rank, rule in session.ranked key rule {
+      y = row_middle(rank)
+      <path class="course" d="M{plan.landing} {y}H{@labels_left + 6}"/>
+      <text class="label" class.broken={session.is_broken(rule)} x={@labels_left + 12} y={y + 4}>
+        {rule.title}
+      </text>
+    }
+    if session.shown is some(beat) {
+      for step in partner_steps { <Column plan={plan} beat={beat} step={step}/> }
+    }
+  </g>
+}
+
+view Column(plan: Layout, beat: Beat, step: PartnerStep) {
+  live name = beat.turn.scale.note_name(step)
+
+  <g
+    class="column"
+    class.legal={partner.is_legal(beat.turn, session.ranked, step)}
+    class.chosen={step == beat.reply}
+    role="button"
+    tabindex="0"
+    aria-label="Ask about {@name}"
+    aria-pressed={session.asked == step}
+    data-note={@name}
+    data-tip="Hear {@name}, and ask about it"
+    on.click={session.ask(step)}
+    on.keydown.enter={session.ask(step)}
+    on.keydown.space.prevent={session.ask(step)}
+  >
+    <rect
+      x={plan.left(step) + 2}
+      y={top - 2}
+      width={plan.step_width - 4}
+      height={layout.height - top - 2}
+      rx="6"
+    />
+    for rank, rule in session.ranked key rule {
+      if beat.turn.breaks(rule, step) {
+        <path
+          class="cross"
+          data-rule={rule.name}
+          d="M{plan.middle(step) - 4} {row_middle(rank) - 4}l8 8m0 -8l-8 8"
+        />
+      }
+    }
+  </g>
+}
