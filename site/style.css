@@ -31,3 +31,30 @@ html, body {
     transition: none !important;
   }
 }
+
+.panel {
+  display: grid;
+  grid-template-columns: minmax(0, 1fr);
+  gap: 8px;
+  padding: 12px 14px;
+  border: 1px solid var(--edge);
+  border-radius: 14px;
+  background: var(--panel);
+}
+
+.panel > header {
+  display: flex;
+  flex-wrap: wrap;
+  align-items: center;
+  justify-content: space-between;
+  gap: 4px 8px;
+}
+
+.panel h2 { margin: 0; font-size: 1.15rem; }
+.panel p { margin: 0; }
+
+.note {
+  color: var(--faint);
+  font-size: 0.82rem;
+  line-height: 1.35;
+}

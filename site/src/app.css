@@ -28,7 +28,7 @@ main {
   gap: 16px;
 }
 
-.instrument {
+.instrument, aside {
   display: grid;
   grid-template-columns: minmax(0, 1fr);
   gap: 10px;

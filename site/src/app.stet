@@ -2,6 +2,7 @@ import icons { Icon }
 import widgets/shortcuts { Command }
 import widgets/tooltips
 import ./controls/keys { Keys }
+import ./controls/rules_panel { RulesPanel }
 import ./session
 import ./sound/speaker { Speaker, WebSpeaker }
 import ./stage/stage { Stage }
@@ -51,6 +52,7 @@ view Page() {
         <Stage/>
         <Keys/>
       </div>
+      <aside><RulesPanel/></aside>
     </main>
     <tooltips.Tooltips/>
   </div>

@@ -1,7 +1,8 @@
 // What's being played, and every way to change it.
 import ./music/duet { Note, Song }
+import ./music/rulebook { Rulebook }
 import ./music/rules { Rule, Turn }
-import ./music/scale { PartnerStep, PlayerStep, middle_c }
+import ./music/scale { PartnerStep, PlayerStep, Scale, middle_c }
 import ./sound/speaker { Speaker }
 import ./sound/synth { Chord }
 
@@ -30,6 +31,14 @@ pub fn climb(steps: Int) {
   last = @song.melody.last() else return play(middle_c)
   if PlayerStep.of(last.step + steps) is some(step) { play(step) }
 }
+
+pub fn switch_rule(rule: Rule, is_on: Bool) { @song.rulebook.switch(rule, is_on) }
+
+pub fn move_rule(rule: Rule, rank: Size) { @song.rulebook.move(rule, rank) }
+
+pub fn reset_rules() { @song.rulebook = Rulebook() }
+
+pub fn set_scale(scale: Scale) { @song.scale = scale }
 
 pub fn toggle_mute() { @is_muted = not @is_muted }
 

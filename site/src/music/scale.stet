@@ -12,12 +12,13 @@ pub const player_steps: List<PlayerStep> = [10, 11, 12, 13, 14, 15, 16, 17, 18, 
 
 pub const middle_c: PlayerStep = 10
 
-// Every scale starts on C, and is the major scale with some of its notes lowered by a semitone.
+// Every scale starts on C, and is the major scale with some of its notes lowered by a semitone. The
+// last is the harmonic minor.
 pub table Scale | title: Str {
   major         | "Major"
   dorian        | "Dorian"
   minor         | "Minor"
-  harmonic      | "Harmonic minor"
+  harmonic      | "Harmonic"
 }
 
 table Letter | semitones: Int {
