@@ -20,6 +20,18 @@
   --alarm: #ff8279;
 }
 
+/* These tint the look's own controls to match the night. */
+:root, .dark {
+  --background: var(--night);
+  --card: var(--panel);
+  --popover: var(--panel);
+  --muted: #2a2955;
+  --secondary: #2a2955;
+  --accent: #34325f;
+  --border: var(--edge);
+  --muted-foreground: var(--faint);
+}
+
 html, body {
   background: var(--night);
   color: var(--ink);

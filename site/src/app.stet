@@ -3,17 +3,22 @@ import widgets/shortcuts { Command }
 import widgets/tooltips
 import ./controls/keys { Keys }
 import ./controls/rules_panel { RulesPanel }
+import ./score/score { Score }
 import ./session
 import ./sound/speaker { Speaker, WebSpeaker }
 import ./stage/stage { Stage }
 
 with Speaker = WebSpeaker {}
 
-type Action = step_up | step_down | mute
+type Action = step_up | step_down | earlier | later | undo | clear | mute
 
 const commands: List<Command<Action>> = [
   Command { id: :step_up, label: "Step up", keys: "up" },
   Command { id: :step_down, label: "Step down", keys: "down" },
+  Command { id: :earlier, label: "Look back a beat", keys: "left" },
+  Command { id: :later, label: "Look forward a beat", keys: "right" },
+  Command { id: :undo, label: "Undo", keys: "backspace" },
+  Command { id: :clear, label: "Clear", keys: "n" },
   Command { id: :mute, label: "Turn the sound off or on", keys: "m" },
 ]
 
@@ -21,6 +26,10 @@ fn run(chosen: Action) {
   match chosen {
     :step_up => session.climb(1)
     :step_down => session.climb(-1)
+    :earlier => session.review(session.position - 1)
+    :later => session.review(session.position + 1)
+    :undo => session.undo()
+    :clear => session.clear()
     :mute => session.toggle_mute()
   }
 }
@@ -51,6 +60,7 @@ view Page() {
       <div class="instrument">
         <Stage/>
         <Keys/>
+        <Score/>
       </div>
       <aside><RulesPanel/></aside>
     </main>

@@ -29,3 +29,11 @@ pub fn heard() -> List<Text> {
     "{chord.player.to_fixed(0)}/{chord.partner.to_fixed(0)}{knock}"
   })
 }
+
+// The score's beats, each as in "E4 over C3".
+pub fn written(tab: BrowserTab) -> List<Text> {
+  List.filled_by(tab.count(css(".beat")), at => {
+    (_, notes) = tab.name_of(css(".beat:nth-child({at + 1})")).cut_text(": ")
+    Text(notes else "")
+  })
+}

@@ -1,4 +1,5 @@
 // What's being played, and every way to change it.
+import extra/undo { History }
 import ./music/duet { Note, Song }
 import ./music/rulebook { Rulebook }
 import ./music/rules { Rule, Turn }
@@ -7,6 +8,11 @@ import ./sound/speaker { Speaker }
 import ./sound/synth { Chord }
 
 pub var song = Song {}
+var history = History<List<Note>>.new()
+
+// The beat that the player has gone back to. When it's none, the last one is shown.
+var bookmark: Int? = none
+
 pub var is_muted = false
 
 // Counts the chords that have been struck, so that a repeated one can be animated too.
@@ -19,10 +25,14 @@ pub live ranked = @song.rulebook.active()
 pub live beats = @song.duet()
 
 // The beat that the staircase shows, which is none until something has been played.
-pub live shown = @beats.last()
+pub live position = @bookmark else @beats.size - 1
+pub live shown = @beats.get(@position)
+
+pub live can_undo = @history.can_undo()
+pub live can_clear = not @song.melody.is_empty()
 
 pub fn play(step: PlayerStep) {
-  @song.melody.push(Note { step })
+  set_melody(@song.melody + [Note { step }])
   strike()
 }
 
@@ -30,6 +40,32 @@ pub fn play(step: PlayerStep) {
 pub fn climb(steps: Int) {
   last = @song.melody.last() else return play(middle_c)
   if PlayerStep.of(last.step + steps) is some(step) { play(step) }
+}
+
+pub fn clear() {
+  if @can_clear { set_melody([]) }
+}
+
+pub fn undo() {
+  go_to_end()
+  @history.undo(edit @song.melody)
+}
+
+fn set_melody(take melody: List<Note>) {
+  go_to_end()
+  @history.record(replace(edit @song.melody, melody))
+}
+
+fn go_to_end() {
+  @bookmark = none
+  @asked = none
+}
+
+// Shows and sounds the beat at this position, if there is one.
+pub fn review(at: Int) {
+  if not 0 <= at < @beats.size { return }
+  @bookmark = at
+  strike()
 }
 
 pub fn switch_rule(rule: Rule, is_on: Bool) { @song.rulebook.switch(rule, is_on) }

@@ -8,7 +8,7 @@ pub table Rule | title: Str               | summary: Str {
   below        | "Stay below"             | "Never share your step, or pass it."
   fifths       | "No repeated fifths"     | "Never two bare fifths in a row."
   octaves      | "No repeated octaves"    | "Never two octaves in a row."
-  singable     | "No awkward jumps"       | "Nothing over a fifth, augmented or diminished."
+  singable     | "No awkward jumps"       | "Only plain intervals, up to a fifth."
   step_back    | "Step back after a leap" | "After a fourth or more, one step back."
   contrary     | "Be contrary"            | "Go the other way, or wait. Never follow."
 }

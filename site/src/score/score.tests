@@ -1,0 +1,80 @@
+import test_tabs { BrowserTab, css, open_tab }
+import ../helpers { SilentSpeaker, headline, heard, play_keys, standing, written }
+import ../sound/speaker { Speaker }
+
+with test_tabs, Speaker = SilentSpeaker {}
+
+test "the score lists each beat, its interval and the tally" {
+  tab = open_tab("/")
+  expect tab.texts(css(".tally")) == ["Your duet will be written here."]
+  expect tab.is_disabled("Undo") and tab.is_disabled("Clear")
+  play_keys(tab, "asdfgh")
+  expect written(tab) == [
+    "C4 over C3",
+    "D4 over B2",
+    "E4 over A2",
+    "F4 over A2",
+    "G4 over G2",
+    "A4 over C3, breaking “Be contrary”",
+  ]
+  expect tab.texts(css(".figure")) == ["8", "3", "5", "6", "8", "6!"]
+  expect tab.texts(css(".tally")) == ["6 notes · 3 in opposite motion · 1 corner"]
+}
+
+test "notes sit on the right lines, with their flats and ledger lines" {
+  tab = open_tab("/")
+  tab.click("Minor")
+  play_keys(tab, "da")
+  expect written(tab) == ["E♭4 over C3", "C4 over E♭3"]
+
+  // Lines are counted from the bottom. E4 is on the sixth, and C3 is between the second and third.
+  expect tab.attribute(css(".beat:nth-child(1) .rule:nth-child(6)"), "y1") == "56"
+  expect tab.attribute(css(".beat:nth-child(1) .player ellipse"), "cy") == "56"
+  expect tab.attribute(css(".beat:nth-child(1) .partner ellipse"), "cy") == "101"
+  expect tab.attribute(css(".beat:nth-child(2) .partner .path"), "y1") == "101"
+  expect tab.count(css(".beat:nth-child(1) .player .flat")) == 1 and tab.count(css(".flat")) == 2
+  expect tab.count(css(".beat:nth-child(2) .player .ledger")) == 1
+    and tab.count(css(".ledger")) == 1
+}
+
+test "an earlier beat can be heard and explained again, and new notes still go on the end" {
+  tab = open_tab("/")
+  play_keys(tab, "dfg")
+  tab.click("Beat 1: E4 over C3")
+  tab.press("left")
+  expect headline(tab) == "You begin on E4, so I begin on C3."
+  tab.press("right")
+  expect standing(tab) == "F4 A2" and heard()[3..] == ["330/131", "349/110"]
+  play_keys(tab, "f")
+  expect written(tab).last() == "F4 over A2" and written(tab).size == 4
+  expect tab.name_of(css(".beat[aria-current=true]")) == "Beat 4: F4 over A2"
+}
+
+test "Undo takes back a note or a Clear, even while an earlier beat is shown" {
+  tab = open_tab("/")
+  play_keys(tab, "dfg")
+  tab.click("Beat 3: G4 over G2")
+  tab.press("backspace")
+  expect standing(tab) == "F4 A2"
+  tab.click("Clear")
+  tab.press("n")
+  expect written(tab).is_empty() and headline(tab) == "I’m Contra, and I disagree."
+  tab.click("Undo")
+  expect written(tab) == ["E4 over C3", "F4 over A2"]
+}
+
+test "a long score scrolls to keep the shown beat in sight" {
+  set_time_limit(120s)
+  tab = open_tab("/")
+  tab.resize(950, 800)
+  play_keys(tab, "asdfghjk".repeat(3))
+  expect is_shown_beat_in_sight(tab)
+  for _ in 0..22 { tab.press("left") }
+  expect is_shown_beat_in_sight(tab)
+}
+
+fn is_shown_beat_in_sight(tab: BrowserTab) -> Bool {
+  sheet = tab.bounding_box(css("#beats"))
+  beat = tab.bounding_box(css(".beat[aria-current=true]"))
+  sheet.x <= beat.x and beat.x + beat.width <= sheet.x + sheet.width
+}
