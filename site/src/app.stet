@@ -3,6 +3,7 @@ import widgets/shortcuts { Command }
 import widgets/tooltips
 import ./controls/keys { Keys }
 import ./controls/rules_panel { RulesPanel }
+import ./controls/tunes_panel { TunesPanel }
 import ./score/score { Score }
 import ./session
 import ./sound/speaker { Speaker, WebSpeaker }
@@ -10,13 +11,14 @@ import ./stage/stage { Stage }
 
 with Speaker = WebSpeaker {}
 
-type Action = step_up | step_down | earlier | later | undo | clear | mute
+type Action = step_up | step_down | earlier | later | play_back | undo | clear | mute
 
 const commands: List<Command<Action>> = [
   Command { id: :step_up, label: "Step up", keys: "up" },
   Command { id: :step_down, label: "Step down", keys: "down" },
   Command { id: :earlier, label: "Look back a beat", keys: "left" },
   Command { id: :later, label: "Look forward a beat", keys: "right" },
+  Command { id: :play_back, label: "Play the duet back, or stop", keys: "p" },
   Command { id: :undo, label: "Undo", keys: "backspace" },
   Command { id: :clear, label: "Clear", keys: "n" },
   Command { id: :mute, label: "Turn the sound off or on", keys: "m" },
@@ -28,6 +30,7 @@ fn run(chosen: Action) {
     :step_down => session.climb(-1)
     :earlier => session.review(session.position - 1)
     :later => session.review(session.position + 1)
+    :play_back => session.toggle_playback()
     :undo => session.undo()
     :clear => session.clear()
     :mute => session.toggle_mute()
@@ -62,7 +65,10 @@ view Page() {
         <Keys/>
         <Score/>
       </div>
-      <aside><RulesPanel/></aside>
+      <aside>
+        <RulesPanel/>
+        <TunesPanel/>
+      </aside>
     </main>
     <tooltips.Tooltips/>
   </div>

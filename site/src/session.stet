@@ -4,6 +4,7 @@ import ./music/duet { Note, Song }
 import ./music/rulebook { Rulebook }
 import ./music/rules { Rule, Turn }
 import ./music/scale { PartnerStep, PlayerStep, Scale, middle_c }
+import ./music/tunes { Tune }
 import ./sound/speaker { Speaker }
 import ./sound/synth { Chord }
 
@@ -12,6 +13,8 @@ var history = History<List<Note>>.new()
 
 // The beat that the player has gone back to. When it's none, the last one is shown.
 var bookmark: Int? = none
+
+var last_played = Clock.monotonic()
 
 pub var is_muted = false
 
@@ -32,7 +35,9 @@ pub live can_undo = @history.can_undo()
 pub live can_clear = not @song.melody.is_empty()
 
 pub fn play(step: PlayerStep) {
-  set_melody(@song.melody + [Note { step }])
+  now = Clock.monotonic()
+  set_melody(@song.melody + [Note { step, delay: duet.ticks_in(now - @last_played) }])
+  @last_played = now
   strike()
 }
 
@@ -57,6 +62,7 @@ fn set_melody(take melody: List<Note>) {
 }
 
 fn go_to_end() {
+  play_back.stop()
   @bookmark = none
   @asked = none
 }
@@ -64,8 +70,30 @@ fn go_to_end() {
 // Shows and sounds the beat at this position, if there is one.
 pub fn review(at: Int) {
   if not 0 <= at < @beats.size { return }
+  play_back.stop()
   @bookmark = at
   strike()
+}
+
+pub fn perform(tune: Tune) {
+  set_melody(tune.melody())
+  play_back()
+}
+
+pub fn toggle_playback() {
+  if play_back.running { play_back.stop() } else { play_back() }
+}
+
+// A change to the melody stops this. A change to the rules doesn't, and is heard from the next
+// beat.
+pub action play_back() {
+  restart if running
+
+  for at, note in copy @song.melody {
+    if at > 0 { await sleep(note.wait()) }
+    @bookmark = at
+    strike()
+  }
 }
 
 pub fn switch_rule(rule: Rule, is_on: Bool) { @song.rulebook.switch(rule, is_on) }

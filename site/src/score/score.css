@@ -15,3 +15,5 @@
 .beat:hover { background: #ffffff0d; }
 .beat[aria-current="true"] { background: #ffffff1a; }
 .blank { flex: 1 0 36px; }
+
+.playback { min-width: 7.5em; }

@@ -10,6 +10,19 @@ pub view Score() {
     <header>
       <div class="row">
         <button
+          class="small primary playback"
+          disabled={session.beats.is_empty()}
+          data-tip="Hear the whole duet"
+          data-tip-keys="P"
+          on.click={session.toggle_playback()}
+        >
+          if session.play_back.running {
+            <Icon name={icons.square}/>"Stop"
+          } else {
+            <Icon name={icons.play}/>"Play back"
+          }
+        </button>
+        <button
           class="small"
           disabled={not session.can_undo}
           data-tip="Take back the last change"
