@@ -73,3 +73,23 @@ test "a muted duet goes on in silence" {
   play_keys(tab, "f")
   expect heard() == ["349/110"]
 }
+
+test "each key says how many legal replies it would leave" {
+  tab = open_tab("/")
+  play_keys(tab, "dfg")
+
+  // From G2 the partner can reach no higher than D3, and when the player climbs it can only stay.
+  // It stands on an octave, which bars C3 under C4.
+  expect tab.texts(css(".ways-out")) == [
+    "1 way out",
+    "2 ways out",
+    "3 ways out",
+    "2 ways out",
+    "2 ways out",
+    "Trap!",
+    "1 way out",
+    "Trap!",
+    "1 way out",
+    "1 way out",
+  ]
+}

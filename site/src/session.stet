@@ -1,6 +1,7 @@
 // What's being played, and every way to change it.
 import extra/undo { History }
 import ./music/duet { Note, Song }
+import ./music/partner
 import ./music/rulebook { Rulebook }
 import ./music/rules { Rule, Turn }
 import ./music/scale { PartnerStep, PlayerStep, Scale, middle_c }
@@ -105,6 +106,11 @@ pub fn reset_rules() { @song.rulebook = Rulebook() }
 pub fn set_scale(scale: Scale) { @song.scale = scale }
 
 pub fn toggle_mute() { @is_muted = not @is_muted }
+
+// How many legal replies the partner would have, if the player played this next.
+pub fn ways_out(step: PlayerStep) -> Int {
+  partner.legal_replies(duet.next_turn(@song.scale, @beats.last(), step), @ranked).size
+}
 
 pub fn is_broken(rule: Rule) -> Bool { @shown?.broken.has(rule) else false }
 

@@ -6,9 +6,11 @@
 
 .key {
   display: grid;
-  justify-items: center;
-  gap: 3px;
-  padding: 7px 0 8px;
+  grid-template-columns: auto auto;
+  place-content: center;
+  place-items: center;
+  gap: 4px 6px;
+  padding: 8px 0 9px;
   border-radius: 6px 6px 12px 12px;
   background: var(--paper);
   box-shadow: inset 0 -4px #0002;
@@ -34,4 +36,19 @@
   border-radius: 4px;
   font-size: 0.72rem;
   text-align: center;
+}
+
+.ways-out {
+  grid-column: 1 / -1;
+  padding: 1px 6px;
+  border-radius: 1em;
+  color: #4d4868;
+  font-size: 0.72rem;
+  white-space: nowrap;
+}
+
+.trap .ways-out {
+  background: #b92b21;
+  color: #fff;
+  font-weight: 700;
 }

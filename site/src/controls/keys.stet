@@ -28,17 +28,30 @@ pub view Keys() {
 
 view Key(step: PlayerStep, cap: Str) {
   live name = session.song.scale.note_name(step)
+  live ways_out = session.ways_out(step)
 
   // An instrument sounds on the way down. A click that counts no presses came from the keyboard or
   // a screen reader.
   <button
     class="plain key"
     class.sounding={session.shown?.turn.player == step}
+    class.trap={@ways_out == 0}
     aria-label={@name}
+    aria-describedby="ways-out-{step}"
     on.pointerdown={if event.button == 0 { session.play(step) }}
     on.click={if event.click_count == 0 { session.play(step) } else { Speaker.wake() }}
   >
     <span class="name">{@name}</span>
     <span class="cap">{cap}</span>
+    <span class="ways-out" id="ways-out-{step}">
+      if @ways_out == 0 {
+        "Trap!"
+      } else {
+        "{@ways_out}"
+        <span class="unit">
+          if @ways_out == 1 { " way out" } else { " ways out" }
+        </span>
+      }
+    </span>
   </button>
 }

@@ -29,6 +29,9 @@ svg {
   text-anchor: middle;
 }
 
+.playable { cursor: pointer; }
+.playable:hover .tread { fill: var(--player); }
+
 .stair.has-partner, .partner-door { --voice: var(--partner); }
 .stair.has-player, .player-door { --voice: var(--player); }
 .stair:is(.has-player, .has-partner) :is(.tread, text) { fill: var(--voice); }

@@ -1,6 +1,6 @@
 // The staircase, with the two doorkeepers on it.
 import ../music/partner
-import ../music/scale { Step, middle_c }
+import ../music/scale { PlayerStep, Step, middle_c }
 import ../session
 import ./bubble { Bubble }
 import ./keepers { Cantus, Contra, Keeper }
@@ -80,6 +80,8 @@ view Stair(step: Step, has_player: Bool, has_partner: Bool) {
     class="stair"
     class.has-player={has_player}
     class.has-partner={has_partner}
+    class.playable={PlayerStep.of(step) is not none}
+    on.click={if PlayerStep.of(step) is some(note) { session.play(note) }}
     style.transform="translate({plan.left(step)}px, {layout.tread(@scale, step)}px)"
   >
     <rect class="stone" width={plan.step_width + 1} height={layout.height}/>

@@ -1,5 +1,5 @@
 import test_tabs { BrowserTab, css, open_tab }
-import ../helpers { SilentSpeaker, play_keys }
+import ../helpers { SilentSpeaker, play_keys, written }
 import ../sound/speaker { Speaker }
 
 with test_tabs, Speaker = SilentSpeaker {}
@@ -21,4 +21,11 @@ test "the partner looks flustered only while it's cornered" {
   expect tab.count(css(".contra.cornered")) == 1
   play_keys(tab, "j")
   expect tab.count(css(".contra.cornered")) == 0
+}
+
+test "a click on a step plays it, if it's in the player's range" {
+  tab = open_tab("/")
+  tab.click(css(".stair text", text: "G4"))
+  tab.click(css(".stair text", text: "B3"))
+  expect written(tab) == ["G4 over C3"]
 }

@@ -5,6 +5,10 @@ text { fill: var(--faint); font-size: 13px; }
 .caption { fill: var(--ink); font: italic 15px var(--font-heading); }
 .label.broken { fill: var(--alarm); font-weight: 700; }
 
+.count text { text-anchor: middle; }
+.numeral { fill: var(--partner); font: 56px var(--font-heading); }
+.broken .numeral { fill: var(--alarm); }
+
 .column { cursor: pointer; outline: none; }
 .column rect { fill: transparent; stroke-width: 1.5; }
 .column:hover rect { fill: #ffffff14; }

@@ -31,8 +31,21 @@ pub view Wall(plan: Layout) {
       </text>
     }
     if session.shown is some(beat) {
+      <LegalCount
+        x={plan.width() - 130}
+        count={partner.legal_replies(beat.turn, session.ranked).size}
+      />
       for step in partner_steps { <Column plan={plan} beat={beat} step={step}/> }
     }
+  </g>
+}
+
+view LegalCount(x: Int, count: Int) {
+  <g class="count" class.broken={count == 0} transform="translate({x} {top + 50})">
+    <text class="numeral">"{count}"</text>
+    <text y="24">
+      if count == 1 { "legal note" } else { "legal notes" }
+    </text>
   </g>
 }
 

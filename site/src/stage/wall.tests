@@ -19,6 +19,7 @@ test "the wall crosses out what each rule bars, and outlines what's left" {
   expect columns(tab, " [data-rule=singable]") == "A3 B3 C4 D4"
   expect columns(tab, " [data-rule=contrary]") == "G2 A2 B2"
   expect columns(tab, ".legal") == "D3 F3 G3"
+  expect tab.texts(css(".count text")) == ["3", "legal notes"]
   expect columns(tab, ".chosen") == "D3"
 }
 
@@ -36,6 +37,7 @@ test "a corner leaves no step outlined, and lights the rule that gave way" {
   tab = open_tab("/")
   play_keys(tab, "dfgh")
   expect columns(tab, ".legal") == ""
+  expect tab.texts(css(".count text")) == ["0", "legal notes"]
   expect tab.texts(css(".label.broken")) == ["Be contrary"]
 }
 
