@@ -28,7 +28,9 @@ main {
   gap: 16px;
 }
 
-.instrument, aside {
+.side { margin: 0; padding: 0; }
+
+.instrument, .side {
   display: grid;
   grid-template-columns: minmax(0, 1fr);
   gap: 10px;

@@ -1,9 +1,12 @@
 import icons { Icon }
 import widgets/shortcuts { Command }
+import widgets/tabs { Tabs }
 import widgets/tooltips
 import ./controls/keys { Keys }
 import ./controls/rules_panel { RulesPanel }
 import ./controls/tunes_panel { TunesPanel }
+import ./puzzles/panel { PuzzlePanel }
+import ./puzzles/progress
 import ./score/score { Score }
 import ./session
 import ./sound/speaker { Speaker, WebSpeaker }
@@ -37,6 +40,21 @@ fn run(chosen: Action) {
   }
 }
 
+table Mode | title: Str {
+  free     | "Free play"
+  puzzles  | "Corner Contra"
+}
+
+live mode = if session.puzzle is none { Mode.free } else { Mode.puzzles }
+
+fn switch_to(chosen: Mode) {
+  if chosen == @mode { return }
+  match chosen {
+    :free => session.play_freely()
+    :puzzles => session.start_puzzle(progress.first_unsolved() else :cellar)
+  }
+}
+
 view Page() {
   var listener = shortcuts.Listener()
 
@@ -52,6 +70,15 @@ view Page() {
   >
     <header>
       <h1>"The " <em>"Contrary"</em> " Duet"</h1>
+      <Tabs
+        id="modes"
+        aria-label="Ways to play"
+        items={Mode.all}
+        selected={@mode}
+        on.select={switch_to(value)}
+      >
+        view label(tab) { {tab.title} }
+      </Tabs>
       <div class="row end">
         <button class="ghost" on.click={session.toggle_mute()}>
           <Icon name={if session.is_muted { icons.volume_x } else { icons.volume_2 }}/>
@@ -66,8 +93,14 @@ view Page() {
         <Score/>
       </div>
       <aside>
-        <RulesPanel/>
-        <TunesPanel/>
+        <tabs.Panel id="modes" class="side">
+          if session.puzzle is some(current) {
+            <PuzzlePanel current={current}/>
+          } else {
+            <RulesPanel/>
+            <TunesPanel/>
+          }
+        </tabs.Panel>
       </aside>
     </main>
     <tooltips.Tooltips/>

@@ -6,6 +6,9 @@ import ./music/rulebook { Rulebook }
 import ./music/rules { Rule, Turn }
 import ./music/scale { PartnerStep, PlayerStep, Scale, middle_c }
 import ./music/tunes { Tune }
+import ./puzzles/progress
+import ./puzzles/puzzle { Puzzle }
+import ./puzzles/solver
 import ./sound/speaker { Speaker }
 import ./sound/synth { Chord }
 
@@ -14,6 +17,13 @@ var history = History<List<Note>>.new()
 
 // The beat that the player has gone back to. When it's none, the last one is shown.
 var bookmark: Int? = none
+
+// While a puzzle has the stage, the player's own song waits with its history.
+pub var puzzle: Puzzle? = none
+var set_aside = (Song {}, History<List<Note>>.new())
+
+// The shortest way to solve the puzzle from here, once it's been asked for.
+pub var hint: List<PlayerStep>? = none
 
 var last_played = Clock.monotonic()
 
@@ -33,13 +43,25 @@ pub live position = @bookmark else @beats.size - 1
 pub live shown = @beats.get(@position)
 
 pub live can_undo = @history.can_undo()
-pub live can_clear = not @song.melody.is_empty()
+pub live can_clear = @notes_played > 0
+
+// A puzzle's first note is played for the player, and can't be taken back.
+live opening = @puzzle.map(current => current.song().melody) else []
+pub live notes_played = @song.melody.size - @opening.size
+pub live is_solved = @puzzle is some(current) and @beats.any(beat => current.is_solved_by(beat))
+
+pub fn can_play(step: PlayerStep) -> Bool {
+  (some(current), some(last)) = (@puzzle, @beats.last()) else return true
+  current.allows(last, step)
+}
 
 pub fn play(step: PlayerStep) {
+  if not can_play(step) { return }
   now = Clock.monotonic()
   set_melody(@song.melody + [Note { step, delay: duet.ticks_in(now - @last_played) }])
   @last_played = now
   strike()
+  if @is_solved and @puzzle is some(current) { progress.record(current, @notes_played) }
 }
 
 // Moves the player up or down from its last note. At either end of its range, it stays put.
@@ -49,7 +71,7 @@ pub fn climb(steps: Int) {
 }
 
 pub fn clear() {
-  if @can_clear { set_melody([]) }
+  if @can_clear { set_melody(@opening) }
 }
 
 pub fn undo() {
@@ -66,6 +88,7 @@ fn go_to_end() {
   play_back.stop()
   @bookmark = none
   @asked = none
+  @hint = none
 }
 
 // Shows and sounds the beat at this position, if there is one.
@@ -94,6 +117,29 @@ pub action play_back() {
     if at > 0 { await sleep(note.wait()) }
     @bookmark = at
     strike()
+  }
+}
+
+pub fn start_puzzle(chosen: Puzzle) {
+  go_to_end()
+  if @puzzle is none { @set_aside = (@song, @history) }
+  @puzzle = chosen
+  @song = chosen.song()
+  @history.clear()
+  strike()
+}
+
+pub fn play_freely() {
+  if @puzzle is none { return }
+  go_to_end()
+  @puzzle = none
+  (@song, @history) = @set_aside
+}
+
+pub fn give_hint() {
+  go_to_end()
+  if @puzzle is some(current) and @beats.last() is some(last) {
+    @hint = solver.shortest_trap(current, last)
   }
 }
 

@@ -52,3 +52,7 @@
   color: #fff;
   font-weight: 700;
 }
+
+.key[aria-disabled="true"] { opacity: 0.3; cursor: not-allowed; }
+.key[aria-disabled="true"] .ways-out { visibility: hidden; }
+.hinted { outline: 3px solid var(--partner); outline-offset: 2px; }

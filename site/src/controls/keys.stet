@@ -36,7 +36,9 @@ view Key(step: PlayerStep, cap: Str) {
     class="plain key"
     class.sounding={session.shown?.turn.player == step}
     class.trap={@ways_out == 0}
+    class.hinted={session.hint?.first() == step}
     aria-label={@name}
+    aria-disabled={not session.can_play(step)}
     aria-describedby="ways-out-{step}"
     on.pointerdown={if event.button == 0 { session.play(step) }}
     on.click={if event.click_count == 0 { session.play(step) } else { Speaker.wake() }}

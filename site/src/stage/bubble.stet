@@ -4,7 +4,10 @@ import ../session
 
 pub view Bubble() {
   <div class="bubble" class.cornered={session.shown?.is_cornered() else false} role="status">
-    if session.shown is some(beat) {
+    if session.puzzle is some(puzzle) and session.notes_played == 0 and session.asked is none {
+      <p class="headline">"Make me break {speech.quote_rules(puzzle.goal)}? Never."</p>
+      <p class="reason">"Your first note has been played for you. {puzzle.gait.instruction}"</p>
+    } else if session.shown is some(beat) {
       step = session.asked else beat.reply
       said = speech.discuss(beat, session.ranked, step)
       <p class="headline">{said.headline}</p>

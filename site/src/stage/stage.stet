@@ -1,6 +1,7 @@
 // The staircase, with the two doorkeepers on it.
 import ../music/partner
 import ../music/scale { PlayerStep, Step, middle_c }
+import ../puzzles/panel { Victory }
 import ../session
 import ./bubble { Bubble }
 import ./keepers { Cantus, Contra, Keeper }
@@ -25,6 +26,7 @@ pub view Stage() {
       <Wall plan={plan}/>
       <Keepers player_step={@player_step} partner_step={@partner_step}/>
     </svg>
+    if session.is_solved and session.puzzle is some(solved) { <Victory solved={solved}/> }
   </section>
 }
 
@@ -61,7 +63,7 @@ view Landings() {
   live top = layout.tread(session.song.scale, 19)
   live bottom = layout.tread(session.song.scale, 0)
 
-  <Door class="partner-door" x={plan.landing / 2} y={@bottom}/>
+  <Door class="partner-door" x={plan.landing / 2} y={@bottom} is_open={session.is_solved}/>
   <Door class="player-door" x={plan.width() - plan.landing / 2} y={@top}/>
   <rect class="stone" y={@bottom} width={plan.landing + 1} height={layout.height}/>
   <rect
@@ -80,7 +82,7 @@ view Stair(step: Step, has_player: Bool, has_partner: Bool) {
     class="stair"
     class.has-player={has_player}
     class.has-partner={has_partner}
-    class.playable={PlayerStep.of(step) is not none}
+    class.playable={PlayerStep.of(step) is some(note) and session.can_play(note)}
     on.click={if PlayerStep.of(step) is some(note) { session.play(note) }}
     style.transform="translate({plan.left(step)}px, {layout.tread(@scale, step)}px)"
   >

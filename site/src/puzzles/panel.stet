@@ -1,0 +1,91 @@
+// The puzzle in hand, and the list of them all.
+import icons { Icon }
+import ../music/speech
+import ../session
+import ./progress
+import ./puzzle { Puzzle, clue }
+
+pub view PuzzlePanel(current: Puzzle) {
+  <section class="panel">
+    <h2>{current.title}</h2>
+    <p class="goal">
+      "Make Contra break "
+      <strong>{speech.quote_rules(current.goal)}</strong> if current.goal.size > 1 {
+        " with one note."
+      } else {
+        "."
+      }
+    </p>
+    <p class="note">"{current.gait.instruction} {clue(current)}"</p>
+    <header>
+      <p class="count">
+        "{session.notes_played.with_noun("note", "notes")} played · par {current.par}"
+      </p>
+      <button class="small" disabled={session.is_solved} on.click={session.give_hint()}>
+        <Icon name={icons.lightbulb}/>"Hint"
+      </button>
+    </header>
+    <p class="hint" role="status">
+      if session.hint is some(trap) and trap.first() is some(step) {
+        "Play {current.scale.note_name(step)}. The trap is {trap.size.with_noun("note", "notes")} away."
+      }
+    </p>
+  </section>
+  <section class="panel">
+    <header>
+      <h2>"Puzzles"</h2>
+      <p class="note solved-count">
+        "{Puzzle.all.count(each_one => progress.best(each_one) is not none)} of {Puzzle.all.size} solved"
+      </p>
+    </header>
+    <ol>
+      for listed in Puzzle.all {
+        <li><Choice choice={listed} is_current={listed == current}/></li>
+      }
+    </ol>
+  </section>
+}
+
+view Choice(choice: Puzzle, is_current: Bool) {
+  <button class="plain choice" aria-current={is_current} on.click={session.start_puzzle(choice)}>
+    match progress.best(choice) {
+      none => {
+        <Icon name={icons.door_closed}/>
+        <span>{choice.title}</span>
+      }
+      some(notes) => {
+        <Icon class="won" name={if notes <= choice.par { icons.star } else { icons.door_open }}/>
+        <span>{choice.title}</span>
+        <small>
+          if notes <= choice.par { "in par" } else { "in {notes}" }
+        </small>
+      }
+    }
+  </button>
+}
+
+// This is drawn over the stage once the puzzle is solved.
+pub view Victory(solved: Puzzle) {
+  <div class="victory" role="status">
+    <p>
+      <strong>"Solved in {session.notes_played} notes. "</strong>
+      if session.notes_played <= solved.par {
+        "Nobody could do better."
+      } else {
+        "It can be done in {solved.par}."
+      }
+    </p>
+    <div class="row">
+      <button class="small" on.click={session.clear()}>"Try again"</button>
+      if (solved.next() else progress.first_unsolved()) is some(next) {
+        <button class="small primary" autofocus on.click={session.start_puzzle(next)}>
+          "Next puzzle"
+        </button>
+      } else {
+        <button class="small primary" autofocus on.click={session.play_freely()}>
+          "All done! Play freely"
+        </button>
+      }
+    </div>
+  </div>
+}

@@ -1,0 +1,102 @@
+import test_tabs { BrowserTab, css, open_tab, role, wait }
+import ../helpers { SilentSpeaker, headline, heard, play_keys, written }
+import ../sound/speaker { Speaker }
+
+with test_tabs, Speaker = SilentSpeaker {}
+
+fn open_puzzles() -> BrowserTab {
+  tab = open_tab("/")
+  tab.click("Corner Contra")
+  tab
+}
+
+fn victory(tab: BrowserTab) -> Text { tab.texts(css(".victory p")).join("") }
+
+test "solving a puzzle opens the door, and ends the duet" {
+  tab = open_puzzles()
+  expect headline(tab) == "Make me break “Be contrary”? Never."
+  play_keys(tab, "fg")
+  expect tab.texts(css("p.count")) == ["2 notes played · par 3"]
+    and tab.count(css(".door.open")) == 0
+  play_keys(tab, "hj")
+  expect victory(tab) == "Solved in 3 notes. Nobody could do better."
+  expect written(tab).size == 4 and tab.count(css(".door.open")) == 1
+  tab.press("enter")
+  expect headline(tab) == "Make me break “Stay below”? Never."
+}
+
+test "a move that's too wide is refused, and the opening note can't be taken back" {
+  tab = open_puzzles()
+  play_keys(tab, "g")
+  tab.press("backspace")
+  tab.press("n")
+  expect written(tab) == ["E4 over C3"]
+  expect tab.texts(css(".key[aria-disabled=false] .name")) == ["D4", "E4", "F4"]
+}
+
+test "breaking some other rule doesn't solve it" {
+  tab = open_puzzles()
+  tab.click("Wrong-footed")
+  play_keys(tab, "gjk")
+  expect headline(tab) == "Cornered! I break “Be contrary”." and victory(tab) == ""
+}
+
+test "the best result is kept, even after a worse one and a reload" {
+  tab = open_puzzles()
+  play_keys(tab, "sdfgh")
+  expect victory(tab) == "Solved in 5 notes. It can be done in 3."
+  expect tab.texts(css(".choice small")) == ["in 5"]
+  tab.click("Try again")
+  play_keys(tab, "fgh")
+  tab.click("Try again")
+  play_keys(tab, "sdfgh")
+  tab.reload()
+  tab.click("Corner Contra")
+  expect tab.texts(css(".choice small")) == ["in par"]
+  expect tab.texts(css(".solved-count")) == ["1 of 8 solved"]
+  expect tab.texts(css(".choice[aria-current=true]")) == ["Trespass"]
+}
+
+test "a hint names the next note, and goes when anything is played" {
+  tab = open_puzzles()
+  tab.click("Hint")
+  expect tab.texts(css(".hint")) == ["Play F4. The trap is 3 notes away."]
+  expect tab.texts(css(".hinted .name")) == ["F4"]
+  play_keys(tab, "s")
+  expect tab.count(css(".hinted")) == 0
+}
+
+test "all eight can be solved in par, one after another" {
+  tab = open_puzzles()
+  for solution in "fgh jhgfds gjk hfs fsk sdds ;dl jhgda".words() {
+    if tab.is_visible("Next puzzle") { tab.click("Next puzzle") }
+    play_keys(tab, solution)
+    expect victory(tab) == "Solved in {solution.size} notes. Nobody could do better."
+  }
+
+  tab.click("All done! Play freely")
+  expect tab.is_visible("Contra’s rules")
+}
+
+test "free play waits as it was left, and its playback stops" {
+  tab = open_tab("/")
+  tab.click("Minor")
+  play_keys(tab, "df")
+  tab.click("Play back")
+  tab.click("Corner Contra")
+  wait(1m)
+  expect heard().size == 4
+  tab.click("Trespass")
+  play_keys(tab, "j")
+  tab.click("Free play")
+  expect written(tab) == ["E♭4 over C3", "F4 over B♭2"]
+  tab.click("Undo")
+  expect written(tab) == ["E♭4 over C3"]
+}
+
+test "an arrow key on the tabs only changes the tab" {
+  tab = open_tab("/")
+  tab.press_in(role(:tab, "Free play"), "right")
+  tab.press("left")
+  expect tab.is_visible("Contra’s rules") and heard().size == 1
+}
