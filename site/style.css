@@ -62,7 +62,7 @@ html, body {
   gap: 4px 8px;
 }
 
-.panel h2 { margin: 0; font-size: 1.15rem; }
+.panel h2 { margin: 0; font: 700 1.2rem / 1.3 var(--font-heading); }
 .panel p { margin: 0; }
 
 .note {

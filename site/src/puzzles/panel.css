@@ -9,6 +9,7 @@ li { margin: 0; }
   display: flex;
   align-items: center;
   gap: 10px;
+  justify-content: start;
   width: 100%;
   padding: 9px 10px;
   border-radius: 8px;
