@@ -1,6 +1,7 @@
 import icons { Icon }
 import widgets/shortcuts { Command }
 import widgets/tabs { Tabs }
+import widgets/toasts
 import widgets/tooltips
 import ./controls/keys { Keys }
 import ./controls/rules_panel { RulesPanel }
@@ -103,6 +104,7 @@ view Page() {
         </tabs.Panel>
       </aside>
     </main>
+    <toasts.ToastList/>
     <tooltips.Tooltips/>
   </div>
 }

@@ -136,6 +136,13 @@ pub fn play_freely() {
   (@song, @history) = @set_aside
 }
 
+// Puts someone else's song in free play. Undo brings back the melody that was there.
+pub fn open(shared: Song) {
+  play_freely()
+  set_melody(shared.melody)
+  @song = shared
+}
+
 pub fn give_hint() {
   go_to_end()
   if @puzzle is some(current) and @beats.last() is some(last) {

@@ -3,6 +3,7 @@ import icons { Icon }
 import ../music/duet { Beat }
 import ../music/speech
 import ../session
+import ../sharing/share { ShareButton }
 import ./staff { BeatOnStaff, BlankStaff, Clefs }
 
 pub view Score() {
@@ -40,6 +41,7 @@ pub view Score() {
         >
           <Icon name={icons.eraser}/>"Clear"
         </button>
+        <ShareButton/>
       </div>
       <p class="note tally">{tally(session.beats)}</p>
     </header>

@@ -1,0 +1,42 @@
+test "a link is written as its comment says" {
+  melody: List<Note> = [Note { step: 12 }, Note { step: 13 }, Note { step: 14, delay: 20 }]
+  var song = Song { scale: :minor, melody }
+  song.rulebook.switch(:contrary, false)
+  expect encode(song) == "minor.ABCDEFg.2j3j4t"
+}
+
+test "any song comes back from its link" (
+  scale: Scale,
+  melody: List<Note>,
+  changes: List<(Rule, Rule, Bool)>,
+) {
+  var song = Song { scale, melody }
+  for (rule, place, is_on) in changes {
+    song.rulebook.move(rule, Int(place))
+    song.rulebook.switch(rule, is_on)
+  }
+
+  expect decode(encode(song)) == song
+}
+
+test "a damaged link is refused" {
+  link = each(
+    "",
+    "major.ABCDEFG",
+    "lydian.ABCDEFG.2j",
+    "major.ABCDEF.2j",
+    "major.ABCDEFa.2j",
+    "major.ABCDEFH.2j",
+    "major.ABCDEFG.2j3",
+    "major.ABCDEFG.j2",
+    "major.ABCDEFG.2J",
+    "major.ABCDEFG.♭j",
+    "major.ABCDEFG.2j.",
+  )
+  expect decode(link) is none
+}
+
+test "whatever is accepted is just what would have been written" (rules: Text, notes: Text) {
+  link = each("major.{rules}.2j", "major.GfEdCbA.{notes}")
+  if decode(link) is some(song) { expect encode(song) == link }
+}
