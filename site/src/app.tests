@@ -93,3 +93,21 @@ test "each key says how many legal replies it would leave" {
     "1 way out",
   ]
 }
+
+test "the help lists the shortcuts, and no notes are played while it's open" {
+  tab = open_tab("/")
+  tab.press("?")
+  expect tab.has_text(role(:dialog, "How to play"), "Play the duet back, or stop")
+  play_keys(tab, "d")
+  tab.click("Got it")
+  play_keys(tab, "g")
+  expect heard() == ["392/131"]
+}
+
+test "the keys still play after the focused button has been disabled" {
+  tab = open_tab("/")
+  tab.click(role(:button, "E4"))
+  tab.click("Clear")
+  play_keys(tab, "g")
+  expect standing(tab) == "G4 C3"
+}

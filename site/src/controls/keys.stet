@@ -10,12 +10,13 @@ const home_row: List<Text> = [
 
 const home_row_caps: List<Text> = ["A", "S", "D", "F", "G", "H", "J", "K", "L", ";"]
 
-// Plays the note that a key stands for, if it stands for one.
-pub fn play_key(event: KeyEvent) {
-  if event.ctrl or event.meta or event.alt or event.in_text_field { return }
-  position = home_row.find(event.code) else return
+// Plays the note that a key stands for, and returns false if it doesn't stand for one.
+pub fn play_key(event: KeyEvent) -> Bool {
+  if event.ctrl or event.meta or event.alt or event.in_text_field { return false }
+  position = home_row.find(event.code) else return false
   event.prevent_default()
   if not event.repeat { session.play(player_steps[position]) }
+  true
 }
 
 pub view Keys() {

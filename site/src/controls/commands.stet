@@ -1,0 +1,44 @@
+// What the computer's keyboard does, apart from playing notes.
+import widgets/shortcuts { Command }
+import ../session
+import ./keys
+
+pub type Action = step_up | step_down | earlier | later | play_back | undo | clear | mute | help
+
+pub const all: List<Command<Action>> = [
+  Command { id: :step_up, label: "Step up", keys: "up" },
+  Command { id: :step_down, label: "Step down", keys: "down" },
+  Command { id: :earlier, label: "Look back a beat", keys: "left" },
+  Command { id: :later, label: "Look forward a beat", keys: "right" },
+  Command { id: :play_back, label: "Play the duet back, or stop", keys: "p" },
+  Command { id: :undo, label: "Undo", keys: "backspace" },
+  Command { id: :clear, label: "Clear", keys: "n" },
+  Command { id: :mute, label: "Turn the sound off or on", keys: "m" },
+  Command { id: :help, label: "Show this help", keys: "?" },
+]
+
+var listener = shortcuts.Listener()
+pub var shows_help = false
+
+pub fn set_help(is_shown: Bool) { @shows_help = is_shown }
+
+// Notes come first. On some layouts the home row has a letter such as M or N, which would otherwise
+// run a command in the middle of a melody.
+pub fn press(event: KeyEvent) {
+  if keys.play_key(event) { return }
+  if @listener.press(event, all) is some(chosen) { run(chosen) }
+}
+
+fn run(chosen: Action) {
+  match chosen {
+    :step_up => session.climb(1)
+    :step_down => session.climb(-1)
+    :earlier => session.review(session.position - 1)
+    :later => session.review(session.position + 1)
+    :play_back => session.toggle_playback()
+    :undo => session.undo()
+    :clear => session.clear()
+    :mute => session.toggle_mute()
+    :help => @shows_help = true
+  }
+}
