@@ -35,3 +35,17 @@ main {
   grid-template-columns: minmax(0, 1fr);
   gap: 10px;
 }
+
+@media (width < 1120px) {
+  main { grid-template-columns: minmax(0, 1fr); gap: 10px; }
+  .side { grid-template-columns: repeat(auto-fit, minmax(min(100%, 19rem), 1fr)); align-items: start; }
+}
+
+@media (width < 760px) {
+  .page { padding-inline: 8px; }
+  header { gap: 0 8px; }
+  h1 { font-size: 1.35rem; }
+  .tools { --gap: 0; }
+  .tools button { padding-inline: 8px; }
+  .modes { order: 1; width: 100%; }
+}

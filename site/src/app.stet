@@ -37,6 +37,7 @@ view Page() {
       <h1>"The " <em>"Contrary"</em> " Duet"</h1>
       <Tabs
         id="modes"
+        class="modes"
         aria-label="Ways to play"
         items={Mode.all}
         selected={@mode}
@@ -44,7 +45,7 @@ view Page() {
       >
         view label(tab) { {tab.title} }
       </Tabs>
-      <div class="row end">
+      <div class="row end tools">
         <button class="ghost" on.click={session.toggle_mute()}>
           <Icon name={if session.is_muted { icons.volume_x } else { icons.volume_2 }}/>
           if session.is_muted { "Unmute" } else { "Mute" }

@@ -1,4 +1,4 @@
-import test_tabs { css, open_tab, role }
+import test_tabs { css, open_blank_tab, open_tab, role }
 import ./helpers { SilentSpeaker, headline, heard, play_keys, standing }
 
 with test_tabs, Speaker = SilentSpeaker {}
@@ -110,4 +110,16 @@ test "the keys still play after the focused button has been disabled" {
   tab.click("Clear")
   play_keys(tab, "g")
   expect standing(tab) == "G4 C3"
+}
+
+test "the page fits a phone, where a tap plays just one note" {
+  tab = open_blank_tab()
+  tab.add_touch_screen()
+  tab.resize(360, 740)
+  tab.visit("/")
+  keys_top = tab.bounding_box(css(".keys")).y
+  for name in ["E4", "F4", "G4", "A4"] { tab.tap(role(:button, name)) }
+  expect heard() == ["330/131", "349/110", "392/98", "440/131!"]
+  expect tab.bounding_box(css(".keys")).y == keys_top
+  expect not tab.overflows_horizontally(css("html"))
 }

@@ -56,3 +56,11 @@
 .key[aria-disabled="true"] { opacity: 0.3; cursor: not-allowed; }
 .key[aria-disabled="true"] .ways-out { visibility: hidden; }
 .hinted { outline: 3px solid var(--partner); outline-offset: 2px; }
+
+@media (width < 760px) {
+  .keys { gap: 3px; }
+  .key { grid-template-columns: auto; padding-block: 14px; }
+  .name { font-size: 0.95rem; }
+  .cap, .unit { display: none; }
+  .ways-out { padding-inline: 2px; font-size: 0.68rem; }
+}

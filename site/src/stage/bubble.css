@@ -1,12 +1,14 @@
 /* It hangs in the empty sky over the low steps, and is sized with the drawing so as to stay clear of them. */
 .bubble {
+  --bubble: var(--paper);
+
   position: absolute;
   top: 1.6cqw;
   left: 1.6cqw;
   width: 44cqw;
   padding: 0.75em 1em;
   border-radius: 0.9em;
-  background: var(--paper);
+  background: var(--bubble);
   box-shadow: 0 0.5em 1.5em #0005;
   color: var(--paper-ink);
   font-size: 1.5cqw;
@@ -27,5 +29,30 @@ p { margin: 0; }
   font-size: 0.86em;
 }
 
-.cornered { background: #ffe9e3; }
+.cornered { --bubble: #ffe9e3; }
 .cornered .headline { color: #ab251c; }
+
+.tail {
+  position: absolute;
+  top: calc(100% - 1px);
+  left: clamp(1em, var(--speaker) - 1.6cqw - 0.7em, 100% - 2.4em);
+  border: 0.7em solid transparent;
+  border-top-color: var(--bubble);
+  transition: left 0.16s ease-out;
+}
+
+/* On a small stage it sits above the drawing. Its height is fixed, so that the keys stay put under a finger. */
+@container (width < 760px) {
+  .bubble {
+    position: relative;
+    inset: 0;
+    width: auto;
+    height: 9.6em;
+    margin: 1.6cqw 1.6cqw -3cqw;
+    padding: 0.6em 0.8em;
+    font-size: 13px;
+    align-content: center;
+  }
+
+  .headline { font-size: 1.25em; }
+}

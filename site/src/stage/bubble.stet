@@ -2,8 +2,10 @@
 import ../music/speech
 import ../session
 
-pub view Bubble() {
+// Its tail points toward the partner, which is `speaker_percent` of the way across the stage.
+pub view Bubble(speaker_percent: Int) {
   <div class="bubble" class.cornered={session.shown?.is_cornered() else false} role="status">
+    <span class="tail" style.--speaker="{speaker_percent}cqw"></span>
     if session.puzzle is some(puzzle) and session.notes_played == 0 and session.asked is none {
       <p class="headline">"Make me break {speech.quote_rules(puzzle.goal)}? Never."</p>
       <p class="reason">"Your first note has been played for you. {puzzle.gait.instruction}"</p>

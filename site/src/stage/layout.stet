@@ -12,7 +12,13 @@ const semitone_height = 5
 // There's a landing at each end of the stairs, for a door.
 pub data Layout { step_width: Int, landing: Int }
 
-pub const roomy = Layout { step_width: 42, landing: 80 }
+// A small window gets narrower steps, so that the lettering needn't shrink with the drawing.
+pub fn Layout.for_window(width: Int) -> Layout {
+  step_width = (width / 17).clamp(22, 42)
+  Layout { step_width, landing: 2 * step_width - 4 }
+}
+
+pub fn Layout.is_cramped(self) -> Bool { @step_width < 30 }
 
 pub fn Layout.width(self) -> Int { 2 * @landing + 20 * @step_width }
 

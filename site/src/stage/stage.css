@@ -36,3 +36,6 @@ svg {
 .stair.has-player, .player-door { --voice: var(--player); }
 .stair:is(.has-player, .has-partner) :is(.tread, text) { fill: var(--voice); }
 .stair:is(.has-player, .has-partner) .stone { fill: color-mix(in srgb, var(--voice) 18%, #1b1a3c); }
+
+.cramped { --door-size: 0.62; --figure-size: 0.9; }
+.cramped .stair text { font-size: 11px; letter-spacing: -0.06em; }

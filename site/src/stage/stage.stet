@@ -5,25 +5,32 @@ import ../puzzles/panel { Victory }
 import ../session
 import ./bubble { Bubble }
 import ./keepers { Cantus, Contra, Keeper }
-import ./layout
+import ./layout { Layout }
 import ./scenery { Door, Sky }
 import ./wall { Wall }
 
-const plan = layout.roomy
+var plan = Layout.for_window(Window.size().0)
+
+task fit_window {
+  loop {
+    await Window.wait_for(["resize"])
+    @plan = Layout.for_window(Window.size().0)
+  }
+}
 
 pub view Stage() {
   live player_step: Step = session.shown?.turn.player else middle_c
   live partner_step: Step = session.shown?.reply else partner.home
 
-  <section class="stage" aria-label="The staircase">
-    <Bubble/>
-    <svg viewBox="0 0 {plan.width()} {layout.height}">
-      <Sky width={plan.width()}/>
+  <section class="stage" class.cramped={@plan.is_cramped()} aria-label="The staircase">
+    <Bubble speaker_percent={100 * @plan.middle(@partner_step) / @plan.width()}/>
+    <svg viewBox="0 0 {@plan.width()} {layout.height}">
+      <Sky width={@plan.width()}/>
       <Landings/>
       for step in 0..20 {
         <Stair step={step} has_player={step == @player_step} has_partner={step == @partner_step}/>
       }
-      <Wall plan={plan}/>
+      <Wall plan={@plan}/>
       <Keepers player_step={@player_step} partner_step={@partner_step}/>
     </svg>
     if session.is_solved and session.puzzle is some(solved) { <Victory solved={solved}/> }
@@ -41,7 +48,7 @@ view Keepers(player_step: Step, partner_step: Step) {
 
   <Keeper
     id="partner"
-    x={plan.middle(partner_step) - @elbow_room}
+    x={@plan.middle(partner_step) - @elbow_room}
     y={layout.tread(@scale, partner_step)}
     faces_left={@partner_climb <= 0}
     cue={session.cue}
@@ -50,7 +57,7 @@ view Keepers(player_step: Step, partner_step: Step) {
   </Keeper>
   <Keeper
     id="player"
-    x={plan.middle(player_step) + @elbow_room}
+    x={@plan.middle(player_step) + @elbow_room}
     y={layout.tread(@scale, player_step)}
     faces_left={@player_climb < 0}
     cue={session.cue}
@@ -63,14 +70,14 @@ view Landings() {
   live top = layout.tread(session.song.scale, 19)
   live bottom = layout.tread(session.song.scale, 0)
 
-  <Door class="partner-door" x={plan.landing / 2} y={@bottom} is_open={session.is_solved}/>
-  <Door class="player-door" x={plan.width() - plan.landing / 2} y={@top}/>
-  <rect class="stone" y={@bottom} width={plan.landing + 1} height={layout.height}/>
+  <Door class="partner-door" x={@plan.landing / 2} y={@bottom} is_open={session.is_solved}/>
+  <Door class="player-door" x={@plan.width() - @plan.landing / 2} y={@top}/>
+  <rect class="stone" y={@bottom} width={@plan.landing + 1} height={layout.height}/>
   <rect
     class="stone"
-    x={plan.width() - plan.landing}
+    x={@plan.width() - @plan.landing}
     y={@top}
-    width={plan.landing}
+    width={@plan.landing}
     height={layout.height}
   />
 }
@@ -84,10 +91,10 @@ view Stair(step: Step, has_player: Bool, has_partner: Bool) {
     class.has-partner={has_partner}
     class.playable={PlayerStep.of(step) is some(note) and session.can_play(note)}
     on.click={if PlayerStep.of(step) is some(note) { session.play(note) }}
-    style.transform="translate({plan.left(step)}px, {layout.tread(@scale, step)}px)"
+    style.transform="translate({@plan.left(step)}px, {layout.tread(@scale, step)}px)"
   >
-    <rect class="stone" width={plan.step_width + 1} height={layout.height}/>
-    <rect class="tread" width={plan.step_width} height="4" rx="1"/>
-    <text x={plan.step_width / 2} y="20">{@scale.note_name(step)}</text>
+    <rect class="stone" width={@plan.step_width + 1} height={layout.height}/>
+    <rect class="tread" width={@plan.step_width} height="4" rx="1"/>
+    <text x={@plan.step_width / 2} y="20">{@scale.note_name(step)}</text>
   </g>
 }

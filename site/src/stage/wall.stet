@@ -8,6 +8,7 @@ import ./layout { Layout }
 
 const top = 312
 const row_height = 16
+const labels_width = 136
 
 fn row_middle(rank: Int) -> Int { top + rank * row_height + row_height / 2 }
 
@@ -32,7 +33,7 @@ pub view Wall(plan: Layout) {
     }
     if session.shown is some(beat) {
       <LegalCount
-        x={plan.width() - 130}
+        x={(@labels_left + labels_width + plan.width()) / 2}
         count={partner.legal_replies(beat.turn, session.ranked).size}
       />
       for step in partner_steps { <Column plan={plan} beat={beat} step={step}/> }
