@@ -7,7 +7,7 @@ import ./controls/help { Help }
 import ./controls/keys { Keys }
 import ./controls/rules_panel { RulesPanel }
 import ./controls/tunes_panel { TunesPanel }
-import ./puzzles/panel { PuzzlePanel }
+import ./puzzles/panel { PuzzlePanel, Victory }
 import ./puzzles/progress
 import ./score/score { Score }
 import ./session
@@ -59,6 +59,7 @@ view Page() {
       <div class="instrument">
         <Stage/>
         <Keys/>
+        if session.is_solved and session.puzzle is some(solved) { <Victory solved={solved}/> }
         <Score/>
       </div>
       <aside>

@@ -5,6 +5,7 @@ import ./commands
 pub view Help(on.close) {
   <Dialog class="help" aria-label="How to play" on.close={on.close()}>
     <h2>"How to play"</h2>
+    <p>"Two doorkeepers, one staircase, and no agreement about which way to go."</p>
     <p>
       "You’re the doorkeeper in gold. Play your notes on the keyboard’s home row, or press the keys on the screen. Contra, in green, answers each one by the rules of counterpoint, the old craft of fitting two independent melodies together."
     </p>

@@ -2,12 +2,18 @@ import icons { Icon }
 import ../music/tunes { Tune }
 import ../session
 
+// On a small screen, this panel is a long way below the stairs.
+fn perform(tune: Tune) {
+  session.perform(tune)
+  Window.scroll_into_view("stage")
+}
+
 pub view TunesPanel() {
   <section class="panel">
     <h2>"Or just listen"</h2>
     <div class="tunes">
       for tune in Tune.all {
-        <button class="small" on.click={session.perform(tune)}>
+        <button class="small" on.click={perform(tune)}>
           <Icon name={icons.music}/>{tune.title}
         </button>
       }

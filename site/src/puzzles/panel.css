@@ -21,12 +21,12 @@ li { margin: 0; }
 .won { color: var(--player); }
 
 .victory {
-  position: absolute;
-  right: 1.2cqw;
-  bottom: 1.2cqw;
-  display: grid;
+  display: flex;
+  flex-wrap: wrap;
+  align-items: center;
+  justify-content: space-between;
   gap: 8px;
-  padding: 12px 14px;
+  padding: 10px 14px;
   border: 1px solid var(--player);
   border-radius: 12px;
   background: var(--panel);
@@ -35,6 +35,6 @@ li { margin: 0; }
 }
 
 .victory p { margin: 0; }
-.victory strong { display: block; color: var(--player); font: 700 1.15rem var(--font-heading); }
+.victory strong { margin-inline-end: 0.3em; color: var(--player); font: 700 1.25rem var(--font-heading); }
 
 @keyframes rise { from { opacity: 0; translate: 0 12px; } }

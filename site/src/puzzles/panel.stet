@@ -47,7 +47,14 @@ pub view PuzzlePanel(current: Puzzle) {
 }
 
 view Choice(choice: Puzzle, is_current: Bool) {
-  <button class="plain choice" aria-current={is_current} on.click={session.start_puzzle(choice)}>
+  <button
+    class="plain choice"
+    aria-current={is_current}
+    on.click={
+      session.start_puzzle(choice)
+      Window.scroll_into_view("stage")
+    }
+  >
     match progress.best(choice) {
       none => {
         <Icon name={icons.door_closed}/>
@@ -64,7 +71,6 @@ view Choice(choice: Puzzle, is_current: Bool) {
   </button>
 }
 
-// This is drawn over the stage once the puzzle is solved.
 pub view Victory(solved: Puzzle) {
   <div class="victory" role="status">
     <p>

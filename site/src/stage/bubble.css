@@ -48,7 +48,7 @@ p { margin: 0; }
     inset: 0;
     width: auto;
     height: 9.6em;
-    margin: 1.6cqw 1.6cqw -3cqw;
+    margin: 1.6cqw 1.6cqw -9cqw;
     padding: 0.6em 0.8em;
     font-size: 13px;
     align-content: center;

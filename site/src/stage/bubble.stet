@@ -18,7 +18,7 @@ pub view Bubble(speaker_percent: Int) {
     } else {
       <p class="headline">"I’m Contra, and I disagree."</p>
       <p class="reason">
-        "Play a melody on the keys below. Whichever way you go, I’ll go the other, and I’ll never break a rule. Unless you corner me."
+        "Play a melody on the keys below. Whichever way you go, I’ll go the other if I can, and I’ll never break a rule. Not unless you corner me."
       </p>
     }
   </div>

@@ -1,10 +1,10 @@
 // Where things go in the drawing of the staircase, in the units of its viewBox.
 import ../music/scale { Scale, Step }
 
-pub const height = 430
+pub const height = 470
 
 // The top of the lowest step.
-const ground = 282
+pub const ground = 322
 
 // A riser is as tall as its interval, so the half steps can be seen.
 const semitone_height = 5

@@ -9,7 +9,7 @@ fn scatter_stars(count: Size) -> List<Star> {
   var chance = random.new(7)
   List.filled_by(count, _ => Star {
     across: chance.float(),
-    y: 190.0 * chance.float(),
+    y: 230.0 * chance.float(),
     radius: 0.5 + chance.float(),
   })
 }
@@ -21,7 +21,7 @@ pub view Sky(width: Int) {
     }
     <path
       class="moon"
-      transform="translate({width * 63 / 100} 22)"
+      transform="translate({width * 63 / 100} 60)"
       d="M0 0A20 20 0 1 0 22 29A18 18 0 0 1 0 0Z"
     />
   </g>

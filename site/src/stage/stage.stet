@@ -1,7 +1,6 @@
 // The staircase, with the two doorkeepers on it.
 import ../music/partner
 import ../music/scale { PlayerStep, Step, middle_c }
-import ../puzzles/panel { Victory }
 import ../session
 import ./bubble { Bubble }
 import ./keepers { Cantus, Contra, Keeper }
@@ -22,7 +21,7 @@ pub view Stage() {
   live player_step: Step = session.shown?.turn.player else middle_c
   live partner_step: Step = session.shown?.reply else partner.home
 
-  <section class="stage" class.cramped={@plan.is_cramped()} aria-label="The staircase">
+  <section id="stage" class="stage" class.cramped={@plan.is_cramped()} aria-label="The staircase">
     <Bubble speaker_percent={100 * @plan.middle(@partner_step) / @plan.width()}/>
     <svg viewBox="0 0 {@plan.width()} {layout.height}">
       <Sky width={@plan.width()}/>
@@ -33,7 +32,6 @@ pub view Stage() {
       <Wall plan={@plan}/>
       <Keepers player_step={@player_step} partner_step={@partner_step}/>
     </svg>
-    if session.is_solved and session.puzzle is some(solved) { <Victory solved={solved}/> }
   </section>
 }
 

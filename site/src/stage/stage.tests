@@ -11,8 +11,8 @@ test "each doorkeeper stands on its own note" {
   play_keys(tab, "df")
 
   // A2 is one step and two semitones up the stairs, and F4 is 13 steps and 22 semitones up.
-  expect place_of(tab, "#partner").contains("translate(143px, 272px)")
-  expect place_of(tab, "#player").contains("translate(647px, 172px)")
+  expect place_of(tab, "#partner").contains("translate(143px, 312px)")
+  expect place_of(tab, "#player").contains("translate(647px, 212px)")
 }
 
 test "the partner looks flustered only while it's cornered" {
@@ -28,4 +28,10 @@ test "a click on a step plays it, if it's in the player's range" {
   tab.click(css(".stair text", text: "G4"))
   tab.click(css(".stair text", text: "B3"))
   expect written(tab) == ["G4 over C3"]
+}
+
+test "a long speech doesn't cover the partner" {
+  tab = open_tab("/#dorian.ABCDEFG.7j6j5j4j2j0j")
+  expect tab.count(css(".label.broken")) == 2
+  expect not tab.bounding_box(css(".bubble")).overlaps(tab.bounding_box(css(".contra .face")))
 }

@@ -6,7 +6,7 @@ import ../music/scale { PartnerStep, partner_steps }
 import ../session
 import ./layout { Layout }
 
-const top = 312
+const top = layout.ground + 30
 const row_height = 16
 const labels_width = 136
 
