@@ -123,3 +123,9 @@ test "the page fits a phone, where a tap plays just one note" {
   expect tab.bounding_box(css(".keys")).y == keys_top
   expect not tab.overflows_horizontally(css("html"))
 }
+
+test "random use never breaks the page" {
+  set_time_limit(180s)
+  tab = open_tab("/#harmonic.GFEDCBA.2j3j4j5j")
+  tab.run_random_steps(80)
+}

@@ -33,7 +33,7 @@ pub fn heard() -> List<Text> {
 // The score's beats, each as in "E4 over C3".
 pub fn written(tab: BrowserTab) -> List<Text> {
   List.filled_by(tab.count(css(".beat")), at => {
-    (_, notes) = tab.name_of(css(".beat:nth-child({at + 1})")).cut_text(": ")
+    (_, notes) = tab.name_of(css(".beat:nth-of-type({at + 1})")).cut_text(": ")
     Text(notes else "")
   })
 }

@@ -1,19 +1,8 @@
 .panel { gap: 2px; padding-block: 10px 4px; }
 
-.sheet { display: flex; }
-.sheet > :global(svg) { flex: none; }
-
-.beats {
-  display: flex;
-  flex: 1;
-  align-items: start;
-  overflow: auto hidden;
-  scrollbar-width: thin;
-}
-
-.beat { flex: none; padding: 0; border-radius: 8px; }
-.beat:hover { background: #ffffff0d; }
-.beat[aria-current="true"] { background: #ffffff1a; }
-.blank { flex: 1 0 36px; }
-
 .playback { min-width: 7.5em; }
+
+@media (width < 400px) {
+  .row button :global(svg) { display: none; }
+  .playback { min-width: 6em; }
+}

@@ -28,12 +28,12 @@ test "notes sit on the right lines, with their flats and ledger lines" {
   expect written(tab) == ["E♭4 over C3", "C4 over E♭3"]
 
   // Lines are counted from the bottom. E4 is on the sixth, and C3 is between the second and third.
-  expect tab.attribute(css(".beat:nth-child(1) .rule:nth-child(6)"), "y1") == "56"
-  expect tab.attribute(css(".beat:nth-child(1) .player ellipse"), "cy") == "56"
-  expect tab.attribute(css(".beat:nth-child(1) .partner ellipse"), "cy") == "101"
-  expect tab.attribute(css(".beat:nth-child(2) .partner .path"), "y1") == "101"
-  expect tab.count(css(".beat:nth-child(1) .player .flat")) == 1 and tab.count(css(".flat")) == 2
-  expect tab.count(css(".beat:nth-child(2) .player .ledger")) == 1
+  expect tab.attribute(css(".beat:nth-of-type(1) .rule:nth-child(6)"), "y1") == "56"
+  expect tab.attribute(css(".beat:nth-of-type(1) .player ellipse"), "cy") == "56"
+  expect tab.attribute(css(".beat:nth-of-type(1) .partner ellipse"), "cy") == "101"
+  expect tab.attribute(css(".beat:nth-of-type(2) .partner .path"), "y1") == "101"
+  expect tab.count(css(".beat:nth-of-type(1) .player .flat")) == 1 and tab.count(css(".flat")) == 2
+  expect tab.count(css(".beat:nth-of-type(2) .player .ledger")) == 1
     and tab.count(css(".ledger")) == 1
 }
 
@@ -77,4 +77,15 @@ fn is_shown_beat_in_sight(tab: BrowserTab) -> Bool {
   sheet = tab.bounding_box(css("#beats"))
   beat = tab.bounding_box(css(".beat[aria-current=true]"))
   sheet.x <= beat.x and beat.x + beat.width <= sheet.x + sheet.width
+}
+
+test "a duet of a thousand notes draws only what's near, wherever it's scrolled" {
+  set_time_limit(120s)
+  tab = open_tab("/#major.ABCDEFG.{"0a2a4a7a5a".repeat(200)}")
+  play_keys(tab, "l")
+  expect tab.name_of(css(".beat[aria-current=true]")).starts_with("Beat 1001: D5")
+  expect is_shown_beat_in_sight(tab) and tab.count(css(".beat")) <= 80
+  tab.scroll_by(css("#beats"), -40_000.0, 0.0)
+  tab.click("Beat 1: C4 over C3")
+  expect standing(tab) == "C4 C3"
 }

@@ -1,0 +1,66 @@
+// The staff, which scrolls sideways to follow the music.
+import ../music/duet { Beat }
+import ../music/speech
+import ../session
+import ./staff { BeatOnStaff, BlankStaff, Clefs, beat_width }
+
+// The sheet scrolls to leave this many beats before the shown one, which fits even on a phone.
+const beats_of_lead = 5
+
+// Only the beats this near to the left edge are drawn, so that a long duet doesn't slow the keys.
+// It's more than the widest sheet shows.
+const drawn_reach = 40
+
+pub view Sheet() {
+  // A beat that's just been clicked is already in sight, and shouldn't slide away from the pointer.
+  var clicked: Int? = none
+
+  var leftmost = 0
+  live first = (@leftmost - drawn_reach).clamp(0, session.beats.size)
+  live end = min(@leftmost + drawn_reach, session.beats.size)
+
+  task follow_the_music {
+    restart on session.position
+
+    if @clicked.take() == session.position { return }
+    target = max(0, session.position - beats_of_lead)
+    @leftmost = target
+    await next_draw()
+    Window.scroll("beats", target * beat_width, 0)
+  }
+
+  <div class="sheet">
+    <Clefs/>
+    <div
+      id="beats"
+      class="beats"
+      on.scroll={@leftmost = event.left.to_int_clamped(0, 1_000_000_000) / beat_width}
+    >
+      <div class="undrawn" style.width="{@first * beat_width}px"></div>
+      for position in @first..@end {
+        beat = session.beats.get(position) else continue
+        <button
+          class="plain beat"
+          tabindex="-1"
+          aria-label={describe(position, beat)}
+          aria-current={position == session.position}
+          on.click={
+            @clicked = position
+            session.review(position)
+          }
+        >
+          <BeatOnStaff beat={beat}/>
+        </button>
+      }
+      <div class="undrawn" style.width="{(session.beats.size - @end) * beat_width}px"></div>
+      <div class="blank"><BlankStaff/></div>
+    </div>
+  </div>
+}
+
+fn describe(position: Int, beat: Beat) -> Text {
+  scale = beat.turn.scale
+  notes =
+    "Beat {position + 1}: {scale.note_name(beat.turn.player)} over {scale.note_name(beat.reply)}"
+  if beat.is_cornered() { "{notes}, breaking {speech.quote_rules(beat.broken)}" } else { notes }
+}
