@@ -22,6 +22,8 @@
 
 /* These tint the look's own controls to match the night. */
 :root, .dark {
+  --foreground: var(--ink);
+  --primary-text: #bdb6ff;
   --background: var(--night);
   --card: var(--panel);
   --popover: var(--panel);

@@ -51,8 +51,8 @@ pub live notes_played = @song.melody.size - @opening.size
 pub live is_solved = @puzzle is some(current) and @beats.any(beat => current.is_solved_by(beat))
 
 pub fn can_play(step: PlayerStep) -> Bool {
-  (some(current), some(last)) = (@puzzle, @beats.last()) else return true
-  current.allows(last, step)
+  current = @puzzle else return true
+  @beats.last() is some(last) and current.allows(last, step)
 }
 
 pub fn play(step: PlayerStep) {

@@ -30,7 +30,7 @@ pub fn Beat.is_cornered(self) -> Bool { not @broken.is_empty() }
 pub fn Beat.stance(self) -> Stance { @turn.stance_after(@reply) }
 
 // The turn in which the player answers `last` with `player`.
-pub fn next_turn(scale: Scale, last: Beat?, player: PlayerStep) -> Turn {
+pub fn next_turn(scale: Scale, last: read Beat?, player: PlayerStep) -> Turn {
   Turn { scale, before: last.map(beat => beat.stance()), player }
 }
 
@@ -53,6 +53,8 @@ pub fn answer(turn: Turn, ranked: [Rule]) -> Beat {
 }
 
 pub fn Song.duet(self) -> List<Beat> {
+  claim never panics
+
   // Every note has a reply, which is judged by where the two really stood a beat earlier.
   claim result.size == @melody.size
   claim every at, beat in result {

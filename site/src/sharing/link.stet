@@ -20,6 +20,8 @@ fn offset(first: u8, places: Int) -> Text { "{Char(u8(first + places))}" }
 
 // Returns none for anything that `encode` couldn't have written.
 pub fn decode(text: Str) -> Song? {
+  claim never panics
+
   [scale_name, rule_letters, notes] = text.split('.').list() else return none
   Song {
     scale: try Scale.from_name(scale_name),

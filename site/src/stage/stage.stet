@@ -80,11 +80,13 @@ view Landings() {
   />
 }
 
+// Clicking a step is only a shortcut, since the keys under the stage play the same notes.
 view Stair(step: Step, has_player: Bool, has_partner: Bool) {
   live scale = session.song.scale
 
   <g
     class="stair"
+    role="presentation"
     class.has-player={has_player}
     class.has-partner={has_partner}
     class.playable={PlayerStep.of(step) is some(note) and session.can_play(note)}
