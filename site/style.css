@@ -20,10 +20,8 @@
   --alarm: #ff8279;
 }
 
-/* These tint the look's own controls to match the night. */
-:root, .dark {
-  --foreground: var(--ink);
-  --primary-text: #bdb6ff;
+/* The page is always dark, and these tint the look’s own controls to match. */
+.page.dark {
   --background: var(--night);
   --card: var(--panel);
   --popover: var(--panel);
