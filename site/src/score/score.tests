@@ -89,3 +89,11 @@ test "a duet of a thousand notes draws only what's near, wherever it's scrolled"
   tab.click("Beat 1: C4 over C3")
   expect standing(tab) == "C4 C3"
 }
+
+test "while an earlier beat is shown, the keys still count ways out from the end" {
+  tab = open_tab("/")
+  play_keys(tab, "dfg")
+  at_end = tab.texts(css(".ways-out"))
+  tab.press("left")
+  expect standing(tab) == "F4 A2" and tab.texts(css(".ways-out")) == at_end
+}

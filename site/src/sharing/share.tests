@@ -36,3 +36,11 @@ test "a link that's opened during a puzzle goes to free play, and solves nothing
   tab.click("Corner Contra")
   expect tab.texts(css(".solved-count")) == ["0 of 8 solved"]
 }
+
+test "sharing a duet that came by a link replaces the old song in the link" {
+  tab = open_tab("/#major.ABCDEFG.2j")
+  tab.click("Dorian")
+  tab.click("Share")
+  (_, fragment) = (tab.copied() else "").cut('#')
+  expect fragment == "dorian.ABCDEFG.2j"
+}

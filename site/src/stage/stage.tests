@@ -35,3 +35,11 @@ test "a long speech doesn't cover the partner" {
   expect tab.count(css(".label.broken")) == 2
   expect not tab.bounding_box(css(".bubble")).overlaps(tab.bounding_box(css(".contra .face")))
 }
+
+test "each doorkeeper faces the way that it has just moved" {
+  tab = open_tab("/")
+  play_keys(tab, "df")
+  expect tab.count(css("#partner .left")) == 1 and tab.count(css("#player .left")) == 0
+  play_keys(tab, "d")
+  expect tab.count(css("#partner .left")) == 0 and tab.count(css("#player .left")) == 1
+}
