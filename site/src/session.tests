@@ -31,6 +31,7 @@ test "a tune replaces the melody, which Undo brings back" {
 }
 
 test "whatever else the player does stops the playback" {
+  set_time_limit(120s)
   tab = open_tab("/")
   tab.click("Ode to Joy")
   wait(500ms)

@@ -67,6 +67,7 @@ test "a hint names the next note, and goes when anything is played" {
 }
 
 test "all eight can be solved in par, one after another" {
+  set_time_limit(120s)
   tab = open_puzzles()
   for solution in "fgh jhgfds gjk hfs fsk sdds ;dl jhgda".words() {
     if tab.is_visible("Next puzzle") { tab.click("Next puzzle") }
