@@ -1,6 +1,7 @@
 // The distance between two notes, counted both ways. Neither count is enough by itself: B up to F
 // spans four steps but isn't a perfect fifth, and E♭ up to B spans eight semitones but isn't a
 // sixth.
+import ./promises
 import ./scale { Scale, Step }
 
 pub data Interval { steps: Int, semitones: Int }
@@ -30,6 +31,15 @@ pub fn Interval.is_consonant(self) -> Bool {
 // diminished.
 pub fn Interval.is_singable(self) -> Bool {
   (@steps, @semitones) is (0, 0) | (1, 1) | (1, 2) | (2, 3) | (2, 4) | (3, 5) | (4, 7)
+}
+
+// Each judgment allows all that it should and nothing more, by steps and semitones together.
+pub proof fn intervals_are_judged_exactly(scale: Scale, one: Step, other: Step) {
+  spec interval = Interval.between(scale, one, other)
+  claim interval.is_octave() == promises.is_bare_octave(scale, one, other)
+  claim interval.is_fifth() == promises.is_bare_fifth(scale, one, other)
+  claim interval.is_consonant() == promises.is_sweet(scale, one, other)
+  claim interval.is_singable() == promises.is_plain_move(scale, one, other)
 }
 
 // The number that a musician writes under a score, such as 3 for a third or a tenth.

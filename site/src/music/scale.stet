@@ -56,6 +56,31 @@ pub proof fn stairs_climb(scale: Scale, low: Step, high: Step) {
   claim if high == low + 7 { scale.pitch(high) == scale.pitch(low) + 12 }
 }
 
+// The semitones from each note of a scale to the next, starting on C, as a musician learns them.
+spec fn risers(scale: Scale) -> [Int] {
+  match scale {
+    :major => [2, 2, 1, 2, 2, 2, 1]
+    :dorian => [2, 1, 2, 2, 2, 1, 2]
+    :minor => [2, 1, 2, 2, 1, 2, 2]
+    :harmonic => [2, 1, 2, 2, 1, 3, 1]
+  }
+}
+
+// Together these fix every pitch, so the claims about the rules can rely on Scale.pitch.
+pub proof fn stairs_are_in_tune(scale: Scale, step: Step) {
+  claim scale.pitch(10) == 60
+  claim if step < 19 {
+    scale.pitch(step + 1) - scale.pitch(step) == risers(scale)[(step - 10).floor_mod(7)]
+  }
+}
+
+// The player has every step from C4 to the top, and the partner every one from G2 to D4.
+pub proof fn ranges_are_whole(step: Step) {
+  claim player_steps.any(own => own == step) == (Scale.major.pitch(step) >= 60)
+  claim partner_steps.any(own => own == step) == (Scale.major.pitch(step) <= 62)
+  claim Scale.major.pitch(0) == 43 and Scale.major.pitch(19) == 76
+}
+
 // In hertz, with A4 at 440 and equal semitones.
 pub fn Scale.frequency(self, step: Step) -> F64 {
   440.0 * F64(2).pow(F64(@pitch(step) - 69) / 12.0)
