@@ -1,8 +1,9 @@
 // A song is what the player chose, and a duet is what comes of it. The partner's notes are never
 // stored, so when a rule changes they can't be left over from the old one.
 import ./partner
+import ./promises { Spot, spot_at }
 import ./rulebook { Rulebook }
-import ./rules { Rule, Stance, Turn }
+import ./rules { Rule, Stance, Turn, turn_for }
 import ./scale { PartnerStep, PlayerStep, Scale }
 
 // The time from one note to the next, in ticks. The rules take no notice of rhythm, which is only
@@ -40,6 +41,8 @@ spec fn is_faithful(beat: Beat, ranked: [Rule]) -> Bool {
   has_legal_reply = any reply: PartnerStep { partner.is_legal(beat.turn, ranked, reply) }
   beat.is_cornered() != has_legal_reply
     and partner.yields_least(beat.turn, ranked, beat.reply)
+    and partner.is_contrary_if_it_can_be(beat.turn, ranked, beat.reply)
+    and beat.broken == partner.broken_rules(beat.turn, ranked, beat.reply)
     and every rule: Rule {
       beat.broken.has(rule) == (ranked.has(rule) and beat.turn.breaks(rule, beat.reply))
     }
@@ -64,6 +67,12 @@ pub fn Song.duet(self) -> List<Beat> {
   // A beat is cornered just when no note was legal, and names just the active rules that it breaks.
   claim every beat in result { is_faithful(beat, @rulebook.active()) }
 
+  // The same and more, in terms of the notes that the duet really has and the player's ranking.
+  claim every at, beat in result { is_answer_at(spot_at(self, result, at), beat) }
+  claim every at, beat in result { spot_at(self, result, at).is_well_answered(beat) } by {
+    answer_is_as_promised(spot_at(self, result, at), beat)
+  }
+
   ranked = @rulebook.active()
   var beats = List<Beat>()
   for note in @melody {
@@ -71,4 +80,19 @@ pub fn Song.duet(self) -> List<Beat> {
   }
 
   beats
+}
+
+pub spec fn is_answer_at(spot: Spot, beat: Beat) -> Bool {
+  beat.turn == turn_for(spot) and is_faithful(beat, spot.rulebook.active())
+}
+
+proof fn answer_is_as_promised(spot: Spot, beat: Beat) {
+  require is_answer_at(spot, beat)
+  claim spot.is_well_answered(beat)
+
+  unfold is_faithful(beat, spot.rulebook.active())
+  partner.legal_as_promised(spot)
+  partner.lowest_as_promised(spot, beat.reply)
+  partner.opposite_as_promised(spot, beat.reply)
+  partner.listed_as_promised(spot, beat.reply)
 }

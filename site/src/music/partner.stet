@@ -1,6 +1,7 @@
 // How the partner chooses its reply. The rules narrow its range one at a time, from the highest
 // down, and its taste only chooses among the notes that are left.
-import ./rules { Rule, Turn }
+import ./promises { Spot }
+import ./rules { Rule, Turn, turn_for }
 import ./scale { PartnerStep, partner_steps }
 
 // C3, where the partner likes to start.
@@ -51,6 +52,14 @@ pub spec fn yields_least(turn: Turn, ranked: [Rule], reply: PartnerStep) -> Bool
   every rank in 0..ranked.size { is_kept_or_excused(turn, ranked, rank, reply) }
 }
 
+pub spec fn is_contrary_if_it_can_be(turn: Turn, ranked: [Rule], reply: PartnerStep) -> Bool {
+  every other: PartnerStep {
+    if ranked.has(:contrary) and is_legal(turn, ranked, other) and turn.motion(other) == :opposite {
+      turn.motion(reply) == :opposite
+    }
+  }
+}
+
 pub fn choose_reply(turn: Turn, ranked: [Rule]) -> PartnerStep {
   // It never breaks an active rule while a legal note exists in its range.
   claim if any other: PartnerStep { is_legal(turn, ranked, other) } {
@@ -61,11 +70,7 @@ pub fn choose_reply(turn: Turn, ranked: [Rule]) -> PartnerStep {
   claim yields_least(turn, ranked, result)
 
   // While it's contrary, it moves the opposite way whenever a legal note lies that way.
-  claim every other: PartnerStep {
-    if ranked.has(:contrary) and is_legal(turn, ranked, other) and turn.motion(other) == :opposite {
-      turn.motion(result) == :opposite
-    }
-  }
+  claim is_contrary_if_it_can_be(turn, ranked, result)
 
   favorite(turn, ranked, finalists(turn, ranked))
 }
@@ -128,4 +133,75 @@ fn favorite(turn: Turn, ranked: [Rule], candidates: [PartnerStep]) -> PartnerSte
 // Standing still makes a dull line, so it comes after a step, though before any wider move.
 fn effort(steps: Int) -> Int {
   if steps == 0 { 3 } else { 2 * steps }
+}
+
+// These lemmas carry what's proved above, about a turn and a list of rules, over to the notes of a
+// duet and the player's rulebook.
+pub proof fn legal_as_promised(spot: Spot) {
+  claim every note: PartnerStep {
+    is_legal(turn_for(spot), spot.rulebook.active(), note) == spot.is_legal(note)
+  }
+
+  rules.rules_are_as_promised(spot)
+}
+
+pub proof fn listed_as_promised(spot: Spot, note: PartnerStep) {
+  spec (turn, book) = (turn_for(spot), spot.rulebook)
+  claim broken_rules(turn, book.active(), note) == spot.rules_broken_by(note)
+
+  rules.rules_are_as_promised(spot)
+  filter_twice(
+    book.ranking,
+    rule => book.is_on(rule),
+    rule => turn.breaks(rule, note),
+    rule => spot.breaks(rule, note),
+  )
+}
+
+proof fn filter_twice(
+  listed: [Rule],
+  first: fn(Rule) -> Bool,
+  second: fn(Rule) -> Bool,
+  both: fn(Rule) -> Bool,
+) {
+  require every rule: Rule { both(rule) == (first(rule) and second(rule)) }
+  claim listed.filter(first).filter(second) == listed.filter(both)
+}
+
+pub proof fn opposite_as_promised(spot: Spot, reply: PartnerStep) {
+  require is_contrary_if_it_can_be(turn_for(spot), spot.rulebook.active(), reply)
+  claim spot.is_opposite_if_it_can_be(reply)
+
+  rules.rules_are_as_promised(spot)
+  legal_as_promised(spot)
+}
+
+pub proof fn lowest_as_promised(spot: Spot, reply: PartnerStep) {
+  require yields_least(turn_for(spot), spot.rulebook.active(), reply)
+  claim spot.gives_up_the_lowest(reply)
+
+  prove every rule: Rule {
+    every other: PartnerStep {
+      if spot.breaks(rule, reply) and not spot.breaks(rule, other) {
+        spot.costs_more(other, rule, reply)
+      }
+    }
+  } by {
+    excused_as_promised(spot, reply, rule, other)
+  }
+}
+
+proof fn excused_as_promised(spot: Spot, reply: PartnerStep, rule: Rule, other: PartnerStep) {
+  spec turn = turn_for(spot)
+  spec ranked = spot.rulebook.active()
+
+  require yields_least(turn, ranked, reply), spot.breaks(rule, reply), not spot.breaks(rule, other)
+
+  claim spot.costs_more(other, rule, reply)
+
+  rules.rules_are_as_promised(spot)
+  if ranked.find(rule) is some(rank) {
+    prove is_kept_or_excused(turn, ranked, rank, reply)
+    prove gives_up_more(turn, ranked, rank, other, reply)
+  }
 }

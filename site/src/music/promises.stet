@@ -1,7 +1,10 @@
 // What README.md promises, worded a second time for claims to use. Nothing here runs. It's written
-// in bare notes, and of the code that it judges it only calls Scale.pitch, which has its own
-// claims. Keep it that way, or one slip would change both.
-import ./scale { Scale, Step }
+// in bare notes, and the only code that it calls is Scale.pitch and Rulebook.is_on, which have
+// their own claims. Keep it that way, or one slip would change both the code and its judge.
+import ./duet { Beat, Song }
+import ./rulebook { Rulebook }
+import ./rules { Rule }
+import ./scale { PartnerStep, PlayerStep, Scale, Step }
 
 // Each of these is a count of steps and a count of semitones.
 const unison = (0, 0)
@@ -52,4 +55,127 @@ pub spec fn is_plain_move(scale: Scale, from: Step, to: Step) -> Bool {
   ] {
     spans(scale, from, to, interval, 0)
   }
+}
+
+pub spec data Pair { player: PlayerStep, partner: PartnerStep }
+
+// A place in a duet where the partner has to reply, with the notes of the two beats before it.
+pub spec data Spot {
+  scale: Scale,
+  rulebook: Rulebook,
+  player: PlayerStep,
+  last: Pair?,
+  before_last: Pair?,
+}
+
+// The player's notes come from the melody, and nothing but its reply is read from a beat.
+spec fn pair_at(song: Song, beats: [Beat], at: Int) -> Pair? {
+  Pair { player: (try song.melody.get(at)).step, partner: (try beats.get(at)).reply }
+}
+
+pub spec fn spot_at(song: Song, beats: [Beat], at: Int) -> Spot {
+  require 0 <= at < song.melody.size
+
+  Spot {
+    scale: song.scale,
+    rulebook: song.rulebook,
+    player: song.melody[at].step,
+    last: pair_at(song, beats, at - 1),
+    before_last: pair_at(song, beats, at - 2),
+  }
+}
+
+// Whether one voice's pitch would rise while the other's falls.
+pub spec fn Spot.goes_opposite(self, note: PartnerStep) -> Bool {
+  @last is some(last) and {
+    player_rise = @scale.pitch(@player) - @scale.pitch(last.player)
+    partner_rise = @scale.pitch(note) - @scale.pitch(last.partner)
+    (player_rise > 0 and partner_rise < 0) or (player_rise < 0 and partner_rise > 0)
+  }
+}
+
+pub spec fn Spot.follows(self, note: PartnerStep) -> Bool {
+  @last is some(last) and {
+    player_rise = @scale.pitch(@player) - @scale.pitch(last.player)
+    partner_rise = @scale.pitch(note) - @scale.pitch(last.partner)
+    (player_rise > 0 and partner_rise > 0) or (player_rise < 0 and partner_rise < 0)
+  }
+}
+
+// The one note that will do, if the partner's last two were a fourth or more apart.
+pub spec fn Spot.note_owed(self) -> Int? {
+  (from, to) = ((try @before_last).partner, (try @last).partner)
+  if (to - from).abs() < perfect_fourth.0 { return none }
+  if to > from { to - 1 } else { to + 1 }
+}
+
+// README.md's table of rules.
+pub spec fn Spot.offends(self, rule: Rule, note: PartnerStep) -> Bool {
+  opaque
+
+  match rule {
+    :sweet => not is_sweet(@scale, note, @player)
+    :below => @scale.pitch(note) >= @scale.pitch(@player)
+    :fifths => @last is some(last)
+      and is_bare_fifth(@scale, last.partner, last.player)
+      and is_bare_fifth(@scale, note, @player)
+    :octaves => @last is some(last)
+      and is_bare_octave(@scale, last.partner, last.player)
+      and is_bare_octave(@scale, note, @player)
+    :singable => @last is some(last) and not is_plain_move(@scale, last.partner, note)
+    :step_back => @note_owed() is some(owed) and note != owed
+    :contrary => @follows(note)
+  }
+}
+
+// A rule that's switched off can't be broken.
+pub spec fn Spot.breaks(self, rule: Rule, note: PartnerStep) -> Bool {
+  @rulebook.is_on(rule) and @offends(rule, note)
+}
+
+pub spec fn Spot.is_legal(self, note: PartnerStep) -> Bool {
+  every rule: Rule { not @breaks(rule, note) }
+}
+
+// It never breaks an active rule while a legal note exists in its range.
+pub spec fn Spot.is_legal_if_it_can_be(self, reply: PartnerStep) -> Bool {
+  if any note: PartnerStep { @is_legal(note) } { @is_legal(reply) }
+}
+
+// Whether `other` breaks a rule that `reply` keeps, among those that outrank this one.
+pub spec fn Spot.costs_more(self, other: PartnerStep, rule: Rule, reply: PartnerStep) -> Bool {
+  opaque
+
+  any higher: Rule {
+    @rulebook.outranks(higher, rule) and @breaks(higher, other) and not @breaks(higher, reply)
+  }
+}
+
+// When it's cornered, it breaks the lowest-ranked rule that it can.
+pub spec fn Spot.gives_up_the_lowest(self, reply: PartnerStep) -> Bool {
+  every rule: Rule {
+    every other: PartnerStep {
+      if @breaks(rule, reply) and not @breaks(rule, other) { @costs_more(other, rule, reply) }
+    }
+  }
+}
+
+// While it's contrary, it moves the opposite way whenever a legal note lies that way.
+pub spec fn Spot.is_opposite_if_it_can_be(self, reply: PartnerStep) -> Bool {
+  if @rulebook.is_on(:contrary)
+      and any note: PartnerStep { @is_legal(note) and @goes_opposite(note) } {
+    @goes_opposite(reply)
+  }
+}
+
+// With the highest first.
+pub spec fn Spot.rules_broken_by(self, note: PartnerStep) -> [Rule] {
+  @rulebook.ranking.filter(rule => @breaks(rule, note))
+}
+
+pub spec fn Spot.is_well_answered(self, beat: Beat) -> Bool {
+  @is_legal_if_it_can_be(beat.reply)
+    and @gives_up_the_lowest(beat.reply)
+    and @is_opposite_if_it_can_be(beat.reply)
+    and beat.broken == @rules_broken_by(beat.reply)
 }

@@ -1,5 +1,6 @@
 // The rules of counterpoint, and what it means for a reply to break each one.
 import ./interval { Interval }
+import ./promises { Spot }
 import ./scale { PartnerStep, PlayerStep, Scale }
 
 // They're listed in their usual order of rank, with the highest first.
@@ -96,4 +97,24 @@ pub proof fn kept_rules_can_be_heard(turn: Turn, reply: PartnerStep) {
       and turn.breaks(:contrary, reply) == (player_rise * partner_rise > 0)
       and (turn.breaks(:singable, reply) or partner_rise.abs() is 0..=5 | 7)
   }
+}
+
+// The turn that the partner should be given at this spot in a duet.
+pub spec fn turn_for(spot: Spot) -> Turn {
+  opaque
+
+  last = spot.last else return Turn { scale: spot.scale, before: none, player: spot.player }
+  partner_climb = last.partner - (spot.before_last?.partner else last.partner)
+  before = Stance { player: last.player, partner: last.partner, partner_climb }
+  Turn { scale: spot.scale, before, player: spot.player }
+}
+
+// Each rule bars just the notes that README.md says, and motion is what a listener would call it.
+pub proof fn rules_are_as_promised(spot: Spot) {
+  spec turn = turn_for(spot)
+  claim every rule: Rule {
+    every note: PartnerStep { turn.breaks(rule, note) == spot.offends(rule, note) }
+  }
+
+  claim every note: PartnerStep { (turn.motion(note) == :opposite) == spot.goes_opposite(note) }
 }
