@@ -42,6 +42,7 @@ spec fn is_faithful(beat: Beat, ranked: [Rule]) -> Bool {
   beat.is_cornered() != has_legal_reply
     and partner.yields_least(beat.turn, ranked, beat.reply)
     and partner.is_contrary_if_it_can_be(beat.turn, ranked, beat.reply)
+    and partner.is_best_of_equals(beat.turn, ranked, beat.reply)
     and beat.broken == partner.broken_rules(beat.turn, ranked, beat.reply)
     and every rule: Rule {
       beat.broken.has(rule) == (ranked.has(rule) and beat.turn.breaks(rule, beat.reply))
@@ -94,5 +95,6 @@ proof fn answer_is_as_promised(spot: Spot, beat: Beat) {
   partner.legal_as_promised(spot)
   partner.lowest_as_promised(spot, beat.reply)
   partner.opposite_as_promised(spot, beat.reply)
+  partner.taste_as_promised(spot, beat.reply)
   partner.listed_as_promised(spot, beat.reply)
 }

@@ -4,6 +4,8 @@ import ./promises { Spot }
 import ./rules { Rule, Turn, turn_for }
 import ./scale { PartnerStep, partner_steps }
 
+part partner_lemmas
+
 // C3, where the partner likes to start.
 pub const home: PartnerStep = 3
 
@@ -60,6 +62,14 @@ pub spec fn is_contrary_if_it_can_be(turn: Turn, ranked: [Rule], reply: PartnerS
   }
 }
 
+pub spec fn is_best_of_equals(turn: Turn, ranked: [Rule], reply: PartnerStep) -> Bool {
+  every other: PartnerStep {
+    gives_up_more(turn, ranked, ranked.size, other, reply)
+      or distaste(turn, ranked.has(:contrary), reply)
+        <= distaste(turn, ranked.has(:contrary), other)
+  }
+}
+
 pub fn choose_reply(turn: Turn, ranked: [Rule]) -> PartnerStep {
   // It never breaks an active rule while a legal note exists in its range.
   claim if any other: PartnerStep { is_legal(turn, ranked, other) } {
@@ -72,6 +82,9 @@ pub fn choose_reply(turn: Turn, ranked: [Rule]) -> PartnerStep {
   // While it's contrary, it moves the opposite way whenever a legal note lies that way.
   claim is_contrary_if_it_can_be(turn, ranked, result)
 
+  // Its taste settles whatever the rules leave open.
+  claim is_best_of_equals(turn, ranked, result)
+
   favorite(turn, ranked, finalists(turn, ranked))
 }
 
@@ -80,6 +93,12 @@ pub fn choose_reply(turn: Turn, ranked: [Rule]) -> PartnerStep {
 fn finalists(turn: Turn, ranked: [Rule]) -> List<PartnerStep> {
   claim not result.is_empty()
   claim every reply in result { yields_least(turn, ranked, reply) }
+  claim every reply in result {
+    every other: PartnerStep {
+      result.has(other) or gives_up_more(turn, ranked, ranked.size, other, reply)
+    }
+  }
+
   claim every other: PartnerStep {
     if is_legal(turn, ranked, other) {
       result.has(other) and every reply in result { is_legal(turn, ranked, reply) }
@@ -117,91 +136,22 @@ pub fn first_wish(turn: Turn, ranked: [Rule]) -> PartnerStep {
   favorite(turn, ranked, partner_steps)
 }
 
-// The partner likes opposite motion best, then a short move, and then being near home.
 fn favorite(turn: Turn, ranked: [Rule], candidates: [PartnerStep]) -> PartnerStep {
   proved require not candidates.is_empty()
 
   is_contrary = ranked.has(:contrary)
-  best = candidates.min_by(reply => {
-    is_obliging = is_contrary and turn.motion(reply) != :opposite
-    (is_obliging, effort(turn.partner_climb(reply).abs()), (reply - home).abs())
-  })
-
+  best = candidates.min_by(reply => distaste(turn, is_contrary, reply))
   best else panic("there's always a candidate")
+}
+
+// The partner likes opposite motion best, then a short move, then being near home, and then the
+// lower note.
+fn distaste(turn: Turn, is_contrary: Bool, reply: PartnerStep) -> (Bool, Int, Int, Int) {
+  is_obliging = is_contrary and turn.motion(reply) != :opposite
+  (is_obliging, effort(turn.partner_climb(reply).abs()), (reply - home).abs(), reply)
 }
 
 // Standing still makes a dull line, so it comes after a step, though before any wider move.
 fn effort(steps: Int) -> Int {
   if steps == 0 { 3 } else { 2 * steps }
-}
-
-// These lemmas carry what's proved above, about a turn and a list of rules, over to the notes of a
-// duet and the player's rulebook.
-pub proof fn legal_as_promised(spot: Spot) {
-  claim every note: PartnerStep {
-    is_legal(turn_for(spot), spot.rulebook.active(), note) == spot.is_legal(note)
-  }
-
-  rules.rules_are_as_promised(spot)
-}
-
-pub proof fn listed_as_promised(spot: Spot, note: PartnerStep) {
-  spec (turn, book) = (turn_for(spot), spot.rulebook)
-  claim broken_rules(turn, book.active(), note) == spot.rules_broken_by(note)
-
-  rules.rules_are_as_promised(spot)
-  filter_twice(
-    book.ranking,
-    rule => book.is_on(rule),
-    rule => turn.breaks(rule, note),
-    rule => spot.breaks(rule, note),
-  )
-}
-
-proof fn filter_twice(
-  listed: [Rule],
-  first: fn(Rule) -> Bool,
-  second: fn(Rule) -> Bool,
-  both: fn(Rule) -> Bool,
-) {
-  require every rule: Rule { both(rule) == (first(rule) and second(rule)) }
-  claim listed.filter(first).filter(second) == listed.filter(both)
-}
-
-pub proof fn opposite_as_promised(spot: Spot, reply: PartnerStep) {
-  require is_contrary_if_it_can_be(turn_for(spot), spot.rulebook.active(), reply)
-  claim spot.is_opposite_if_it_can_be(reply)
-
-  rules.rules_are_as_promised(spot)
-  legal_as_promised(spot)
-}
-
-pub proof fn lowest_as_promised(spot: Spot, reply: PartnerStep) {
-  require yields_least(turn_for(spot), spot.rulebook.active(), reply)
-  claim spot.gives_up_the_lowest(reply)
-
-  prove every rule: Rule {
-    every other: PartnerStep {
-      if spot.breaks(rule, reply) and not spot.breaks(rule, other) {
-        spot.costs_more(other, rule, reply)
-      }
-    }
-  } by {
-    excused_as_promised(spot, reply, rule, other)
-  }
-}
-
-proof fn excused_as_promised(spot: Spot, reply: PartnerStep, rule: Rule, other: PartnerStep) {
-  spec turn = turn_for(spot)
-  spec ranked = spot.rulebook.active()
-
-  require yields_least(turn, ranked, reply), spot.breaks(rule, reply), not spot.breaks(rule, other)
-
-  claim spot.costs_more(other, rule, reply)
-
-  rules.rules_are_as_promised(spot)
-  if ranked.find(rule) is some(rank) {
-    prove is_kept_or_excused(turn, ranked, rank, reply)
-    prove gives_up_more(turn, ranked, rank, other, reply)
-  }
 }

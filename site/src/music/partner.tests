@@ -11,6 +11,12 @@ test "the partner starts at home, or as near as sounds sweet" {
   expect reply_to(first_turn("F4"), Rule.all) == "D3"
 }
 
+test "of two notes that are as near to home, it takes the lower" {
+  // B2 and D3 are both sweet under D4, and so are A2 and E3 under C4.
+  expect reply_to(first_turn("D4"), [:sweet]) == "B2"
+  expect reply_to(turn_after("C4", "C3", then: "C4"), [:sweet, :octaves]) == "A2"
+}
+
 test "it goes the opposite way, even where following would be easier" {
   turn = turn_after("G4", "E3", then: "A4")
   expect reply_to(turn, Rule.all) == "D3"

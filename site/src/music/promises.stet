@@ -168,6 +168,35 @@ pub spec fn Spot.is_opposite_if_it_can_be(self, reply: PartnerStep) -> Bool {
   }
 }
 
+const c3 = 3
+
+// The partner's taste. Distances are counted in steps.
+pub spec fn Spot.prefers(self, one: PartnerStep, other: PartnerStep) -> Bool {
+  opaque
+
+  if @rulebook.is_on(:contrary) and @goes_opposite(one) != @goes_opposite(other) {
+    return @goes_opposite(one)
+  }
+
+  if @last is some(last) {
+    (one_move, other_move) = ((one - last.partner).abs(), (other - last.partner).abs())
+    if (one_move == 1) != (other_move == 1) { return one_move == 1 }
+    if one_move != other_move { return one_move < other_move }
+  }
+
+  if (one - c3).abs() != (other - c3).abs() { return (one - c3).abs() < (other - c3).abs() }
+  one < other
+}
+
+// It prefers its reply to each other note that breaks just the same rules, or none.
+pub spec fn Spot.is_to_its_taste(self, reply: PartnerStep) -> Bool {
+  every other: PartnerStep {
+    if other != reply and every rule: Rule { @breaks(rule, other) == @breaks(rule, reply) } {
+      @prefers(reply, other)
+    }
+  }
+}
+
 // With the highest first.
 pub spec fn Spot.rules_broken_by(self, note: PartnerStep) -> [Rule] {
   @rulebook.ranking.filter(rule => @breaks(rule, note))
@@ -177,5 +206,6 @@ pub spec fn Spot.is_well_answered(self, beat: Beat) -> Bool {
   @is_legal_if_it_can_be(beat.reply)
     and @gives_up_the_lowest(beat.reply)
     and @is_opposite_if_it_can_be(beat.reply)
+    and @is_to_its_taste(beat.reply)
     and beat.broken == @rules_broken_by(beat.reply)
 }

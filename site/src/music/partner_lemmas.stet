@@ -1,0 +1,92 @@
+// These lemmas carry what partner.stet proves, about a turn and a list of rules, over to the notes
+// of a duet and the player's rulebook.
+part of partner
+
+pub proof fn legal_as_promised(spot: Spot) {
+  claim every note: PartnerStep {
+    is_legal(turn_for(spot), spot.rulebook.active(), note) == spot.is_legal(note)
+  }
+
+  rules.rules_are_as_promised(spot)
+}
+
+pub proof fn listed_as_promised(spot: Spot, note: PartnerStep) {
+  spec (turn, book) = (turn_for(spot), spot.rulebook)
+  claim broken_rules(turn, book.active(), note) == spot.rules_broken_by(note)
+
+  rules.rules_are_as_promised(spot)
+  filter_twice(
+    book.ranking,
+    rule => book.is_on(rule),
+    rule => turn.breaks(rule, note),
+    rule => spot.breaks(rule, note),
+  )
+}
+
+proof fn filter_twice(
+  listed: [Rule],
+  first: fn(Rule) -> Bool,
+  second: fn(Rule) -> Bool,
+  both: fn(Rule) -> Bool,
+) {
+  require every rule: Rule { both(rule) == (first(rule) and second(rule)) }
+  claim listed.filter(first).filter(second) == listed.filter(both)
+}
+
+pub proof fn opposite_as_promised(spot: Spot, reply: PartnerStep) {
+  require is_contrary_if_it_can_be(turn_for(spot), spot.rulebook.active(), reply)
+  claim spot.is_opposite_if_it_can_be(reply)
+
+  rules.rules_are_as_promised(spot)
+  legal_as_promised(spot)
+}
+
+pub proof fn lowest_as_promised(spot: Spot, reply: PartnerStep) {
+  require yields_least(turn_for(spot), spot.rulebook.active(), reply)
+  claim spot.gives_up_the_lowest(reply)
+
+  prove every rule: Rule {
+    every other: PartnerStep {
+      if spot.breaks(rule, reply) and not spot.breaks(rule, other) {
+        spot.costs_more(other, rule, reply)
+      }
+    }
+  } by {
+    excused_as_promised(spot, reply, rule, other)
+  }
+}
+
+proof fn excused_as_promised(spot: Spot, reply: PartnerStep, rule: Rule, other: PartnerStep) {
+  spec turn = turn_for(spot)
+  spec ranked = spot.rulebook.active()
+
+  require yields_least(turn, ranked, reply), spot.breaks(rule, reply), not spot.breaks(rule, other)
+
+  claim spot.costs_more(other, rule, reply)
+
+  rules.rules_are_as_promised(spot)
+  if ranked.find(rule) is some(rank) {
+    prove is_kept_or_excused(turn, ranked, rank, reply)
+    prove gives_up_more(turn, ranked, rank, other, reply)
+  }
+}
+
+pub proof fn taste_as_promised(spot: Spot, reply: PartnerStep) {
+  require is_best_of_equals(turn_for(spot), spot.rulebook.active(), reply)
+  claim spot.is_to_its_taste(reply)
+
+  rules.rules_are_as_promised(spot)
+  distaste_as_promised(spot, reply)
+}
+
+proof fn distaste_as_promised(spot: Spot, one: PartnerStep) {
+  spec (turn, is_contrary) = (turn_for(spot), spot.rulebook.is_on(:contrary))
+  claim every other: PartnerStep {
+    if other != one and distaste(turn, is_contrary, one) <= distaste(turn, is_contrary, other) {
+      spot.prefers(one, other)
+    }
+  }
+
+  rules.rules_are_as_promised(spot)
+  unfold turn_for(spot)
+}
