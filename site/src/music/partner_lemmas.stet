@@ -79,7 +79,7 @@ pub proof fn taste_as_promised(spot: Spot, reply: PartnerStep) {
   distaste_as_promised(spot, reply)
 }
 
-proof fn distaste_as_promised(spot: Spot, one: PartnerStep) {
+pub proof fn distaste_as_promised(spot: Spot, one: PartnerStep) {
   spec (turn, is_contrary) = (turn_for(spot), spot.rulebook.is_on(:contrary))
   claim every other: PartnerStep {
     if other != one and distaste(turn, is_contrary, one) <= distaste(turn, is_contrary, other) {

@@ -1,10 +1,34 @@
 // What the partner says about its choices.
-import ./duet { Beat }
+import ./duet { Beat, Song }
 import ./partner
-import ./rules { Rule, Turn }
+import ./promises { Spot, spot_at }
+import ./rules { Rule, Turn, turn_for }
 import ./scale { PartnerStep, partner_steps }
+import ./truth
+
+part speech_lemmas
 
 pub data Speech { headline: Text, reason: Text }
+
+// At any beat of any duet, what it says about any note in its range is true of the duet's notes.
+pub proof fn every_word_is_true(song: Song, at: Int, note: PartnerStep) {
+  require 0 <= at < song.melody.size
+
+  spec beats = song.duet()
+  spec (spot, beat) = (spot_at(song, beats, at), beats[at])
+  spec said = discuss(beat, song.rulebook.active(), note)
+  claim if note == beat.reply { truth.explains(spot, beat.reply, said) }
+  claim if note != beat.reply { truth.excuses(spot, beat.reply, note, said) }
+  claim truth.measures(spot, note, measure(beat.turn, note))
+
+  if note == beat.reply {
+    explanation_is_true(spot, beat)
+  } else {
+    excuse_is_true(spot, beat, note)
+  }
+
+  measure_is_true(spot, note)
+}
 
 fn explain(beat: Beat, ranked: [Rule]) -> Speech {
   if beat.is_cornered() { return confess(beat) }
@@ -13,6 +37,8 @@ fn explain(beat: Beat, ranked: [Rule]) -> Speech {
 
 // Why the partner did or didn't answer with `step`.
 pub fn discuss(beat: Beat, ranked: [Rule], step: PartnerStep) -> Speech {
+  claim never panics
+
   if step == beat.reply { return explain(beat, ranked) }
   broken = partner.broken_rules(beat.turn, ranked, step)
   reason = if broken.is_empty() {
@@ -26,6 +52,8 @@ pub fn discuss(beat: Beat, ranked: [Rule], step: PartnerStep) -> Speech {
 
 // The interval between the two voices, by name and by both counts.
 pub fn measure(turn: Turn, step: PartnerStep) -> Text {
+  claim never panics
+
   harmony = turn.harmony(step)
   notes = "{turn.scale.note_name(step)} and {player_name(turn)}"
   steps = harmony.steps.with_noun("step", "steps")

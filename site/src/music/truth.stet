@@ -1,0 +1,155 @@
+// Each sentence that the partner can say, with what has to be so for it to be true. Like
+// promises.stet, this is only for claims. It takes the names of notes and intervals from the code,
+// and tests check every one of those.
+import ./interval { Interval }
+import ./promises { Spot }
+import ./rules { Rule }
+import ./scale { PartnerStep, Step, partner_steps }
+import ./speech { Speech }
+
+const bottom_note = 0
+const top_note = 11
+
+spec fn way(spot: Spot, from: Step, to: Step) -> Str {
+  rise = spot.scale.pitch(to) - spot.scale.pitch(from)
+  if rise > 0 { "up" } else if rise < 0 { "down" } else { "nowhere" }
+}
+
+// How it moved, when it isn't cornered.
+pub spec fn tells_move(spot: Spot, reply: PartnerStep, said: Str) -> Bool {
+  opaque
+
+  (yours, mine) = (spot.scale.note_name(spot.player), spot.scale.note_name(reply))
+  last = spot.last else return said == "You begin on {yours}, so I begin on {mine}."
+  (your_way, my_way) = (way(spot, last.player, spot.player), way(spot, last.partner, reply))
+  if spot.rulebook.is_on(:step_back) and spot.note_owed() == reply {
+    said == "I’ve just leapt, so I step back {my_way} to {mine}."
+  } else if spot.goes_opposite(reply) {
+    said == "You go {your_way}, so I go {my_way} to {mine}."
+  } else if spot.follows(reply) {
+    said == "You go {your_way}, and I come along to {mine}."
+  } else if spot.player != last.player {
+    reply == last.partner and said == "You go {your_way}, but I stay on {mine}."
+  } else if reply == last.partner {
+    said == "You stay put, and I stay on {mine}."
+  } else {
+    said == "You stay put, so I wander {my_way} to {mine}."
+  }
+}
+
+// How a note offends against a rule that it breaks.
+pub spec fn offense(spot: Spot, rule: Rule, note: PartnerStep) -> Text {
+  opaque
+
+  scale = spot.scale
+  harmony = Interval.between(scale, note, spot.player).short_name()
+  jump = Interval.between(scale, spot.last?.partner else note, note).full_name()
+  match rule {
+    :sweet => "clash with your {scale.note_name(spot.player)} ({harmony})"
+    :below => if scale.pitch(note) > scale.pitch(spot.player) {
+      "pass you on the stairs"
+    } else {
+      "share your step"
+    }
+    :fifths => "make a second bare fifth in a row"
+    :octaves => "make a second octave in a row"
+    :singable => "make an awkward jump ({jump})"
+    :step_back => "skip the step back from my leap"
+    :contrary => "follow you {way(spot, spot.last?.partner else note, note)}"
+  }
+}
+
+// That the reply is legal, and its favorite, is in Spot.is_well_answered.
+pub spec fn choice(spot: Spot, reply: PartnerStep) -> Text {
+  opaque
+
+  mine = spot.scale.note_name(reply)
+  count = partner_steps.count(note => spot.is_legal(note))
+  if count == 1 {
+    "{mine} is my only legal note."
+  } else {
+    "Of my {count} legal notes, I like {mine} best."
+  }
+}
+
+// The note that the partner likes best of all, rules aside.
+pub spec fn is_dearest(spot: Spot, wish: PartnerStep) -> Bool {
+  opaque
+
+  every other: PartnerStep { other == wish or spot.prefers(wish, other) }
+}
+
+// The way that the partner should go to be contrary, if it's at that end of its range.
+pub spec fn dead_end(spot: Spot) -> Str? {
+  opaque
+
+  last = try spot.last
+  if spot.player > last.player and last.partner == bottom_note { return "down" }
+  if spot.player < last.player and last.partner == top_note { return "up" }
+  none
+}
+
+// It names the highest rule that bars its wish.
+pub spec fn reason(spot: Spot, reply: PartnerStep, wish: PartnerStep) -> Text {
+  opaque
+
+  ending = choice(spot, reply)
+  if spot.rulebook.is_on(:contrary) and dead_end(spot) is some(barred_way) {
+    return "I can’t go any further {barred_way}. {ending}"
+  }
+
+  rule = spot.rules_broken_by(wish).first() else return ending
+  "I wanted {spot.scale.note_name(wish)}, but it would {offense(spot, rule, wish)}. {ending}"
+}
+
+pub spec fn listing(phrases: [Text]) -> Text {
+  opaque
+
+  match phrases.size {
+    0 => ""
+    1 => phrases[0]
+    else => "{phrases[..phrases.size - 1].join(", ")} and {phrases[phrases.size - 1]}"
+  }
+}
+
+pub spec fn offenses(spot: Spot, note: PartnerStep) -> Text {
+  opaque
+
+  listing(spot.rules_broken_by(note).map(rule => offense(spot, rule, note)))
+}
+
+// What it says of its own reply.
+pub spec fn explains(spot: Spot, reply: PartnerStep, said: Speech) -> Bool {
+  if any note: PartnerStep { spot.is_legal(note) } {
+    tells_move(spot, reply, said.headline) and any wish: PartnerStep {
+      is_dearest(spot, wish) and said.reason == reason(spot, reply, wish)
+    }
+  } else {
+    titles = listing(spot.rules_broken_by(reply).map(rule => "“{rule.title}”"))
+    mine = spot.scale.note_name(reply)
+    said.headline == "Cornered! I break {titles}."
+      and said.reason
+        == "No note is legal. {mine} does the least harm, though it has to {offenses(spot, reply)}."
+  }
+}
+
+// What it says of a note that it passed over.
+pub spec fn excuses(spot: Spot, reply: PartnerStep, note: PartnerStep, said: Speech) -> Bool {
+  said.headline == "Why not {spot.scale.note_name(note)}?"
+    and if spot.is_legal(note) {
+      spot.prefers(reply, note)
+        and said.reason == "It’s perfectly legal. I just like {spot.scale.note_name(reply)} better."
+    } else {
+      said.reason == "It would {offenses(spot, note)}."
+    }
+}
+
+// The line under its speech.
+pub spec fn measures(spot: Spot, note: PartnerStep, said: Str) -> Bool {
+  scale = spot.scale
+  (steps, semitones) =
+    ((spot.player - note).abs(), (scale.pitch(spot.player) - scale.pitch(note)).abs())
+  name = Interval.between(scale, note, spot.player).full_name()
+  counts = "{steps.with_noun("step", "steps")}, {semitones.with_noun("semitone", "semitones")}"
+  said == "{scale.note_name(note)} and {scale.note_name(spot.player)} make {name}: {counts}."
+}
