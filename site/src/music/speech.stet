@@ -121,6 +121,7 @@ fn objection(turn: Turn, rule: Rule, step: PartnerStep) -> Text {
   match rule {
     :sweet => "clash with your {player_name(turn)} ({turn.harmony(step).short_name()})"
     :below if step == turn.player => "share your step"
+    :below if turn.before is some(last) and last.partner > last.player => "stay above you"
     :below => "pass you on the stairs"
     :fifths => "make a second bare fifth in a row"
     :octaves => "make a second octave in a row"

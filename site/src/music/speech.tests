@@ -1,5 +1,5 @@
 import ./duet
-import ./helpers { first_turn, step_named, turn_after }
+import ./helpers { first_turn, melody, step_named, turn_after }
 
 fn said(turn: Turn, ranked: [Rule]) -> Text {
   speech = explain(duet.answer(turn, ranked), ranked)
@@ -55,6 +55,16 @@ test "it can say why it passed over any step" {
     == "It would clash with your D4 (a perfect fourth) and follow you down."
   expect discuss(beat, Rule.all, step_named("D4")).reason
     == "It would share your step and make an awkward jump (a major second plus an octave)."
+}
+
+test "it doesn't talk of passing the player when it's already above" {
+  var song = Song { melody: melody("E5 D5 C5 B4 A4 G4 F4 E4 D4 C4 C4") }
+  song.rulebook.move(:contrary, 0)
+  reasons = song.duet().map(beat => discuss(beat, song.rulebook.active(), step_named("D4")).reason)
+  expect reasons[9..] == [
+    "No note is legal. D4 does the least harm, though it has to clash with your C4 (a major second) and pass you on the stairs.",
+    "It would clash with your C4 (a major second) and stay above you.",
+  ]
 }
 
 test "it measures the harmony both ways" {

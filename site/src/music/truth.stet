@@ -44,13 +44,11 @@ pub spec fn offense(spot: Spot, rule: Rule, note: PartnerStep) -> Text {
   scale = spot.scale
   harmony = Interval.between(scale, note, spot.player).short_name()
   jump = Interval.between(scale, spot.last?.partner else note, note).full_name()
+  was_above = spot.last is some(last) and scale.pitch(last.partner) > scale.pitch(last.player)
   match rule {
     :sweet => "clash with your {scale.note_name(spot.player)} ({harmony})"
-    :below => if scale.pitch(note) > scale.pitch(spot.player) {
-      "pass you on the stairs"
-    } else {
-      "share your step"
-    }
+    :below if scale.pitch(note) == scale.pitch(spot.player) => "share your step"
+    :below => if was_above { "stay above you" } else { "pass you on the stairs" }
     :fifths => "make a second bare fifth in a row"
     :octaves => "make a second octave in a row"
     :singable => "make an awkward jump ({jump})"
