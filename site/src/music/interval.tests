@@ -36,6 +36,48 @@ test "intervals have their usual names" {
   expect interval(:minor, "G2", "E5").full_name() == "a minor sixth plus two octaves"
 }
 
+// Every interval up to an octave that any of the four scales has.
+table textbook_name(steps: Int, semitones: Int) -> Str {
+  0 | 0  => "a perfect unison"
+  1 | 1  => "a minor second"
+  1 | 2  => "a major second"
+  1 | 3  => "an augmented second"
+  2 | 3  => "a minor third"
+  2 | 4  => "a major third"
+  3 | 4  => "a diminished fourth"
+  3 | 5  => "a perfect fourth"
+  3 | 6  => "an augmented fourth"
+  4 | 6  => "a diminished fifth"
+  4 | 7  => "a perfect fifth"
+  4 | 8  => "an augmented fifth"
+  5 | 8  => "a minor sixth"
+  5 | 9  => "a major sixth"
+  6 | 9  => "a diminished seventh"
+  6 | 10 => "a minor seventh"
+  6 | 11 => "a major seventh"
+  7 | 12 => "a perfect octave"
+  _ | _  => "not in the textbook"
+}
+
+test "every pair of notes in every scale has its textbook name and figure" {
+  for scale in Scale.all {
+    for low in 0..20 {
+      for high in low..20 {
+        var steps = high - low, semitones = scale.pitch(high) - scale.pitch(low), octaves = 0
+        while steps > 7 {
+          (steps, semitones, octaves) = (steps - 7, semitones - 12, octaves + 1)
+        }
+
+        name = textbook_name(steps, semitones)
+        for it in [Interval.between(scale, low, high), Interval.between(scale, high, low)] {
+          expect it.short_name() == name and it.figure() == steps + 1
+          expect it.full_name() == name + ["", " plus an octave", " plus two octaves"][octaves]
+        }
+      }
+    }
+  }
+}
+
 test "every interval is judged as its name says" {
   for scale in Scale.all {
     for one in 0..20 {

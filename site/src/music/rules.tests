@@ -56,3 +56,15 @@ test "the rules about moving don't apply to the first note" {
   rule = each(Rule.fifths, :octaves, :singable, :step_back, :contrary)
   expect barred_by(rule, first_turn("G4")) == ""
 }
+
+test "each rule goes by its name in README.md" {
+  expect Rule.all.map(rule => "{rule.name}: {rule.title}") == [
+    "sweet: Sound sweet",
+    "below: Stay below",
+    "fifths: No repeated fifths",
+    "octaves: No repeated octaves",
+    "singable: No awkward jumps",
+    "step_back: Step back after a leap",
+    "contrary: Be contrary",
+  ]
+}

@@ -46,6 +46,17 @@ test "when it's cornered, it names every rule that it breaks" {
     .starts_with("Cornered! I break “Step back after a leap” and “Be contrary”.")
 }
 
+test "in the harmonic minor, it spells the flats and hears the augmented second" {
+  beats = Song { scale: :harmonic, melody: melody("C4 D4 E4 E4 D4") }.duet()
+  expect beats[2..].map(beat => said(beat.turn, Rule.all)) == [
+    "You go up, so I go down to G2. I wanted A♭2, but it would make an awkward jump (an augmented second). G2 is my only legal note.",
+    "You stay put, so I wander up to A♭2. Of my 3 legal notes, I like A♭2 best.",
+    "Cornered! I break “No awkward jumps”. No note is legal. B2 does the least harm, though it has to make an awkward jump (an augmented second).",
+  ]
+  expect measure(beats[3].turn, beats[3].reply)
+    == "A♭2 and E♭4 make a perfect fifth plus an octave: 11 steps, 19 semitones."
+}
+
 test "it can say why it passed over any step" {
   beat = duet.answer(turn_after("E4", "C3", then: "D4"), Rule.all)
   expect discuss(beat, Rule.all, step_named("D3")).headline == "You go down, so I go up to D3."
