@@ -83,7 +83,41 @@ pub fn Song.duet(self) -> List<Beat> {
   beats
 }
 
-pub spec fn is_answer_at(spot: Spot, beat: Beat) -> Bool {
+// No melody can force the partner into these corners, whatever the ranking.
+pub proof fn some_corners_are_impossible(song: Song, at: Int) {
+  require 0 <= at < song.melody.size
+
+  spec (beats, book) = (song.duet(), song.rulebook)
+
+  // It's never cornered on the first note.
+  claim if at == 0 { not beats[at].is_cornered() }
+
+  // The highest active rule is never broken.
+  claim every rule in beats[at].broken {
+    any higher: Rule { book.is_on(higher) and book.outranks(higher, rule) }
+  } by {
+    only_a_higher_rule_can_force(spot_at(song, beats, at), beats[at].reply, rule)
+  }
+
+  if at == 0 { first_note_can_be_legal(spot_at(song, beats, at)) }
+}
+
+proof fn first_note_can_be_legal(spot: Spot) {
+  require spot.last is none
+  claim any note: PartnerStep { spot.is_legal(note) }
+}
+
+proof fn only_a_higher_rule_can_force(spot: Spot, reply: PartnerStep, rule: Rule) {
+  require spot.gives_up_the_lowest(reply), spot.breaks(rule, reply)
+  claim any higher: Rule {
+    spot.rulebook.is_on(higher) and spot.rulebook.outranks(higher, rule)
+  }
+
+  prove any note: PartnerStep { not spot.offends(rule, note) }
+  prove any note: PartnerStep { spot.costs_more(note, rule, reply) }
+}
+
+spec fn is_answer_at(spot: Spot, beat: Beat) -> Bool {
   beat.turn == turn_for(spot) and is_faithful(beat, spot.rulebook.active())
 }
 
