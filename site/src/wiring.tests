@@ -1,0 +1,180 @@
+// The proofs stop at Song.duet and at Contra's speech. These tests check that the page hands those
+// the player's own song, and shows and sounds what they return.
+import test_tabs { BrowserTab, css, open_tab, role }
+import ./helpers { SilentSpeaker, heard, standing, written }
+import ./music/duet { Beat, Note, Song }
+import ./music/partner
+import ./music/rulebook { Rulebook }
+import ./music/rules { Rule }
+import ./music/scale { PartnerStep, PlayerStep, Scale, partner_steps, player_steps }
+import ./music/speech
+import ./sharing/link
+import ./sound/speaker { Speaker }
+
+with test_tabs, Speaker = SilentSpeaker {}
+
+type Move =
+  | play(PlayerStep)
+  | switch(Rule)
+  | reset_rules
+  | set_scale(Scale)
+  | undo
+  | clear
+  | look_back
+  | ask(PartnerStep)
+
+type Moves = List<Move> where it.size <= 8
+type Opening = List<PlayerStep> where it.size <= 6
+
+data Model { song: Song, earlier_melodies: List<List<Note>>, at: Int, asked: PartnerStep? = none }
+
+test "the page shows the proved duet, whatever is played or changed" (
+  opening: Opening,
+  lowest: Rule,
+  highest: Rule,
+  moves: Moves,
+) {
+  set_time_limit(120s)
+  var song = Song { melody: opening.map(step => Note { step }) }
+  song.rulebook.move(lowest, 6)
+  song.rulebook.move(highest, 0)
+  expect_page_to_follow(song, moves)
+}
+
+test "the page shows the proved duet through corners, with the ranking upside down" {
+  set_time_limit(120s)
+  var song = Song { scale: :harmonic, melody: [12, 13, 14, 15].map(step => Note { step }) }
+  for rule in Rule.all { song.rulebook.move(rule, 0) }
+  expect song.duet().any(beat => beat.is_cornered())
+  expect_page_to_follow(song, [
+    :ask(5), :switch(:singable), :play(16), :set_scale(:dorian), :look_back, :ask(11), :play(10),
+    :switch(:contrary), :clear, :undo, :look_back, :reset_rules, :undo,
+  ])
+}
+
+fn expect_page_to_follow(song: Song, moves: [Move]) {
+  tab = open_tab("/#{link.encode(song)}")
+  var model = Model { song, earlier_melodies: [[]], at: song.melody.size - 1 }
+  expect_page_to_show(tab, model)
+  for move in moves {
+    chords_before = heard().size
+    is_heard = make_move(tab, edit model, move)
+    expect_page_to_show(tab, model)
+    expect heard()[chords_before..] == if is_heard { [model.chord()] } else { [] }
+  }
+}
+
+// Makes the move both on the page and in the model, and returns whether it should sound a chord.
+fn make_move(tab: BrowserTab, edit model: Model, move: Move) -> Bool {
+  match move {
+    :play(step) => {
+      tab.press("asdfghjkl;"[step - 10..step - 9])
+      model.earlier_melodies.push(model.song.melody)
+      model.show_end_of(model.song.melody + [Note { step }])
+      return true
+    }
+    :switch(rule) => {
+      tab.press_in(role(:switch, rule.title), "space")
+      model.song.rulebook.switch(rule, not model.song.rulebook.is_on(rule))
+    }
+    :reset_rules => if model.song.rulebook != Rulebook() {
+      tab.click("Reset")
+      model.song.rulebook = Rulebook()
+    }
+    :set_scale(scale) => {
+      tab.click(scale.title)
+      model.song.scale = scale
+    }
+    :undo => {
+      tab.press("backspace")
+      melody = model.earlier_melodies.pop() else model.song.melody
+      model.show_end_of(melody)
+    }
+    :clear => {
+      tab.press("n")
+      if not model.song.melody.is_empty() { model.earlier_melodies.push(model.song.melody) }
+      model.show_end_of([])
+    }
+    :look_back => {
+      tab.press("left")
+      if model.at > 0 {
+        (model.at, model.asked) = (model.at - 1, none)
+        return true
+      }
+    }
+    :ask(step) => if model.at >= 0 {
+      tab.click("Ask about {model.song.scale.note_name(step)}")
+      model.asked = if model.asked == step { none } else { step }
+      return model.asked is not none
+    }
+  }
+
+  false
+}
+
+fn Model.show_end_of(edit self, take melody: List<Note>) {
+  (@at, @asked) = (melody.size - 1, none)
+  @song.melody = melody
+}
+
+fn Model.chord(self) -> Text {
+  beat = @song.duet()[@at]
+  player = @song.scale.frequency(@song.melody[@at].step)
+  partner_hertz = @song.scale.frequency(@asked else beat.reply)
+  knock = if @asked is none and beat.is_cornered() { "!" } else { "" }
+  "{player.to_fixed(0)}/{partner_hertz.to_fixed(0)}{knock}"
+}
+
+fn expect_page_to_show(tab: BrowserTab, model: Model) {
+  song = model.song
+  (beats, active) = (song.duet(), song.rulebook.active())
+  expect tab.texts(css(".rule strong")) == titles(song.rulebook.ranking)
+  expect tab.texts(css(".rule:not(.off) strong")) == titles(active)
+  expect tab.texts(css(".wall .label")) == titles(active)
+  expect written(tab) == beats.map(beat => in_score(song.scale, beat))
+  expect tab.texts(css(".ways-out")) == player_steps.map(step => ways_out_after(song, step))
+
+  beat = beats.get(model.at) else return
+  step = model.asked else beat.reply
+  said = speech.discuss(beat, active, step)
+  expect tab.texts(css(".bubble p"))
+    == [said.headline, said.reason, speech.measure(beat.turn, step)]
+  expect standing(tab)
+    == "{song.scale.note_name(beat.turn.player)} {song.scale.note_name(beat.reply)}"
+  expect tab.texts(css(".label.broken")) == titles(beat.broken)
+  expect tab.texts(css(".rule.broken strong")) == titles(beat.broken)
+  expect_wall_to_show(tab, beat, active)
+}
+
+fn expect_wall_to_show(tab: BrowserTab, beat: Beat, active: [Rule]) {
+  var crosses = List<Text>(), legal = List<Text>()
+  for step in partner_steps {
+    column = "[data-note='{beat.turn.scale.note_name(step)}']"
+    barring = active.filter(rule => beat.turn.breaks(rule, step))
+    crosses.append(barring.map(rule => "{column} [data-rule={rule.name}]"))
+    if barring.is_empty() { legal.push("{column}.legal") }
+  }
+
+  expect tab.count(css(".cross")) == crosses.size and count_of_any(tab, crosses) == crosses.size
+  expect tab.count(css(".legal")) == legal.size and count_of_any(tab, legal) == legal.size
+  expect tab.texts(css(".count .numeral")) == ["{legal.size}"]
+}
+
+fn count_of_any(tab: BrowserTab, selectors: [Text]) -> Int {
+  if selectors.is_empty() { 0 } else { tab.count(css(selectors.join(", "))) }
+}
+
+fn titles(listed: [Rule]) -> List<Text> { listed.map(rule => Text(rule.title)) }
+
+fn in_score(scale: Scale, beat: Beat) -> Text {
+  notes = "{scale.note_name(beat.turn.player)} over {scale.note_name(beat.reply)}"
+  if beat.is_cornered() { "{notes}, breaking {speech.quote_rules(beat.broken)}" } else { notes }
+}
+
+// This plays the note, where the page has to foresee it.
+fn ways_out_after(song: Song, step: PlayerStep) -> Text {
+  longer = Song { ..song, melody: song.melody + [Note { step }] }
+  turn = longer.duet()[song.melody.size].turn
+  count = partner.legal_replies(turn, song.rulebook.active()).size
+  if count == 0 { "Trap!" } else { count.with_noun("way out", "ways out") }
+}
