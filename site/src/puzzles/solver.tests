@@ -47,3 +47,45 @@ test "no position that a player can reach is a dead end" {
     }
   }
 }
+
+fn hint_after(puzzle: Puzzle, song: Song) -> List<PlayerStep> {
+  shortest_trap(puzzle, last_beat(song)) else panic("there's no trap")
+}
+
+// If a hint works, and is never more than a note longer than the hint after any move, then no
+// melody is shorter.
+test "from every position that a player can reach, the hint works and is the shortest" {
+  set_time_limit(120s)
+  puzzle = each(Puzzle.all)
+  var hint_sizes = Map<Stance, Int>(), waiting: List<Song> = [puzzle.song()]
+  var moves = List<(Stance, Stance)>()
+  while waiting.pop() is some(song) {
+    last = last_beat(song)
+    if hint_sizes.has(last.stance()) { continue }
+    hint = hint_after(puzzle, song)
+    hint_sizes[last.stance()] = hint.size
+    expect_to_solve(puzzle, song, hint)
+    for step in player_steps.filter(step => puzzle.allows(last, step)) {
+      longer = followed_by(song, step)
+      next = last_beat(longer)
+      if puzzle.is_solved_by(next) {
+        expect hint.size == 1
+      } else {
+        moves.push((last.stance(), next.stance()))
+        waiting.push(longer)
+      }
+    }
+  }
+
+  for (from, to) in moves { expect hint_sizes[from] <= hint_sizes[to] + 1 }
+}
+
+fn expect_to_solve(puzzle: Puzzle, take song: Song, trap: [PlayerStep]) {
+  var played = song
+  for step in trap {
+    expect puzzle.allows(last_beat(played), step)
+    played = followed_by(played, step)
+  }
+
+  expect puzzle.is_solved_by(last_beat(played))
+}
