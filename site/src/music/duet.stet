@@ -114,7 +114,6 @@ proof fn only_a_higher_rule_can_force(spot: Spot, reply: PartnerStep, rule: Rule
   }
 
   prove any note: PartnerStep { not spot.offends(rule, note) }
-  prove any note: PartnerStep { spot.costs_more(note, rule, reply) }
 }
 
 spec fn is_answer_at(spot: Spot, beat: Beat) -> Bool {
@@ -125,7 +124,6 @@ proof fn answer_is_as_promised(spot: Spot, beat: Beat) {
   require is_answer_at(spot, beat)
   claim spot.is_well_answered(beat)
 
-  unfold is_faithful(beat, spot.rulebook.active())
   partner.legal_as_promised(spot)
   partner.lowest_as_promised(spot, beat.reply)
   partner.opposite_as_promised(spot, beat.reply)

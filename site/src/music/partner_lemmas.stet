@@ -86,7 +86,4 @@ pub proof fn distaste_as_promised(spot: Spot, one: PartnerStep) {
       spot.prefers(one, other)
     }
   }
-
-  rules.rules_are_as_promised(spot)
-  unfold turn_for(spot)
 }

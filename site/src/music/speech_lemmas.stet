@@ -47,10 +47,7 @@ proof fn reason_is_true(spot: Spot, beat: Beat) {
   dead_end_is_true(spot)
   count_is_true(spot)
   partner.listed_as_promised(spot, wish)
-  prove beat.turn.scale == spot.scale
   if spot.rules_broken_by(wish).first() is some(rule) { objection_is_true(spot, rule, wish) }
-  unfold truth.reason(spot, beat.reply, wish)
-  unfold truth.choice(spot, beat.reply)
 }
 
 proof fn list_is_true(phrases: [Text]) { claim in_a_list(phrases) == truth.listing(phrases) }
