@@ -79,6 +79,9 @@ pub proof fn ranges_are_whole(step: Step) {
   claim player_steps.any(own => own == step) == (Scale.major.pitch(step) >= 60)
   claim partner_steps.any(own => own == step) == (Scale.major.pitch(step) <= 62)
   claim Scale.major.pitch(0) == 43 and Scale.major.pitch(19) == 76
+
+  // No step is listed twice, which would spoil the count of legal notes.
+  claim partner_steps.size == 12 and player_steps.size == 10
 }
 
 // In hertz, with A4 at 440 and equal semitones.
