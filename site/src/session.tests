@@ -63,3 +63,22 @@ test "there's nothing to play back at first" {
   tab.press("p")
   expect tab.is_disabled("Play back") and heard().is_empty()
 }
+
+test "Undo brings back the scale and the rules that a link replaced" {
+  tab = open_tab("/")
+  tab.click("Minor")
+  tab.click(role(:switch, "Be contrary"))
+  play_keys(tab, "dfg")
+  tab.visit("/#major.GFEDCBA.0j1j")
+  tab.click("Undo")
+  expect written(tab) == ["E♭4 over C3", "F4 over B♭2", "G4 over B♭2"]
+  expect tab.texts(css(".wall .label")).last() == "Step back after a leap"
+}
+
+test "Undo after Reset brings back the ranking, and leaves the melody alone" {
+  tab = open_tab("/#major.GFEDCBA.2j3j")
+  tab.click("Reset")
+  tab.click("Undo")
+  expect tab.texts(css(".wall .label")).first() == "Be contrary"
+  expect written(tab) == ["E4 over C3", "F4 over A2"]
+}
