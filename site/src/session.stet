@@ -1,5 +1,5 @@
 // What's being played, and every way to change it.
-import extra/undo { History }
+import ./draft { Draft }
 import ./music/duet { Note, Song }
 import ./music/partner
 import ./music/rulebook { Rulebook }
@@ -12,15 +12,15 @@ import ./puzzles/solver
 import ./sound/speaker { Speaker }
 import ./sound/synth { Chord }
 
-pub var song = Song {}
-var history = History<List<Note>>.new()
+var draft = Draft(Song {})
+pub live song = @draft.song
 
 // The beat that the player has gone back to. When it's none, the last one is shown.
 var bookmark: Int? = none
 
 // While a puzzle has the stage, the player's own song waits with its history.
 pub var puzzle: Puzzle? = none
-var set_aside = (Song {}, History<List<Note>>.new())
+var set_aside = Draft(Song {})
 
 // The shortest way to solve the puzzle from here, once it's been asked for.
 pub var hint: List<PlayerStep>? = none
@@ -42,7 +42,7 @@ pub live beats = @song.duet()
 pub live position = @bookmark else @beats.size - 1
 pub live shown = @beats.get(@position)
 
-pub live can_undo = @history.can_undo()
+pub live can_undo = @draft.can_undo()
 pub live can_clear = @notes_played > 0
 
 // A puzzle's first note is played for the player, and can't be taken back.
@@ -76,12 +76,12 @@ pub fn clear() {
 
 pub fn undo() {
   go_to_end()
-  @history.undo(edit @song.melody)
+  @draft.undo()
 }
 
 fn set_melody(take melody: List<Note>) {
   go_to_end()
-  @history.record(replace(edit @song.melody, melody))
+  @draft.change(Song { ..@song, melody })
 }
 
 fn go_to_end() {
@@ -122,10 +122,9 @@ pub action play_back() {
 
 pub fn start_puzzle(chosen: Puzzle) {
   go_to_end()
-  if @puzzle is none { @set_aside = (@song, @history) }
+  if @puzzle is none { @set_aside = @draft }
   @puzzle = chosen
-  @song = chosen.song()
-  @history.clear()
+  @draft = Draft(chosen.song())
   strike()
 }
 
@@ -133,14 +132,14 @@ pub fn play_freely() {
   if @puzzle is none { return }
   go_to_end()
   @puzzle = none
-  (@song, @history) = @set_aside
+  @draft = @set_aside
 }
 
-// Puts someone else's song in free play. Undo brings back the melody that was there.
+// Puts someone else's song in free play. Undo brings back the one that was there.
 pub fn open(shared: Song) {
   play_freely()
-  set_melody(shared.melody)
-  @song = shared
+  go_to_end()
+  @draft.change(shared)
 }
 
 pub fn give_hint() {
@@ -150,13 +149,19 @@ pub fn give_hint() {
   }
 }
 
-pub fn switch_rule(rule: Rule, is_on: Bool) { @song.rulebook.switch(rule, is_on) }
+pub fn switch_rule(rule: Rule, is_on: Bool) { revise(it => it.rulebook.switch(rule, is_on)) }
 
-pub fn move_rule(rule: Rule, rank: Size) { @song.rulebook.move(rule, rank) }
+pub fn move_rule(rule: Rule, rank: Size) { revise(it => it.rulebook.move(rule, rank)) }
 
-pub fn reset_rules() { @song.rulebook = Rulebook() }
+pub fn reset_rules() { revise(it => it.rulebook = Rulebook()) }
 
-pub fn set_scale(scale: Scale) { @song.scale = scale }
+pub fn set_scale(scale: Scale) { revise(it => it.scale = scale) }
+
+fn revise(make_change: fn(edit Song)) {
+  var revised = @song
+  make_change(edit revised)
+  @draft.change(revised)
+}
 
 pub fn toggle_mute() { @is_muted = not @is_muted }
 

@@ -26,7 +26,7 @@ type Move =
 type Moves = List<Move> where it.size <= 8
 type Opening = List<PlayerStep> where it.size <= 6
 
-data Model { song: Song, earlier_melodies: List<List<Note>>, at: Int, asked: PartnerStep? = none }
+data Model { song: Song, earlier_songs: List<Song>, at: Int, asked: PartnerStep? = none }
 
 test "the page shows the proved duet, whatever is played or changed" (
   opening: Opening,
@@ -54,11 +54,13 @@ test "the page shows the proved duet through corners, with the ranking upside do
 
 fn expect_page_to_follow(song: Song, moves: [Move]) {
   tab = open_tab("/#{link.encode(song)}")
-  var model = Model { song, earlier_melodies: [[]], at: song.melody.size - 1 }
+  earlier_songs: List<Song> = if song == Song {} { [] } else { [Song {}] }
+  var model = Model { song, earlier_songs, at: song.melody.size - 1 }
   expect_page_to_show(tab, model)
   for move in moves {
-    chords_before = heard().size
+    (chords_before, song_before) = (heard().size, model.song)
     is_heard = make_move(tab, edit model, move)
+    if move != :undo and model.song != song_before { model.earlier_songs.push(song_before) }
     expect_page_to_show(tab, model)
     expect heard()[chords_before..] == if is_heard { [model.chord()] } else { [] }
   }
@@ -69,7 +71,6 @@ fn make_move(tab: BrowserTab, edit model: Model, move: Move) -> Bool {
   match move {
     :play(step) => {
       tab.press("asdfghjkl;"[step - 10..step - 9])
-      model.earlier_melodies.push(model.song.melody)
       model.show_end_of(model.song.melody + [Note { step }])
       return true
     }
@@ -87,12 +88,11 @@ fn make_move(tab: BrowserTab, edit model: Model, move: Move) -> Bool {
     }
     :undo => {
       tab.press("backspace")
-      melody = model.earlier_melodies.pop() else model.song.melody
-      model.show_end_of(melody)
+      model.song = model.earlier_songs.pop() else model.song
+      model.show_end_of(model.song.melody)
     }
     :clear => {
       tab.press("n")
-      if not model.song.melody.is_empty() { model.earlier_melodies.push(model.song.melody) }
       model.show_end_of([])
     }
     :look_back => {
