@@ -82,3 +82,14 @@ test "Undo after Reset brings back the ranking, and leaves the melody alone" {
   expect tab.texts(css(".wall .label")).first() == "Be contrary"
   expect written(tab) == ["E4 over C3", "F4 over A2"]
 }
+
+test "the melody, the scale and the rules outlast a reload, and the tab itself" {
+  tab = open_tab("/")
+  tab.click("Minor")
+  tab.click(role(:switch, "Be contrary"))
+  play_keys(tab, "dfg")
+  tab.reload()
+  expect written(tab) == ["E♭4 over C3", "F4 over B♭2", "G4 over B♭2"]
+  tab.close()
+  expect written(open_tab("/")) == ["E♭4 over C3", "F4 over B♭2", "G4 over B♭2"]
+}

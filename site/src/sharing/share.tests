@@ -44,3 +44,12 @@ test "sharing a duet that came by a link replaces the old song in the link" {
   (_, fragment) = (tab.copied() else "").cut('#')
   expect fragment == "dorian.ABCDEFG.2j"
 }
+
+test "a reload keeps what the player has added to a friend's duet" {
+  tab = open_tab("/#major.ABCDEFG.2j3j")
+  expect tab.is_visible("Someone has sent you a duet.")
+  play_keys(tab, "g")
+  tab.reload()
+  expect written(tab) == ["E4 over C3", "F4 over A2", "G4 over G2"]
+  expect not tab.is_visible("Someone has sent you a duet.")
+}
