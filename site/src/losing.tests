@@ -22,38 +22,67 @@ type Change =
   | perform(Tune)
   | open_link(Scale, Rule, PlayerStep)
 
-type Changes = List<Change> where it.size <= 6
+type Move = change(Change) | undo | reload
+type Moves = List<Move> where it.size <= 6
 
 const one_of_each: List<Change> = [
   :play(12), :set_scale(:minor), :lower(:sweet), :switch(:below), :reset_rules, :perform(:carol),
   :open_link(:dorian, :contrary, 14), :clear,
 ]
 
-test "Undo takes back any changes, one at a time" (changes: Changes) {
+test "no moves lose the player's song" (moves: Moves) {
   set_time_limit(120s)
-  expect_undo_to_retrace(changes)
+  expect_no_loss(moves)
 }
 
 test "Undo takes back a change of each kind" {
   set_time_limit(120s)
-  expect_undo_to_retrace(one_of_each)
+  expect_no_loss(one_of_each.map(change => Move.change(change)))
 }
 
-fn expect_undo_to_retrace(changes: [Change]) {
+test "a reload after a change of each kind, or after taking it back, loses nothing" {
+  set_time_limit(120s)
+  after: List<Move> = each([:reload], [:undo, :reload])
+  expect_no_loss(one_of_each.flat_map(change => [Move.change(change)] + after))
+}
+
+// `own` is the song as the player last changed it. A tune or a link isn't their own work.
+data Seen { now: Text, own: Text, earlier: List<Text> = [] }
+
+fn expect_no_loss(moves: [Move]) {
   tab = open_tab("/")
-  var earlier = List<Text>(), now = song_in(tab)
-  for change in changes {
-    make_change(tab, change)
-    changed = song_in(tab)
-    if changed != now { earlier.push(replace(edit now, changed)) }
+  blank = song_in(tab)
+  var seen = Seen { now: blank, own: blank }
+  for move in moves {
+    match move {
+      :change(change) => {
+        make_change(tab, change)
+        changed = song_in(tab)
+        if changed == seen.now { continue }
+        if change is not (:perform(_) | :open_link(_, _, _)) { seen.own = changed }
+        seen.earlier.push(replace(edit seen.now, changed))
+      }
+      :undo => expect_undo_to_go_back(tab, edit seen)
+      :reload => expect_reload_to_keep(tab, edit seen)
+    }
   }
 
-  while earlier.pop() is some(before) {
-    tab.press("backspace")
-    expect song_in(tab) == before
-  }
-
+  while not seen.earlier.is_empty() { expect_undo_to_go_back(tab, edit seen) }
   expect tab.is_disabled("Undo")
+}
+
+fn expect_undo_to_go_back(tab: BrowserTab, edit seen: Seen) {
+  tab.press("backspace")
+  if seen.earlier.pop() is some(before) { (seen.now, seen.own) = (before, before) }
+  expect song_in(tab) == seen.now
+}
+
+// A link that's still in the address opens again, with the player's own song one Undo away.
+fn expect_reload_to_keep(tab: BrowserTab, edit seen: Seen) {
+  tab.reload()
+  if not tab.address().has('#') { seen.now = seen.own }
+  seen.earlier = if seen.now == seen.own { [] } else { [seen.own] }
+  expect song_in(tab) == seen.now
 }
 
 // These use the keyboard, since a toast may be covering a button.
