@@ -7,11 +7,14 @@ pub type Draft { pub readonly song: Song, history: History<Song> }
 
 pub fn Draft.new(take song: Song) -> Draft { Draft { song, history: History<Song>.new() } }
 
-// A change that leaves the song as it was isn't a step for Undo.
-pub fn Draft.change(edit self, take changed: Song) {
-  if changed != @song { @history.record(replace(edit @song, changed)) }
+// Returns false if that leaves the song as it was, which isn't a step for Undo.
+pub fn Draft.change(edit self, take changed: Song) -> ignorable Bool {
+  if changed == @song { return false }
+  @history.record(replace(edit @song, changed))
+  true
 }
 
 pub fn Draft.can_undo(self) -> Bool { @history.can_undo() }
 
-pub fn Draft.undo(edit self) { @history.undo(edit @song) }
+// Returns false if there's nothing to take back.
+pub fn Draft.undo(edit self) -> Bool { @history.undo(edit @song) }

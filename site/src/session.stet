@@ -1,5 +1,6 @@
 // What's being played, and every way to change it.
 import ./draft { Draft }
+import ./keeping
 import ./music/duet { Note, Song }
 import ./music/partner
 import ./music/rulebook { Rulebook }
@@ -9,10 +10,11 @@ import ./music/tunes { Tune }
 import ./puzzles/progress
 import ./puzzles/puzzle { Puzzle }
 import ./puzzles/solver
+import ./sharing/address
 import ./sound/speaker { Speaker }
 import ./sound/synth { Chord }
 
-var draft = Draft(Song {})
+var draft = Draft(keeping.recall())
 pub live song = @draft.song
 
 // The beat that the player has gone back to. When it's none, the last one is shown.
@@ -76,12 +78,26 @@ pub fn clear() {
 
 pub fn undo() {
   go_to_end()
-  @draft.undo()
+  if @draft.undo() { keep() }
 }
 
 fn set_melody(take melody: List<Note>) {
   go_to_end()
-  @draft.change(Song { ..@song, melody })
+  revise(it => it.melody = melody)
+}
+
+// Makes a change of the player's own. A tune or a link isn't one, and so isn't kept in place of
+// their song until they've changed it.
+fn revise(make_change: fn(edit Song)) {
+  var revised = @song
+  make_change(edit revised)
+  if @draft.change(revised) { keep() }
+}
+
+fn keep() {
+  if @puzzle is not none { return }
+  keeping.keep(@song)
+  address.drop_link()
 }
 
 fn go_to_end() {
@@ -100,7 +116,8 @@ pub fn review(at: Int) {
 }
 
 pub fn perform(tune: Tune) {
-  set_melody(tune.melody())
+  go_to_end()
+  if @draft.change(Song { ..@song, melody: tune.melody() }) { address.drop_link() }
   play_back()
 }
 
@@ -156,12 +173,6 @@ pub fn move_rule(rule: Rule, rank: Size) { revise(it => it.rulebook.move(rule, r
 pub fn reset_rules() { revise(it => it.rulebook = Rulebook()) }
 
 pub fn set_scale(scale: Scale) { revise(it => it.scale = scale) }
-
-fn revise(make_change: fn(edit Song)) {
-  var revised = @song
-  make_change(edit revised)
-  @draft.change(revised)
-}
 
 pub fn toggle_mute() { @is_muted = not @is_muted }
 

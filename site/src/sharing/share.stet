@@ -4,6 +4,7 @@ import icons { Icon }
 import router
 import widgets/toasts
 import ../session
+import ./address
 import ./link
 
 pub view ShareButton() {
@@ -18,12 +19,11 @@ pub view ShareButton() {
 }
 
 fn share() {
-  (page_address, _) = router.url.cut('#')
-  address = "{window.origin}{page_address}#{link.encode(session.song)}"
-  if await Clipboard.write(address) {
+  whole_link = "{window.origin}{address.without_link()}#{link.encode(session.song)}"
+  if await Clipboard.write(whole_link) {
     toasts.show("A link to this duet has been copied.", kind: :success)
   } else {
-    toasts.show("This browser wouldn’t copy the link. Here it is: {address}", duration: 0s)
+    toasts.show("This browser wouldn’t copy the link. Here it is: {whole_link}", duration: 0s)
   }
 }
 

@@ -1,0 +1,58 @@
+import test_tabs { css, open_blank_tab, open_tab, role }
+import ./helpers { SilentSpeaker, play_keys, written }
+import ./sound/speaker { Speaker }
+
+with test_tabs, Speaker = SilentSpeaker {}
+
+const warning = "This browser won’t keep your duet. Share copies a link to it."
+
+test "two tabs each keep their own song, and a new one gets the latest" {
+  first = open_tab("/")
+  play_keys(first, "d")
+  (second, idle) = (open_tab("/"), open_tab("/"))
+  play_keys(first, "f")
+  play_keys(second, "s")
+  for tab in [second, first, idle] { tab.reload() }
+  expect written(first) == ["E4 over C3", "F4 over A2"]
+  expect written(second) == ["E4 over C3", "D4 over D3"]
+  expect written(idle) == ["E4 over C3"]
+  expect written(open_tab("/")) == written(second)
+}
+
+test "a link in a new tab, a tune and a puzzle all leave the kept song alone" {
+  tab = open_tab("/")
+  play_keys(tab, "k")
+  tab.close()
+  other = open_tab("/#major.ABCDEFG.0j1j")
+  other.press_in("Ode to Joy", "enter")
+  other.click("Corner Contra")
+  play_keys(other, "fg")
+  other.press("backspace")
+  other.close()
+  expect written(open_tab("/")) == ["C5 over C3"]
+}
+
+test "a link leaves the address at the first change, and the focus stays where it is" {
+  tab = open_tab("/?from=chat#major.ABCDEFG.2j")
+  tab.press_in("Major", "enter")
+  expect tab.address() == "/?from=chat#major.ABCDEFG.2j"
+  tab.press_in(role(:button, "F4"), "enter")
+  expect tab.address() == "/?from=chat" and tab.is_focused(role(:button, "F4"))
+}
+
+test "a browser with no room says so once, and the duet goes on" {
+  tab = open_tab("/")
+  play_keys(tab, "d")
+  expect not tab.is_visible(warning)
+  tab.set_storage_full(true)
+  play_keys(tab, "fg")
+  expect tab.texts(css(".toast span")) == [warning] and written(tab).size == 3
+}
+
+test "a kept song that's damaged leaves the page ready to play" {
+  tab = open_blank_tab()
+  tab.store(:local, "song", "major.ABC.2")
+  tab.visit("/")
+  play_keys(tab, "d")
+  expect written(tab) == ["E4 over C3"]
+}
