@@ -109,3 +109,16 @@ test "Undo can't bring a melody from elsewhere into a puzzle" {
   tab.press("backspace")
   expect written(tab) == ["E4 over C3"] and tab.is_disabled("Undo")
 }
+
+test "a puzzle waits as it was left, when an arrow key on the tabs leaves it" {
+  tab = open_puzzles()
+  tab.click("Trespass")
+  play_keys(tab, "jh")
+  tab.press_in(role(:tab, "Corner Contra"), "left")
+  expect tab.is_visible("Contra’s rules")
+  tab.press("right")
+  expect tab.texts(css(".choice[aria-current=true]")) == ["Trespass"]
+  expect written(tab) == ["C5 over C3", "B4 over D3", "A4 over F3"]
+  tab.click("Undo")
+  expect written(tab) == ["C5 over C3", "B4 over D3"]
+}
