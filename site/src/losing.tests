@@ -1,11 +1,12 @@
 // Nothing that the player makes should be lost. These tests have no model of the page. They make
 // any changes, and compare what's there afterward with what was there before.
 import test_tabs { BrowserTab, css, open_tab, role }
-import ./helpers { SilentSpeaker }
+import ./helpers { SilentSpeaker, written }
 import ./music/duet { Note, Song }
 import ./music/rules { Rule }
 import ./music/scale { PlayerStep, Scale }
 import ./music/tunes { Tune }
+import ./puzzles/puzzle { Puzzle }
 import ./sharing/link
 import ./sound/speaker { Speaker }
 
@@ -22,7 +23,8 @@ type Change =
   | perform(Tune)
   | open_link(Scale, Rule, PlayerStep)
 
-type Move = change(Change) | undo | reload
+type Move = change(Change) | undo | reload | try_puzzle(Puzzle, Climb)
+type Climb = up | down
 type Moves = List<Move> where it.size <= 6
 
 const one_of_each: List<Change> = [
@@ -46,6 +48,11 @@ test "a reload after a change of each kind, or after taking it back, loses nothi
   expect_no_loss(one_of_each.flat_map(change => [Move.change(change)] + after))
 }
 
+test "each puzzle waits while the player is in free play" {
+  set_time_limit(120s)
+  expect_no_loss([:change(:play(12)), :try_puzzle(each(Puzzle.all), :up)])
+}
+
 // `own` is the song as the player last changed it. A tune or a link isn't their own work.
 data Seen { now: Text, own: Text, earlier: List<Text> = [] }
 
@@ -64,6 +71,7 @@ fn expect_no_loss(moves: [Move]) {
       }
       :undo => expect_undo_to_go_back(tab, edit seen)
       :reload => expect_reload_to_keep(tab, edit seen)
+      :try_puzzle(chosen, climb) => expect_tabs_to_keep(tab, seen, chosen, climb)
     }
   }
 
@@ -83,6 +91,23 @@ fn expect_reload_to_keep(tab: BrowserTab, edit seen: Seen) {
   if not tab.address().has('#') { seen.now = seen.own }
   seen.earlier = if seen.now == seen.own { [] } else { [seen.own] }
   expect song_in(tab) == seen.now
+}
+
+// No puzzle is solved in one note, so the attempt is still open.
+fn expect_tabs_to_keep(tab: BrowserTab, seen: Seen, chosen: Puzzle, climb: Climb) {
+  tab.click("Corner Contra")
+  tab.press_in(chosen.title, "enter")
+  tab.press(climb.name)
+  attempt = attempt_in(tab)
+  tab.click("Free play")
+  tab.click("Corner Contra")
+  expect attempt_in(tab) == attempt
+  tab.click("Free play")
+  expect song_in(tab) == seen.now
+}
+
+fn attempt_in(tab: BrowserTab) -> (List<Text>, List<Text>, Bool) {
+  (tab.texts(css(".choice[aria-current=true]")), written(tab), tab.is_enabled("Undo"))
 }
 
 // These use the keyboard, since a toast may be covering a button.
