@@ -8,7 +8,6 @@ import ./controls/keys { Keys }
 import ./controls/rules_panel { RulesPanel }
 import ./controls/tunes_panel { TunesPanel }
 import ./puzzles/panel { PuzzlePanel, Victory }
-import ./puzzles/progress
 import ./score/score { Score }
 import ./session
 import ./sound/speaker { Speaker, WebSpeaker }
@@ -27,7 +26,7 @@ fn switch_to(chosen: Mode) {
   if chosen == @mode { return }
   match chosen {
     :free => session.play_freely()
-    :puzzles => session.start_puzzle(progress.first_unsolved() else :cellar)
+    :puzzles => session.return_to_puzzles()
   }
 }
 

@@ -24,6 +24,9 @@ var bookmark: Int? = none
 pub var puzzle: Puzzle? = none
 var set_aside = Draft(Song {})
 
+// In the same way, a puzzle that isn't solved yet waits during free play.
+var unfinished: (Puzzle, Draft)? = none
+
 // The shortest way to solve the puzzle from here, once it's been asked for.
 pub var hint: List<PlayerStep>? = none
 
@@ -137,17 +140,27 @@ pub action play_back() {
   }
 }
 
-pub fn start_puzzle(chosen: Puzzle) {
+pub fn start_puzzle(chosen: Puzzle) { stage_puzzle(chosen, Draft(chosen.song())) }
+
+pub fn return_to_puzzles() {
+  match @unfinished.take() {
+    some((waiting, attempt)) => stage_puzzle(waiting, attempt)
+    none => start_puzzle(progress.first_unsolved() else :cellar)
+  }
+}
+
+fn stage_puzzle(chosen: Puzzle, take attempt: Draft) {
   go_to_end()
   if @puzzle is none { @set_aside = @draft }
   @puzzle = chosen
-  @draft = Draft(chosen.song())
+  @draft = attempt
   strike()
 }
 
 pub fn play_freely() {
-  if @puzzle is none { return }
+  current = @puzzle else return
   go_to_end()
+  if not @is_solved { @unfinished = (current, @draft) }
   @puzzle = none
   @draft = @set_aside
 }

@@ -122,3 +122,11 @@ test "a puzzle waits as it was left, when an arrow key on the tabs leaves it" {
   tab.click("Undo")
   expect written(tab) == ["C5 over C3", "B4 over D3"]
 }
+
+test "a puzzle that's been solved doesn't wait" {
+  tab = open_puzzles()
+  play_keys(tab, "fgh")
+  tab.click("Free play")
+  tab.click("Corner Contra")
+  expect tab.texts(css(".choice[aria-current=true]")) == ["Trespass"]
+}
