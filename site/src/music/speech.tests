@@ -90,3 +90,30 @@ test "it names just the rules that it breaks" (turn: Turn, ranked: List<Rule>) {
     expect headline.contains(rule.title) == (ranked.has(rule) and turn.breaks(rule, beat.reply))
   }
 }
+
+fn last_words(song: Song, about: Str) -> Speech {
+  beat = song.duet().last() else panic("the melody has a note")
+  discuss(beat, song.rulebook.active(), step_named(about))
+}
+
+test "it doesn't call a third bare fifth the second" {
+  var song = Song { melody: melody("G4 E5 E4 D5 D5") }
+  song.rulebook.move(:fifths, 6)
+
+  // A2 under E4 and G2 under D5 are the first two.
+  expect song.duet()[3].broken == [Rule.fifths]
+  expect last_words(song, about: "G2").reason == "It would repeat a bare fifth."
+}
+
+test "it doesn't call a unison an octave without saying why" {
+  song = Song { melody: melody("C4 C4") }
+  expect last_words(song, about: "C3").reason == "It would repeat an octave."
+  expect last_words(song, about: "C4").reason
+    == "It would share your step, repeat an octave (a unison counts as one) and make an awkward jump (a perfect octave)."
+}
+
+test "it doesn't claim to be contrary while that rule is off" {
+  var song = Song { melody: melody("E4 G4") }
+  song.rulebook.switch(:contrary, false)
+  expect last_words(song, about: "B2").headline == "You go up, and I happen to go down to B2."
+}
