@@ -4,7 +4,7 @@
 import ./interval { Interval }
 import ./promises { Spot }
 import ./rules { Rule }
-import ./scale { PartnerStep, Step, partner_steps }
+import ./scale { PartnerStep, Scale, Step, partner_steps }
 import ./speech { Speech }
 
 const bottom_note = 0
@@ -15,7 +15,11 @@ spec fn way(spot: Spot, from: Step, to: Step) -> Str {
   if rise > 0 { "up" } else if rise < 0 { "down" } else { "nowhere" }
 }
 
-// How it moved, when it isn't cornered.
+spec fn is_unison(scale: Scale, one: Step, other: Step) -> Bool {
+  scale.pitch(one) == scale.pitch(other)
+}
+
+// How it moved, when it isn't cornered. It gives a rule as the cause only while that rule is on.
 pub spec fn tells_move(spot: Spot, reply: PartnerStep, said: Str) -> Bool {
   opaque
 
@@ -24,8 +28,10 @@ pub spec fn tells_move(spot: Spot, reply: PartnerStep, said: Str) -> Bool {
   (your_way, my_way) = (way(spot, last.player, spot.player), way(spot, last.partner, reply))
   if spot.rulebook.is_on(:step_back) and spot.note_owed() == reply {
     said == "I’ve just leapt, so I step back {my_way} to {mine}."
-  } else if spot.goes_opposite(reply) {
+  } else if spot.goes_opposite(reply) and spot.rulebook.is_on(:contrary) {
     said == "You go {your_way}, so I go {my_way} to {mine}."
+  } else if spot.goes_opposite(reply) {
+    said == "You go {your_way}, and I happen to go {my_way} to {mine}."
   } else if spot.follows(reply) {
     said == "You go {your_way}, and I come along to {mine}."
   } else if spot.player != last.player {
@@ -37,7 +43,8 @@ pub spec fn tells_move(spot: Spot, reply: PartnerStep, said: Str) -> Bool {
   }
 }
 
-// How a note offends against a rule that it breaks.
+// How a note offends against a rule that it breaks. A run of fifths or octaves may be any length,
+// so these words don't count it.
 pub spec fn offense(spot: Spot, rule: Rule, note: PartnerStep) -> Text {
   opaque
 
@@ -45,12 +52,15 @@ pub spec fn offense(spot: Spot, rule: Rule, note: PartnerStep) -> Text {
   harmony = Interval.between(scale, note, spot.player).short_name()
   jump = Interval.between(scale, spot.last?.partner else note, note).full_name()
   was_above = spot.last is some(last) and scale.pitch(last.partner) > scale.pitch(last.player)
+  has_unison = is_unison(scale, note, spot.player)
+    or (spot.last is some(last) and is_unison(scale, last.partner, last.player))
   match rule {
     :sweet => "clash with your {scale.note_name(spot.player)} ({harmony})"
     :below if scale.pitch(note) == scale.pitch(spot.player) => "share your step"
     :below => if was_above { "stay above you" } else { "pass you on the stairs" }
-    :fifths => "make a second bare fifth in a row"
-    :octaves => "make a second octave in a row"
+    :fifths => "repeat a bare fifth"
+    :octaves if has_unison => "repeat an octave (a unison counts as one)"
+    :octaves => "repeat an octave"
     :singable => "make an awkward jump ({jump})"
     :step_back => "skip the step back from my leap"
     :contrary => "follow you {way(spot, spot.last?.partner else note, note)}"
