@@ -82,7 +82,8 @@ fn describe_move(beat: Beat, ranked: [Rule]) -> Text {
   }
 
   match turn.motion(beat.reply) {
-    :opposite => "You go {your_way}, so I go {my_way} to {name}."
+    :opposite if ranked.has(:contrary) => "You go {your_way}, so I go {my_way} to {name}."
+    :opposite => "You go {your_way}, and I happen to go {my_way} to {name}."
     :same_way => "You go {your_way}, and I come along to {name}."
     :partner_waits => "You go {your_way}, but I stay on {name}."
     :player_waits if climb == 0 => "You stay put, and I stay on {name}."
@@ -123,12 +124,18 @@ fn objection(turn: Turn, rule: Rule, step: PartnerStep) -> Text {
     :below if step == turn.player => "share your step"
     :below if turn.before is some(last) and last.partner > last.player => "stay above you"
     :below => "pass you on the stairs"
-    :fifths => "make a second bare fifth in a row"
-    :octaves => "make a second octave in a row"
+    :fifths => "repeat a bare fifth"
+    :octaves if has_unison(turn, step) => "repeat an octave (a unison counts as one)"
+    :octaves => "repeat an octave"
     :singable => "make an awkward jump ({turn.stride(step).full_name()})"
     :step_back => "skip the step back from my leap"
     :contrary => "follow you {direction(turn.player_climb())}"
   }
+}
+
+// Whether the two would share a step on this beat, or did on the last.
+fn has_unison(turn: Turn, step: PartnerStep) -> Bool {
+  step == turn.player or (turn.before is some(last) and last.partner == last.player)
 }
 
 fn reply_name(beat: Beat) -> Text { beat.turn.scale.note_name(beat.reply) }

@@ -15,7 +15,7 @@ test "it names the note that it wanted, and the rule that barred it" {
   expect said(turn_after("E4", "C3", then: "F4"), Rule.all)
     == "You go up, so I go down to A2. I wanted B2, but it would clash with your F4 (a diminished fifth). A2 is my only legal note."
   expect said(turn_after("A4", "D3", then: "G4"), [:sweet, :fifths])
-    == "You go down, so I go up to E3. I wanted C3, but it would make a second bare fifth in a row. Of my 5 legal notes, I like E3 best."
+    == "You go down, and I happen to go up to E3. I wanted C3, but it would repeat a bare fifth. Of my 5 legal notes, I like E3 best."
 }
 
 test "it says when it's stepping back, but only while that rule is on" {
