@@ -97,3 +97,12 @@ test "while an earlier beat is shown, the keys still count ways out from the end
   tab.press("left")
   expect standing(tab) == "F4 A2" and tab.texts(css(".ways-out")) == at_end
 }
+
+test "a screen reader hears who is on top when the voices meet or cross" {
+  tab = open_tab("/#major.GABCDEF.9j8j7j6j5j4j3j2j1j0j")
+  expect written(tab)[7..] == [
+    "E4 over D4, breaking “Sound sweet”",
+    "D4 with D4, breaking “Stay below”",
+    "C4 under D4, breaking “Sound sweet” and “Stay below”",
+  ]
+}
