@@ -52,6 +52,18 @@ test "the page shows the proved duet through corners, with the ranking upside do
   ])
 }
 
+test "the page shows the proved duet where the voices meet and cross" {
+  set_time_limit(120s)
+  var song = Song {
+    scale: each(Scale.all),
+    melody: player_steps.reversed().map(step => Note { step }),
+  }
+
+  song.rulebook.move(:contrary, 0)
+  expect song.duet().any(beat => beat.reply > beat.turn.player)
+  expect_page_to_follow(song, [:ask(10), :look_back])
+}
+
 fn expect_page_to_follow(song: Song, moves: [Move]) {
   tab = open_tab("/#{link.encode(song)}")
   earlier_songs: List<Song> = if song == Song {} { [] } else { [Song {}] }
@@ -167,7 +179,9 @@ fn count_of_any(tab: BrowserTab, selectors: [Text]) -> Int {
 fn titles(listed: [Rule]) -> List<Text> { listed.map(rule => Text(rule.title)) }
 
 fn in_score(scale: Scale, beat: Beat) -> Text {
-  notes = "{scale.note_name(beat.turn.player)} over {scale.note_name(beat.reply)}"
+  gap = scale.pitch(beat.turn.player) - scale.pitch(beat.reply)
+  place = if gap > 0 { "over" } else if gap < 0 { "under" } else { "with" }
+  notes = "{scale.note_name(beat.turn.player)} {place} {scale.note_name(beat.reply)}"
   if beat.is_cornered() { "{notes}, breaking {speech.quote_rules(beat.broken)}" } else { notes }
 }
 
