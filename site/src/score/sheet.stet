@@ -59,8 +59,8 @@ pub view Sheet() {
 }
 
 fn describe(position: Int, beat: Beat) -> Text {
-  scale = beat.turn.scale
-  notes =
-    "Beat {position + 1}: {scale.note_name(beat.turn.player)} over {scale.note_name(beat.reply)}"
+  (scale, player) = (beat.turn.scale, beat.turn.player)
+  place = if player == beat.reply { "with" } else if player > beat.reply { "over" } else { "under" }
+  notes = "Beat {position + 1}: {scale.note_name(player)} {place} {scale.note_name(beat.reply)}"
   if beat.is_cornered() { "{notes}, breaking {speech.quote_rules(beat.broken)}" } else { notes }
 }
