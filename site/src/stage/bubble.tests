@@ -1,5 +1,10 @@
+import random
 import test_tabs { BrowserTab, css, open_tab }
-import ../helpers { SilentSpeaker }
+import ../helpers { SilentSpeaker, headline }
+import ../music/duet { Note, Song }
+import ../music/rules { Rule }
+import ../music/scale { PartnerStep, Scale, partner_steps, player_steps }
+import ../sharing/link
 import ../sound/speaker { Speaker }
 
 with test_tabs, Speaker = SilentSpeaker {}
@@ -16,4 +21,44 @@ test "on a phone, the bubble holds a confession of two rules" {
   tab.resize(360, 740)
   expect tab.count(css(".label.broken")) == 2
   expect_bubble_to_hold_its_words(tab)
+}
+
+test "at any width, the bubble holds the longest speeches, and the keys stay put" {
+  set_time_limit(120s)
+  (song, step) = wordiest(is_asked: each(false, true))
+  beat = song.duet().last() else panic("the melody has a note")
+  (quiet, tab) = (open_tab("/"), open_tab("/#{link.encode(song)}"))
+  if step != beat.reply {
+    tab.press_in("Ask about {song.scale.note_name(step)}", "enter")
+  }
+
+  expect headline(tab) == speech.discuss(beat, song.rulebook.active(), step).headline
+  for width in [320, 360, 414, 500, 700, 810, 1130, 1180, 1440] {
+    for each_tab in [quiet, tab] { each_tab.resize(width, 900) }
+    expect_bubble_to_hold_its_words(tab)
+    expect tab.bounding_box(css(".keys")).y == quiet.bounding_box(css(".keys")).y
+    expect not tab.bounding_box(css(".bubble")).overlaps(tab.bounding_box(css(".contra .face")))
+  }
+}
+
+// Of many random songs, the one whose last beat has the most to say, about the reply or about a
+// step that's asked about.
+fn wordiest(is_asked: Bool) -> (Song, PartnerStep) {
+  var chance = random.new(1), best: (Song, PartnerStep) = (Song {}, 0), most = 0
+  for _ in 0..2000 {
+    var song = Song { scale: Scale.all[chance.below(Scale.all.size)] }
+    for rule in Rule.all { song.rulebook.move(rule, chance.below(Rule.all.size)) }
+    song.melody = List.filled_by(12, _ => Note { step: player_steps[chance.below(10)] })
+    for at, beat in song.duet() {
+      for step in partner_steps.filter(step => (step != beat.reply) == is_asked) {
+        said = speech.discuss(beat, song.rulebook.active(), step)
+        size = said.headline.size + said.reason.size + speech.measure(beat.turn, step).size
+        if size > most {
+          (best, most) = ((Song { ..song, melody: song.melody[..at + 1] }, step), size)
+        }
+      }
+    }
+  }
+
+  best
 }
