@@ -41,14 +41,18 @@ p { margin: 0; }
   transition: left 0.16s ease-out;
 }
 
-/* On a small stage it sits above the drawing. Its height is fixed, so that the keys stay put under a finger. */
+/* On a small stage it sits above the drawing. The room for it is fixed, so that the keys stay put under a finger, and a long speech hangs down over the sky. */
 @container (width < 760px) {
+  .room {
+    height: 125px;
+    margin: 1.6cqw 1.6cqw -9cqw;
+  }
+
   .bubble {
     position: relative;
     inset: 0;
     width: auto;
-    height: 9.6em;
-    margin: 1.6cqw 1.6cqw -9cqw;
+    min-height: 100%;
     padding: 0.6em 0.8em;
     font-size: 13px;
     align-content: center;

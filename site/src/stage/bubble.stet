@@ -4,22 +4,24 @@ import ../session
 
 // Its tail points toward the partner, which is `speaker_percent` of the way across the stage.
 pub view Bubble(speaker_percent: Int) {
-  <div class="bubble" class.cornered={session.shown?.is_cornered() else false} role="status">
-    <span class="tail" style.--speaker="{speaker_percent}cqw"></span>
-    if session.puzzle is some(puzzle) and session.notes_played == 0 and session.asked is none {
-      <p class="headline">"Make me break {speech.quote_rules(puzzle.goal)}? Never."</p>
-      <p class="reason">"Your first note has been played for you. {puzzle.gait.instruction}"</p>
-    } else if session.shown is some(beat) {
-      step = session.asked else beat.reply
-      said = speech.discuss(beat, session.ranked, step)
-      <p class="headline">{said.headline}</p>
-      <p class="reason">{said.reason}</p>
-      <p class="measure">{speech.measure(beat.turn, step)}</p>
-    } else {
-      <p class="headline">"I’m Contra, and I disagree."</p>
-      <p class="reason">
-        "Play a melody on the keys below. Whichever way you go, I’ll go the other if I can, and I’ll never break a rule. Not unless you corner me."
-      </p>
-    }
+  <div class="room">
+    <div class="bubble" class.cornered={session.shown?.is_cornered() else false} role="status">
+      <span class="tail" style.--speaker="{speaker_percent}cqw"></span>
+      if session.puzzle is some(puzzle) and session.notes_played == 0 and session.asked is none {
+        <p class="headline">"Make me break {speech.quote_rules(puzzle.goal)}? Never."</p>
+        <p class="reason">"Your first note has been played for you. {puzzle.gait.instruction}"</p>
+      } else if session.shown is some(beat) {
+        step = session.asked else beat.reply
+        said = speech.discuss(beat, session.ranked, step)
+        <p class="headline">{said.headline}</p>
+        <p class="reason">{said.reason}</p>
+        <p class="measure">{speech.measure(beat.turn, step)}</p>
+      } else {
+        <p class="headline">"I’m Contra, and I disagree."</p>
+        <p class="reason">
+          "Play a melody on the keys below. Whichever way you go, I’ll go the other if I can, and I’ll never break a rule. Not unless you corner me."
+        </p>
+      }
+    </div>
   </div>
 }
