@@ -10,10 +10,11 @@ import ./controls/tunes_panel { TunesPanel }
 import ./puzzles/panel { PuzzlePanel, Victory }
 import ./score/score { Score }
 import ./session
+import ./sharing/copier { Copier, WebCopier }
 import ./sound/speaker { Speaker, WebSpeaker }
 import ./stage/stage { Stage }
 
-with Speaker = WebSpeaker {}
+with Speaker = WebSpeaker {}, Copier = WebCopier {}
 
 table Mode | title: Str {
   free     | "Free play"

@@ -5,6 +5,7 @@ import router
 import widgets/toasts
 import ../session
 import ./address
+import ./copier { Copier }
 import ./link
 
 pub view ShareButton() {
@@ -20,7 +21,7 @@ pub view ShareButton() {
 
 fn share() {
   whole_link = "{window.origin}{address.without_link()}#{link.encode(session.song)}"
-  if await Clipboard.write(whole_link) {
+  if await Copier.write(whole_link) is :copied {
     toasts.show("A link to this duet has been copied.", kind: :success)
   } else {
     toasts.show("This browser wouldn’t copy the link. Here it is: {whole_link}", duration: 0s)
