@@ -2,11 +2,15 @@
 import browser
 import icons { Icon }
 import router
+import widgets/dialog { Dialog }
 import widgets/toasts
 import ../session
 import ./address
 import ./copier { Copier }
 import ./link
+
+// A link that the browser wouldn't copy, which the player has to copy by hand.
+var uncopied: Text? = none
 
 pub view ShareButton() {
   <button
@@ -17,6 +21,19 @@ pub view ShareButton() {
   >
     <Icon name={icons.link}/>"Share"
   </button>
+  if @uncopied is some(whole_link) {
+    <Dialog aria-label="Share" on.close={@uncopied = none}>
+      <p>"This browser wouldn’t copy the link, so here it is."</p>
+      <input
+        aria-label="Link to this duet"
+        readonly
+        autofocus
+        value={whole_link}
+        on.mount={element.select()}
+      />
+      <footer><button class="primary" on.click={@uncopied = none}>"Done"</button></footer>
+    </Dialog>
+  }
 }
 
 fn share() {
@@ -24,7 +41,7 @@ fn share() {
   if await Copier.write(whole_link) is :copied {
     toasts.show("A link to this duet has been copied.", kind: :success)
   } else {
-    toasts.show("This browser wouldn’t copy the link. Here it is: {whole_link}", duration: 0s)
+    @uncopied = whole_link
   }
 }
 
