@@ -52,3 +52,15 @@ test "another scale renames and retunes the stairs" {
   expect standing(tab) == "E♭4 C3"
   expect heard() == ["311/131"]
 }
+
+test "a rule that's moved past the end of the list lands last, by pointer or by keys" {
+  tab = open_tab("/")
+  tab.point_at(handle(tab, 1), 5.0, 5.0)
+  tab.pointer_down()
+  for y in [100.0, 330.0, 500.0] { tab.point_at(css(".rules"), 10.0, y) }
+  tab.pointer_up()
+  tab.press_in(handle(tab, 1), "space")
+  for _ in 0..10 { tab.press("down") }
+  tab.press("space")
+  expect tab.texts(css(".wall .label"))[4..] == ["Be contrary", "Sound sweet", "Stay below"]
+}
