@@ -117,3 +117,10 @@ test "it doesn't claim to be contrary while that rule is off" {
   song.rulebook.switch(:contrary, false)
   expect last_words(song, about: "B2").headline == "You go up, and I happen to go down to B2."
 }
+
+test "it talks of passing the player only if it would move" {
+  turn = turn_after("E4", "D4", then: "C4")
+  expect objection(turn, :below, step_named("D4")) == "let you pass me on the stairs"
+  from_below = turn_after("E4", "C4", then: "C4")
+  expect objection(from_below, :below, step_named("D4")) == "pass you on the stairs"
+}
