@@ -57,7 +57,9 @@ pub spec fn offense(spot: Spot, rule: Rule, note: PartnerStep) -> Text {
   match rule {
     :sweet => "clash with your {scale.note_name(spot.player)} ({harmony})"
     :below if scale.pitch(note) == scale.pitch(spot.player) => "share your step"
-    :below => if was_above { "stay above you" } else { "pass you on the stairs" }
+    :below if was_above => "stay above you"
+    :below if spot.last?.partner == note => "let you pass me on the stairs"
+    :below => "pass you on the stairs"
     :fifths => "repeat a bare fifth"
     :octaves if has_unison => "repeat an octave (a unison counts as one)"
     :octaves => "repeat an octave"
