@@ -123,6 +123,7 @@ fn objection(turn: Turn, rule: Rule, step: PartnerStep) -> Text {
     :sweet => "clash with your {player_name(turn)} ({turn.harmony(step).short_name()})"
     :below if step == turn.player => "share your step"
     :below if turn.before is some(last) and last.partner > last.player => "stay above you"
+    :below if turn.before?.partner == step => "let you pass me on the stairs"
     :below => "pass you on the stairs"
     :fifths => "repeat a bare fifth"
     :octaves if has_unison(turn, step) => "repeat an octave (a unison counts as one)"

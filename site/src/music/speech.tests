@@ -73,7 +73,7 @@ test "it doesn't talk of passing the player when it's already above" {
   song.rulebook.move(:contrary, 0)
   reasons = song.duet().map(beat => discuss(beat, song.rulebook.active(), step_named("D4")).reason)
   expect reasons[9..] == [
-    "No note is legal. D4 does the least harm, though it has to clash with your C4 (a major second) and pass you on the stairs.",
+    "No note is legal. D4 does the least harm, though it has to clash with your C4 (a major second) and let you pass me on the stairs.",
     "It would clash with your C4 (a major second) and stay above you.",
   ]
 }
