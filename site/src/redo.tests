@@ -1,0 +1,99 @@
+import test_tabs { BrowserTab, css, open_tab, role, wait }
+import ./helpers { SilentSpeaker, heard, play_keys, written }
+import ./sound/speaker { Speaker }
+
+with test_tabs, Speaker = SilentSpeaker {}
+
+fn shared_link(tab: BrowserTab) -> Text {
+  tab.press_in("Share", "enter")
+  tab.copied() else panic("Share copies a link")
+}
+
+test "Redo brings back a melody that a held Backspace erased, with its rhythm" {
+  tab = open_tab("/")
+  for (letter, pause) in [("d", 200ms), ("f", 720ms), ("g", 360ms), ("h", 0ms)] {
+    tab.press(letter)
+    wait(pause)
+  }
+
+  before = shared_link(tab)
+  tab.key_down("backspace")
+  for _ in 0..9 { tab.key_repeat("backspace") }
+  tab.key_up("backspace")
+  expect written(tab).is_empty()
+
+  for _ in 0..4 { tab.press("shift+backspace") }
+  melody: List<Text> = [
+    "E4 over C3",
+    "F4 over A2",
+    "G4 over G2",
+    "A4 over C3, breaking “Be contrary”",
+  ]
+  expect written(tab) == melody
+  expect shared_link(tab) == before and tab.is_disabled("Redo")
+  tab.reload()
+  expect written(tab) == melody
+}
+
+test "Redo brings back a note and then a scale, after playing back" {
+  tab = open_tab("/")
+  play_keys(tab, "dfgh")
+  tab.click("Minor")
+  for _ in 0..2 { tab.click("Undo") }
+  expect written(tab).size == 3 and tab.texts(css(".scales [aria-pressed=true]")) == ["Major"]
+  tab.click("Play back")
+  wait(5s)
+  for _ in 0..2 { tab.click("Redo") }
+  expect tab.texts(css(".scales [aria-pressed=true]")) == ["Minor"]
+  expect written(tab)
+    == ["E♭4 over C3", "F4 over B♭2", "G4 over G2", "A♭4 over C3, breaking “Be contrary”"]
+}
+
+test "a new note ends what could be redone, and then the shortcut changes nothing" {
+  tab = open_tab("/")
+  play_keys(tab, "dfg")
+  tab.click("Undo")
+  play_keys(tab, "k")
+  expect written(tab)[2..] == ["C5 over A2"] and tab.is_disabled("Redo")
+  tab.press("left")
+  before = tab.screen()
+  tab.press("shift+backspace")
+  expect tab.screen() == before
+}
+
+test "free play and a puzzle each have their own Redo" {
+  tab = open_tab("/")
+  play_keys(tab, "gg")
+  tab.click("Undo")
+  tab.click("Corner Contra")
+  expect tab.texts(css(".choice[aria-current=true]")) == ["The cellar door"]
+  expect tab.is_disabled("Redo")
+  play_keys(tab, "fgh")
+  tab.click("Undo")
+  expect tab.count(css(".victory")) == 0
+  tab.click("Redo")
+  expect tab.texts(css(".victory strong")) == ["Solved in 3 notes."]
+  tab.click("Free play")
+  tab.click("Redo")
+  expect written(tab) == ["G4 over C3", "G4 over B2"]
+}
+
+test "Redo stops the playback, and shows the last beat in silence" {
+  tab = open_tab("/")
+  tab.click("Ode to Joy")
+  tab.click("Minor")
+  tab.click("Undo")
+  tab.click("Play back")
+  wait(500ms)
+  so_far = heard().size
+  tab.press("shift+backspace")
+  wait(1m)
+  expect heard().size == so_far and tab.is_visible("Play back")
+  expect tab.name_of(css(".beat[aria-current=true]")).starts_with("Beat 30:")
+}
+
+test "the help lists Redo's shortcut" {
+  tab = open_tab("/")
+  tab.press("?")
+  expect tab.has_text(role(:dialog, "How to play"), "Redo")
+}
