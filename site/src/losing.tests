@@ -12,7 +12,7 @@ import ./sound/speaker { Speaker }
 
 with test_tabs, Speaker = SilentSpeaker {}
 
-// Every way that there is to change the song in free play, apart from Undo.
+// Every way that there is to change the song in free play, apart from Undo and Redo.
 type Change =
   | play(PlayerStep)
   | clear
@@ -23,7 +23,7 @@ type Change =
   | perform(Tune)
   | open_link(Scale, Rule, PlayerStep)
 
-type Move = change(Change) | undo | reload | try_puzzle(Puzzle, Climb)
+type Move = change(Change) | undo | redo | reload | try_puzzle(Puzzle, Climb)
 type Climb = up | down
 type Moves = List<Move> where it.size <= 6
 
@@ -37,14 +37,27 @@ test "no moves lose the player's song" (moves: Moves) {
   expect_no_loss(moves)
 }
 
-test "Undo takes back a change of each kind" {
+test "Undo takes back a change of each kind, and Redo puts it back" {
   set_time_limit(120s)
   expect_no_loss(one_of_each.map(change => Move.change(change)))
 }
 
-test "a reload after a change of each kind, or after taking it back, loses nothing" {
+test "a change of each kind ends what could be redone, unless it changes nothing" {
   set_time_limit(120s)
-  after: List<Move> = each([:reload], [:undo, :reload])
+  change = each(one_of_each)
+  expect_no_loss([
+    :change(:switch(:fifths)),
+    :change(:play(10)),
+    :change(change),
+    :change(:play(11)),
+    :undo,
+    :change(change),
+  ])
+}
+
+test "a reload after a change of each kind, or after its Undo or Redo, loses nothing" {
+  set_time_limit(120s)
+  after: List<Move> = each([:reload], [:undo, :reload], [:undo, :redo, :reload])
   expect_no_loss(one_of_each.flat_map(change => [Move.change(change)] + after))
 }
 
@@ -54,7 +67,7 @@ test "each puzzle waits while the player is in free play" {
 }
 
 // `own` is the song as the player last changed it. A tune or a link isn't their own work.
-data Seen { now: Text, own: Text, earlier: List<Text> = [] }
+data Seen { now: Text, own: Text, earlier: List<Text> = [], later: List<Text> = [] }
 
 fn expect_no_loss(moves: [Move]) {
   tab = open_tab("/")
@@ -68,8 +81,10 @@ fn expect_no_loss(moves: [Move]) {
         if changed == seen.now { continue }
         if change is not (:perform(_) | :open_link(_, _, _)) { seen.own = changed }
         seen.earlier.push(replace(edit seen.now, changed))
+        seen.later.clear()
       }
       :undo => expect_undo_to_go_back(tab, edit seen)
+      :redo => expect_redo_to_go_forward(tab, edit seen)
       :reload => expect_reload_to_keep(tab, edit seen)
       :try_puzzle(chosen, climb) => expect_tabs_to_keep(tab, seen, chosen, climb)
     }
@@ -77,11 +92,27 @@ fn expect_no_loss(moves: [Move]) {
 
   while not seen.earlier.is_empty() { expect_undo_to_go_back(tab, edit seen) }
   expect tab.is_disabled("Undo")
+  while not seen.later.is_empty() { expect_redo_to_go_forward(tab, edit seen) }
+  expect tab.is_disabled("Redo")
 }
 
 fn expect_undo_to_go_back(tab: BrowserTab, edit seen: Seen) {
   tab.press("backspace")
-  if seen.earlier.pop() is some(before) { (seen.now, seen.own) = (before, before) }
+  if seen.earlier.pop() is some(before) {
+    seen.later.push(seen.now)
+    (seen.now, seen.own) = (before, before)
+  }
+
+  expect song_in(tab) == seen.now
+}
+
+fn expect_redo_to_go_forward(tab: BrowserTab, edit seen: Seen) {
+  tab.press("shift+backspace")
+  if seen.later.pop() is some(after) {
+    seen.earlier.push(seen.now)
+    (seen.now, seen.own) = (after, after)
+  }
+
   expect song_in(tab) == seen.now
 }
 
@@ -90,6 +121,7 @@ fn expect_reload_to_keep(tab: BrowserTab, edit seen: Seen) {
   tab.reload()
   if not tab.address().has('#') { seen.now = seen.own }
   seen.earlier = if seen.now == seen.own { [] } else { [seen.own] }
+  seen.later.clear()
   expect song_in(tab) == seen.now
 }
 
@@ -99,11 +131,19 @@ fn expect_tabs_to_keep(tab: BrowserTab, seen: Seen, chosen: Puzzle, climb: Climb
   tab.press_in(chosen.title, "enter")
   tab.press(climb.name)
   attempt = attempt_in(tab)
-  tab.click("Free play")
-  tab.click("Corner Contra")
+  glance_at_free_play(tab)
+  expect attempt_in(tab) == attempt
+  tab.press("backspace")
+  glance_at_free_play(tab)
+  tab.press("shift+backspace")
   expect attempt_in(tab) == attempt
   tab.click("Free play")
   expect song_in(tab) == seen.now
+}
+
+fn glance_at_free_play(tab: BrowserTab) {
+  tab.click("Free play")
+  tab.click("Corner Contra")
 }
 
 fn attempt_in(tab: BrowserTab) -> (List<Text>, List<Text>, Bool) {

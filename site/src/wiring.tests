@@ -19,6 +19,7 @@ type Move =
   | reset_rules
   | set_scale(Scale)
   | undo
+  | redo
   | clear
   | look_back
   | ask(PartnerStep)
@@ -26,7 +27,13 @@ type Move =
 type Moves = List<Move> where it.size <= 8
 type Opening = List<PlayerStep> where it.size <= 6
 
-data Model { song: Song, earlier_songs: List<Song>, at: Int, asked: PartnerStep? = none }
+data Model {
+  song: Song,
+  earlier_songs: List<Song>,
+  later_songs: List<Song> = [],
+  at: Int,
+  asked: PartnerStep? = none,
+}
 
 test "the page shows the proved duet, whatever is played or changed" (
   opening: Opening,
@@ -48,7 +55,8 @@ test "the page shows the proved duet through corners, with the ranking upside do
   expect song.duet().any(beat => beat.is_cornered())
   expect_page_to_follow(song, [
     :ask(5), :switch(:singable), :play(16), :set_scale(:dorian), :look_back, :ask(11), :play(10),
-    :switch(:contrary), :clear, :undo, :look_back, :reset_rules, :undo,
+    :switch(:contrary), :clear, :undo, :look_back, :reset_rules, :undo, :undo, :look_back, :ask(3),
+    :redo, :redo, :look_back, :redo,
   ])
 }
 
@@ -72,7 +80,11 @@ fn expect_page_to_follow(song: Song, moves: [Move]) {
   for move in moves {
     (chords_before, song_before) = (heard().size, model.song)
     is_heard = make_move(tab, edit model, move)
-    if move != :undo and model.song != song_before { model.earlier_songs.push(song_before) }
+    if move is not (:undo | :redo) and model.song != song_before {
+      model.earlier_songs.push(song_before)
+      model.later_songs.clear()
+    }
+
     expect_page_to_show(tab, model)
     expect heard()[chords_before..] == if is_heard { [model.chord()] } else { [] }
   }
@@ -100,8 +112,18 @@ fn make_move(tab: BrowserTab, edit model: Model, move: Move) -> Bool {
     }
     :undo => {
       tab.press("backspace")
-      model.song = model.earlier_songs.pop() else model.song
+      if model.earlier_songs.pop() is some(before) {
+        model.later_songs.push(replace(edit model.song, before))
+      }
+
       model.show_end_of(model.song.melody)
+    }
+    :redo => {
+      tab.press("shift+backspace")
+      if model.later_songs.pop() is some(after) {
+        model.earlier_songs.push(replace(edit model.song, after))
+        model.show_end_of(model.song.melody)
+      }
     }
     :clear => {
       tab.press("n")
@@ -143,6 +165,7 @@ fn expect_page_to_show(tab: BrowserTab, model: Model) {
   expect tab.texts(css(".rule strong")) == titles(song.rulebook.ranking)
   expect tab.texts(css(".rule:not(.off) strong")) == titles(active)
   expect tab.texts(css(".wall .label")) == titles(active)
+  expect tab.is_disabled("Redo") == model.later_songs.is_empty()
   expect written(tab) == beats.map(beat => in_score(song.scale, beat))
   expect tab.texts(css(".ways-out")) == player_steps.map(step => ways_out_after(song, step))
 
