@@ -48,6 +48,7 @@ pub live position = @bookmark else @beats.size - 1
 pub live shown = @beats.get(@position)
 
 pub live can_undo = @draft.can_undo()
+pub live can_redo = @draft.can_redo()
 pub live can_clear = @notes_played > 0
 
 // A puzzle's first note is played for the player, and can't be taken back.
@@ -82,6 +83,13 @@ pub fn clear() {
 pub fn undo() {
   go_to_end()
   if @draft.undo() { keep() }
+}
+
+pub fn redo() {
+  if not @can_redo { return }
+  go_to_end()
+  @draft.redo()
+  keep()
 }
 
 fn set_melody(take melody: List<Note>) {

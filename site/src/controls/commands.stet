@@ -3,7 +3,17 @@ import widgets/shortcuts { Command }
 import ../session
 import ./keys
 
-pub type Action = step_up | step_down | earlier | later | play_back | undo | clear | mute | help
+pub type Action =
+  | step_up
+  | step_down
+  | earlier
+  | later
+  | play_back
+  | undo
+  | redo
+  | clear
+  | mute
+  | help
 
 pub const all: List<Command<Action>> = [
   Command { id: :step_up, label: "Step up", keys: "up" },
@@ -12,6 +22,7 @@ pub const all: List<Command<Action>> = [
   Command { id: :later, label: "Look forward a beat", keys: "right" },
   Command { id: :play_back, label: "Play the duet back, or stop", keys: "p" },
   Command { id: :undo, label: "Undo", keys: "backspace" },
+  Command { id: :redo, label: "Redo", keys: "shift+backspace" },
   Command { id: :clear, label: "Clear", keys: "n" },
   Command { id: :mute, label: "Turn the sound off or on", keys: "m" },
   Command { id: :help, label: "Show this help", keys: "?" },
@@ -37,6 +48,7 @@ fn run(chosen: Action) {
     :later => session.review(session.position + 1)
     :play_back => session.toggle_playback()
     :undo => session.undo()
+    :redo => session.redo()
     :clear => session.clear()
     :mute => session.toggle_mute()
     :help => @shows_help = true

@@ -2,7 +2,8 @@
 
 .playback { min-width: 7.5em; }
 
-@media (width < 400px) {
-  .row button :global(svg) { display: none; }
+@media (width < 480px) {
+  .row { --gap: 3px; }
+  .row > :global(button svg) { display: none; }
   .playback { min-width: 6em; }
 }

@@ -33,6 +33,15 @@ pub view Score() {
         </button>
         <button
           class="small"
+          disabled={not session.can_redo}
+          data-tip="Put back what Undo took"
+          data-tip-keys="Shift+Backspace"
+          on.click={session.redo()}
+        >
+          <Icon name={icons.redo_2}/>"Redo"
+        </button>
+        <button
+          class="small"
           disabled={not session.can_clear}
           data-tip="Start a new melody"
           data-tip-keys="N"

@@ -63,6 +63,14 @@ test "Undo takes back a note or a Clear, even while an earlier beat is shown" {
   expect written(tab) == ["E4 over C3", "F4 over A2"]
 }
 
+test "the score's buttons share one line on a phone" {
+  tab = open_tab("/")
+  for width in [360, 414, 480] {
+    tab.resize(width, 800)
+    expect tab.bounding_box("Share").y == tab.bounding_box("Undo").y
+  }
+}
+
 test "a long score scrolls to keep the shown beat in sight" {
   set_time_limit(120s)
   tab = open_tab("/")
