@@ -1,0 +1,56 @@
+#!/usr/bin/env -S python3 -B
+"""What's heard is the two notes that the page shows."""
+import math
+import os
+import unittest
+
+from studio import open_studio
+
+# A tone at least this strong is there, and one that's weaker than the second isn't.
+CLEAR, FAINT = 0.01, 0.003
+
+# Every semitone of the stairs, from G2 to E5.
+STAIRS = [440 * 2 ** (above_a4 / 12) for above_a4 in range(-26, 8)]
+
+
+def hertz_of(name):
+    above_c = "C D EF G A B".index(name[0]) - name.count("♭")
+    return 440 * 2 ** (int(name[-1]) - 4 + (above_c - 9) / 12)
+
+
+def is_partial_of(note, hertz):
+    nearest = max(1, round(hertz / note)) * note
+    return abs(12 * math.log2(hertz / nearest)) < 0.5
+
+
+class Sound(unittest.TestCase):
+    @classmethod
+    def setUpClass(cls):
+        cls.studio = cls.enterClassContext(open_studio(os.environ["SITE"]))
+
+    def expect_chord(self, take, struck, names):
+        """Both notes sound, and no other note does. It listens once the attack is over."""
+        notes = [hertz_of(name) for name in names]
+        start, end = struck + 0.25, struck + 0.85
+        for name, hertz in zip(names, notes):
+            self.assertGreater(take.tone(hertz, start, end), CLEAR, f"no {name} in {names}")
+        for hertz in STAIRS:
+            if not any(is_partial_of(note, hertz) for note in notes):
+                self.assertLess(take.tone(hertz, start, end), FAINT, f"{hertz:.1f} Hz in {names}")
+
+    def test_an_opening_e4_sounds_with_c3(self):
+        take = self.studio.record([(0, "d")], seconds=1)
+        self.assertGreater(take.tone(329.6, 0.25, 0.85), CLEAR)
+        self.assertGreater(take.tone(130.8, 0.25, 0.85), CLEAR)
+
+    def test_each_chord_is_the_two_notes_that_are_shown(self):
+        keys = [*"asdfghjkl;", "ArrowLeft", "[data-note=G2]", "[data-note=D4]"]
+        for scale in ["major", "dorian", "minor", "harmonic"]:
+            with self.subTest(scale):
+                take = self.studio.record(enumerate(keys), len(keys), link=f"{scale}.ABCDEFG.")
+                self.assertEqual(len({player for player, _ in take.shown}), 10)
+                for struck, names in enumerate(take.shown):
+                    self.expect_chord(take, struck, names)
+
+
+unittest.main()
