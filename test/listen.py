@@ -1,5 +1,5 @@
 #!/usr/bin/env -S python3 -B
-"""What's heard is the two notes that the page shows."""
+"""What's heard is the two notes that the page shows, and Mute silences all of it."""
 import math
 import os
 import unittest
@@ -8,6 +8,9 @@ from studio import open_studio
 
 # A tone at least this strong is there, and one that's weaker than the second isn't.
 CLEAR, FAINT = 0.01, 0.003
+
+# No sample of a silence is this large. It's 80 dB below full scale.
+SILENCE = 0.0001
 
 # Every semitone of the stairs, from G2 to E5.
 STAIRS = [440 * 2 ** (above_a4 / 12) for above_a4 in range(-26, 8)]
@@ -51,6 +54,12 @@ class Sound(unittest.TestCase):
                 self.assertEqual(len({player for player, _ in take.shown}), 10)
                 for struck, names in enumerate(take.shown):
                     self.expect_chord(take, struck, names)
+
+    def test_mute_cuts_off_a_chord_and_unmute_does_not_bring_it_back(self):
+        take = self.studio.record([(0, "d"), (0.2, "m"), (0.5, "m"), (1, "f")], seconds=2)
+        self.assertGreater(take.peak(0.15, 0.2), CLEAR)
+        self.assertLess(take.peak(0.3, 0.99), SILENCE)
+        self.expect_chord(take, 1, ["F4", "A2"])
 
 
 unittest.main()
