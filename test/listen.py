@@ -2,6 +2,7 @@
 """What's heard is the two notes that the page shows, and Mute silences all of it."""
 import math
 import os
+import random
 import unittest
 
 from studio import open_studio
@@ -14,6 +15,10 @@ SILENCE = 0.0001
 
 # Every semitone of the stairs, from G2 to E5.
 STAIRS = [440 * 2 ** (above_a4 / 12) for above_a4 in range(-26, 8)]
+
+
+# These sound a chord, once the duet has begun.
+SOUNDING = [*"asdfghjkl;", "ArrowLeft", "[data-note=D3]"]
 
 
 def hertz_of(name):
@@ -60,6 +65,42 @@ class Sound(unittest.TestCase):
         self.assertGreater(take.peak(0.15, 0.2), CLEAR)
         self.assertLess(take.peak(0.3, 0.99), SILENCE)
         self.expect_chord(take, 1, ["F4", "A2"])
+
+    def test_mute_silences_whatever_was_played_and_the_next_note_is_as_usual(self):
+        for seed in range(8):
+            with self.subTest(seed=seed):
+                self.expect_mute_to_silence(random.Random(seed))
+
+    def expect_mute_to_silence(self, chance):
+        presses = []
+
+        def press(keys):
+            for key in keys:
+                last = presses[-1][0] if presses else 0
+                presses.append((last + chance.choice([0.01, 0.03, 0.12, 0.3]), key))
+            return presses[-1][0]
+
+        # In each round, the first four notes corner Contra, whose second knock is still to come.
+        silences = []
+        for _ in range(2):
+            press([*"ndfgh", *chance.choices(SOUNDING, k=chance.choice([0, 0, 1, 3]))])
+            muted = press("m")
+            unmuted = press([*chance.choices(SOUNDING, k=chance.randrange(3)), "m"])
+            presses.append((unmuted + chance.choice([0.15, 1]), "n"))
+            silences.append((muted + 0.1, presses[-1][0]))
+
+        key = chance.choice("asdfghjkl;")
+        struck = press(["g", "m", "m", "n", key])
+        take = self.studio.record(presses, seconds=struck + 1)
+        for start, end in silences:
+            self.assertLess(take.peak(start, end), SILENCE, f"from {start:.2f} s in {presses}")
+
+        # The echo colors each tone, so these would differ without it.
+        usual = self.studio.record([(1, key)], seconds=2)
+        self.expect_chord(take, struck, usual.shown[0])
+        for hertz in map(hertz_of, usual.shown[0]):
+            heard, expected = take.tone(hertz, struck, struck + 1), usual.tone(hertz, 1, 2)
+            self.assertAlmostEqual(heard / expected, 1, delta=0.03)
 
 
 unittest.main()
