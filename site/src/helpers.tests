@@ -18,6 +18,7 @@ pub data SilentSpeaker {}
 
 pub SilentSpeaker is Speaker {
   fn play(self, _chord: Chord) {}
+  fn hush(self) {}
   fn wake(self) {}
 }
 

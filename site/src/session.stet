@@ -195,7 +195,10 @@ pub fn reset_rules() { revise(it => it.rulebook = Rulebook()) }
 
 pub fn set_scale(scale: Scale) { revise(it => it.scale = scale) }
 
-pub fn toggle_mute() { @is_muted = not @is_muted }
+pub fn toggle_mute() {
+  @is_muted = not @is_muted
+  if @is_muted { Speaker.hush() }
+}
 
 // How many legal replies the partner would have, if the player played this next.
 pub fn ways_out(step: PlayerStep) -> Int {

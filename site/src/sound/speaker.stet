@@ -5,6 +5,9 @@ import ./synth { Chord, Synth }
 pub port Speaker {
   play(chord: Chord)
 
+  // Ends all that's sounding. Later chords sound as usual.
+  hush()
+
   // A phone allows sound only once a finger has lifted, which is after its first note was played.
   wake()
 }
@@ -17,12 +20,17 @@ pub data WebSpeaker {}
 
 pub WebSpeaker is Speaker {
   fn play(self, chord: Chord) { play_aloud(chord) }
+  fn hush(self) { hush_voices() }
   fn wake(self) { resume() }
 }
 
 fn play_aloud(chord: Chord) {
   resume()
   if edit @voices is some(synth) { synth.play(chord) }
+}
+
+fn hush_voices() {
+  if edit @voices is some(synth) { synth.hush() }
 }
 
 action resume() {

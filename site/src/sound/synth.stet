@@ -30,21 +30,39 @@ const bassoon = Timbre {
 const note_length = 4.0
 const echo_length = 1.6
 
+// Short enough to seem instant, and long enough not to click.
+const hush_length = 0.05
+
+// Every sound goes in at `entrance`, and comes out at `exit` with its echo.
+data Hall { entrance: GainNode, exit: GainNode }
+
 // Each chord has a damper, which is closed when the next one starts. Otherwise old notes would ring
 // against new ones, in intervals that no rule has judged.
-pub type Synth { context: BaseAudioContext, hall: GainNode, damper: GainNode? = none }
+pub type Synth {
+  context: BaseAudioContext,
+  stairwell: AudioBuffer,
+  limiter: DynamicsCompressorNode,
+  hall: Hall,
+  damper: GainNode? = none,
+}
 
 pub fn Synth.new(context: BaseAudioContext) -> Synth {
-  hall = GainNode(context)
-  echo = ConvolverNode(context, buffer: stairwell_echo(context))
-  echo_level = GainNode(context, gain: 0.22)
+  stairwell = stairwell_echo(context)
   limiter = DynamicsCompressorNode(context, threshold: -8, ratio: 10)
-  hall.connect(limiter)
-  hall.connect(echo)
-  echo.connect(echo_level)
-  echo_level.connect(limiter)
   limiter.connect(context.destination)
-  Synth { context, hall }
+  Synth { context, stairwell, limiter, hall: Hall(context, stairwell, limiter) }
+}
+
+fn Hall.new(context: BaseAudioContext, stairwell: AudioBuffer, output: AudioNode) -> Hall {
+  (entrance, exit) = (GainNode(context), GainNode(context))
+  echo = ConvolverNode(context, buffer: stairwell)
+  echo_level = GainNode(context, gain: 0.22)
+  entrance.connect(exit)
+  entrance.connect(echo)
+  echo.connect(echo_level)
+  echo_level.connect(exit)
+  exit.connect(output)
+  Hall { entrance, exit }
 }
 
 // A burst of noise that dies away is a fair likeness of a clap in a stone stairwell.
@@ -69,7 +87,7 @@ pub fn Synth.play(edit self, chord: Chord) {
   now = @context.current_time
   if @damper is some(last) { last.gain.set_target_at_time(0, now, 0.03) }
   damper = GainNode(@context)
-  damper.connect(@hall)
+  damper.connect(@hall.entrance)
   @sound(harp, chord.player, now, damper)
   @sound(bassoon, chord.partner, now, damper)
   if chord.is_cornered {
@@ -78,6 +96,16 @@ pub fn Synth.play(edit self, chord: Chord) {
   }
 
   @damper = damper
+}
+
+// Fades out all that's sounding. The hall is shut for good and a new one takes its place, since
+// opening it again would let out what's left of the echo.
+pub fn Synth.hush(edit self) {
+  if @damper.take() is none { return }
+  now = @context.current_time
+  @hall.exit.gain.set_value_at_time(1, now)
+  @hall.exit.gain.linear_ramp_to_value_at_time(0, now + hush_length)
+  @hall = Hall(@context, @stairwell, @limiter)
 }
 
 fn Synth.sound(self, timbre: Timbre, frequency: F64, start: F64, output: GainNode) {
@@ -111,7 +139,7 @@ fn Synth.knock(self, start: F64) {
   envelope.gain.set_value_at_time(0.35, start)
   envelope.gain.exponential_ramp_to_value_at_time(0.001, start + 0.1)
   thud.connect(envelope)
-  envelope.connect(@hall)
+  envelope.connect(@hall.entrance)
   thud.start(start)
   thud.stop(start + 0.1)
 }
