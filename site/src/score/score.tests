@@ -1,4 +1,4 @@
-import test_tabs { BrowserTab, css, open_tab }
+import test_tabs { BrowserTab, css, open_tab, wait }
 import ../helpers { SilentSpeaker, headline, heard, play_keys, standing, written }
 import ../sound/speaker { Speaker }
 
@@ -78,6 +78,17 @@ test "a long score scrolls to keep the shown beat in sight" {
   play_keys(tab, "asdfghjk".repeat(3))
   expect is_shown_beat_in_sight(tab)
   for _ in 0..22 { tab.press("left") }
+  expect is_shown_beat_in_sight(tab)
+}
+
+test "the last beat stays in sight when the window is narrowed" {
+  set_time_limit(120s)
+  tab = open_tab("/")
+  tab.resize(each(1366, 800), 768)
+  tab.click("Ode to Joy")
+  wait(20s)
+  tab.resize(390, 768)
+  expect tab.name_of(css(".beat[aria-current=true]")).starts_with("Beat 30:")
   expect is_shown_beat_in_sight(tab)
 }
 
