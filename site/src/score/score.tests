@@ -1,4 +1,4 @@
-import test_tabs { BrowserTab, css, open_tab, wait }
+import test_tabs { BrowserTab, css, open_blank_tab, open_tab, wait }
 import ../helpers { SilentSpeaker, headline, heard, play_keys, standing, written }
 import ../sound/speaker { Speaker }
 
@@ -90,6 +90,44 @@ test "the last beat stays in sight when the window is narrowed" {
   tab.resize(390, 768)
   expect tab.name_of(css(".beat[aria-current=true]")).starts_with("Beat 30:")
   expect is_shown_beat_in_sight(tab)
+}
+
+// What the player may have done with the score, just before the window changed.
+type Handling = nothing | look_back | click_shown | click_earlier | scroll_to_start
+
+test "whenever the window's width changes, the shown beat is in sight" {
+  set_time_limit(120s)
+  tab = open_score_of(each(12, 30, 150))
+  handling = each(Handling.all)
+  for width in [800, 390, 1366, 1365, 280, 1600, 1920, 320] {
+    match handling {
+      :nothing => {}
+      :look_back => tab.press("left")
+      :click_shown => tab.click(css(".beat[aria-current=true]"))
+      :click_earlier => tab.click(css(".beat:has(+ [aria-current=true])"))
+      :scroll_to_start => tab.scroll_by(css("#beats"), -10_000.0, 0.0)
+    }
+
+    tab.resize(width, 1000)
+    expect is_shown_beat_in_sight(tab)
+  }
+}
+
+// A phone's window changes height whenever its address bar slides away.
+test "a change of height alone leaves the score where it was scrolled to" {
+  tab = open_score_of(30)
+  tab.resize(390, 1000)
+  tab.scroll_by(css("#beats"), -10_000.0, 0.0)
+  tab.resize(390, 940)
+  expect tab.bounding_box("Beat 1: C4 over C3").x == tab.bounding_box(css("#beats")).x
+}
+
+// The song is a kept one, since a link's toast would cover the score.
+fn open_score_of(notes: Size) -> BrowserTab {
+  tab = open_blank_tab()
+  tab.store(:local, "song", "major.ABCDEFG.{"0a2a4a".repeat(notes / 3)}")
+  tab.visit("/")
+  tab
 }
 
 fn is_shown_beat_in_sight(tab: BrowserTab) -> Bool {
