@@ -2,10 +2,11 @@
 import ../music/duet { Beat }
 import ../music/speech
 import ../session
+import ../viewport
 import ./staff { BeatOnStaff, BlankStaff, Clefs, beat_width }
 
-// The sheet scrolls to leave this many beats before the shown one, which fits even on a phone.
-const beats_of_lead = 5
+// The sheet scrolls to leave this many beats before the shown one, which is fewer on a small phone.
+live beats_of_lead = min(5, viewport.width / 2 / beat_width)
 
 // Only the beats this near to the left edge are drawn, so that a long duet doesn't slow the keys.
 // It's more than the widest sheet shows.
@@ -22,8 +23,17 @@ pub view Sheet() {
   task follow_the_music {
     restart on session.position
 
-    if @clicked.take() == session.position { return }
-    target = max(0, session.position - beats_of_lead)
+    if @clicked.take() != session.position { await scroll_to_shown_beat() }
+  }
+
+  task follow_the_window {
+    restart on viewport.width
+
+    await scroll_to_shown_beat()
+  }
+
+  fn scroll_to_shown_beat() {
+    target = max(0, session.position - @beats_of_lead)
     @leftmost = target
     await next_draw()
     Window.scroll("beats", target * beat_width, 0)

@@ -2,20 +2,14 @@
 import ../music/partner
 import ../music/scale { PlayerStep, Step, middle_c }
 import ../session
+import ../viewport
 import ./bubble { Bubble }
 import ./keepers { Cantus, Contra, Keeper }
 import ./layout { Layout }
 import ./scenery { Door, Sky }
 import ./wall { Wall }
 
-var plan = Layout.for_window(Window.size().0)
-
-task fit_window {
-  loop {
-    await Window.wait_for(["resize"])
-    @plan = Layout.for_window(Window.size().0)
-  }
-}
+live plan = Layout.for_window(viewport.width)
 
 pub view Stage() {
   live player_step: Step = session.shown?.turn.player else middle_c
