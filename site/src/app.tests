@@ -1,4 +1,4 @@
-import test_tabs { css, open_blank_tab, open_tab, role }
+import test_tabs { css, open_blank_tab, open_tab, role, wait }
 import ./helpers { SilentSpeaker, headline, heard, play_keys, standing }
 
 with test_tabs, Speaker = SilentSpeaker {}
@@ -122,6 +122,16 @@ test "the page fits a phone, where a tap plays just one note" {
   expect heard() == ["330/131", "349/110", "392/98", "440/131!"]
   expect tab.bounding_box(css(".keys")).y == keys_top
   expect not tab.overflows_horizontally(css("html"))
+}
+
+test "a laptop shows the figures under the score" {
+  set_time_limit(120s)
+  tab = open_tab("/")
+  tab.resize(1366, 768)
+  tab.click("Ode to Joy")
+  wait(20s)
+  expect tab.bounding_box(css(".page")).y == 0.0
+  expect tab.bounding_boxes(css(".figure")).all(figure => figure.y + figure.height <= 768.0)
 }
 
 test "random use never breaks the page" {
