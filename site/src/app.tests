@@ -134,6 +134,29 @@ test "a laptop shows the figures under the score" {
   expect tab.bounding_boxes(css(".figure")).all(figure => figure.y + figure.height <= 768.0)
 }
 
+// A long score has a scroll bar, which takes no room in a test's browser.
+const scroll_bar = 12.0
+
+test "the stage, the keys and the whole score fit any laptop, with no scrolling" {
+  set_time_limit(120s)
+  tab = open_blank_tab()
+  has_touch_screen = each(false, true)
+  if has_touch_screen { tab.add_touch_screen() }
+  tab.visit(each("/", "/#major.ABCDEFG.{"2a3a4a5a".repeat(30)}"))
+  for width in [1150, 1280, 1366, 1440, 1920] {
+    for height in [768, 800, 864, 1080] {
+      tab.resize(width, height)
+      page = tab.bounding_box(css(".page"))
+      expect page.y == 0.0 and page.height + scroll_bar <= F64(height)
+      for part in [".stage", ".keys", ".sheet"].map(selector => tab.bounding_box(css(selector))) {
+        expect 0.0 <= part.y and part.y + part.height + scroll_bar <= F64(height)
+      }
+
+      expect not tab.overflows_horizontally(css("html"))
+    }
+  }
+}
+
 test "random use never breaks the page" {
   set_time_limit(180s)
   tab = open_tab("/#harmonic.GFEDCBA.2j3j4j5j")
