@@ -1,7 +1,7 @@
 .page {
   max-width: 1440px;
   margin: 0 auto;
-  padding: 10px 20px 24px;
+  padding: 10px 20px;
   background: none;
 }
 

@@ -1,3 +1,5 @@
+.room { position: relative; }
+
 /* It hangs in the empty sky over the low steps, and is sized with the drawing so as to stay clear of them. */
 .bubble {
   --bubble: var(--paper);

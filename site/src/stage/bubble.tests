@@ -23,7 +23,7 @@ test "on a phone, the bubble holds a confession of two rules" {
   expect_bubble_to_hold_its_words(tab)
 }
 
-test "at any width, the bubble holds the longest speeches, and the keys stay put" {
+test "at any size, the bubble holds the longest speeches, and the keys stay put" {
   set_time_limit(120s)
   (song, step) = wordiest(is_asked: each(false, true))
   beat = song.duet().last() else panic("the melody has a note")
@@ -33,8 +33,9 @@ test "at any width, the bubble holds the longest speeches, and the keys stay put
   }
 
   expect headline(tab) == speech.discuss(beat, song.rulebook.active(), step).headline
-  for width in [320, 360, 414, 500, 700, 810, 1130, 1180, 1440] {
-    for each_tab in [quiet, tab] { each_tab.resize(width, 900) }
+  tall = [320, 360, 414, 500, 700, 810, 1130, 1180, 1440].map(width => (width, 900))
+  for (width, height) in tall + [(1366, 768), (1440, 600)] {
+    for each_tab in [quiet, tab] { each_tab.resize(width, height) }
     expect_bubble_to_hold_its_words(tab)
     expect tab.bounding_box(css(".keys")).y == quiet.bounding_box(css(".keys")).y
     expect not tab.bounding_box(css(".bubble")).overlaps(tab.bounding_box(css(".contra .face")))

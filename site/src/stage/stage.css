@@ -1,15 +1,25 @@
 .stage {
-  position: relative;
   container-type: inline-size;
-  overflow: hidden;
+  overflow: clip;
   border: 1px solid var(--edge);
   border-radius: 16px;
   background: linear-gradient(171deg, #1b1a4e 0%, #3b3187 28%, #8a4f96 52%, #e58a7f 68%);
 }
 
+/* In a short window the drawing shrinks, to leave room for the header, the keys and the score. Its frame doesn't, so that the score's width never depends on the window's height. At full size the drawing is 1000 by 470, and under 760px the bubble would move above it. */
+@media (height >= 600px) {
+  .stage {
+    --spare-height: calc(100svh - 290px - 2 * var(--control-height));
+    --drawing-width: max(764px, var(--spare-height) * 1000 / 470);
+
+    padding-inline: max(0px, (100% - var(--drawing-width)) / 2);
+  }
+}
+
 svg {
   display: block;
   width: 100%;
+  overflow: visible;
   user-select: none;
 }
 

@@ -58,18 +58,25 @@ view Keepers(player_step: Step, partner_step: Step) {
   </Keeper>
 }
 
+// They run on past the drawing, since a short window makes it narrower than its frame.
 view Landings() {
   live top = layout.tread(session.song.scale, 19)
   live bottom = layout.tread(session.song.scale, 0)
 
   <Door class="partner-door" x={@plan.landing / 2} y={@bottom} is_open={session.is_solved}/>
   <Door class="player-door" x={@plan.width() - @plan.landing / 2} y={@top}/>
-  <rect class="stone" y={@bottom} width={@plan.landing + 1} height={layout.height}/>
+  <rect
+    class="stone"
+    x={-@plan.width()}
+    y={@bottom}
+    width={@plan.width() + @plan.landing + 1}
+    height={layout.height}
+  />
   <rect
     class="stone"
     x={@plan.width() - @plan.landing}
     y={@top}
-    width={@plan.landing}
+    width={@plan.width()}
     height={layout.height}
   />
 }
