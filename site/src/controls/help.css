@@ -1,2 +1,2 @@
-.help { width: min(40rem, 100vw - 2rem); max-width: none; }
+.help { width: min(50rem, 100vw - 2rem); max-width: none; }
 h2 { font: 700 1.4rem var(--font-heading); }

@@ -2,8 +2,9 @@
 
 .playback { min-width: 7.5em; }
 
-@media (width < 480px) {
-  .row { --gap: 3px; }
+@media (width < 520px) {
+  .row { --gap: 4px; }
+  .row > :global(button) { padding-inline: 0.6em; }
   .row > :global(button svg) { display: none; }
-  .playback { min-width: 6em; }
+  .playback { min-width: 5.7em; }
 }

@@ -64,8 +64,10 @@ test "Undo takes back a note or a Clear, even while an earlier beat is shown" {
 }
 
 test "the score's buttons share one line on a phone" {
-  tab = open_tab("/")
-  for width in [360, 414, 480] {
+  tab = open_blank_tab()
+  tab.add_touch_screen()
+  tab.visit("/")
+  for width in [360, 414, 480, 520] {
     tab.resize(width, 800)
     expect tab.bounding_box("Share").y == tab.bounding_box("Undo").y
   }
