@@ -15,6 +15,16 @@ test "the partner answers a key at once, and says why" {
   ]
 }
 
+test "the partner calls two octaves just that" {
+  tab = open_tab("/")
+  play_keys(tab, "j")
+  expect tab.texts(css(".measure")) == ["B2 and B4 make two octaves: 14 steps, 24 semitones."]
+  tab.click("Clear")
+  play_keys(tab, "d")
+  expect tab.texts(css(".measure"))
+    == ["C3 and E4 make a major third plus an octave: 9 steps, 16 semitones."]
+}
+
 test "the home row plays the ten notes in order" {
   tab = open_tab("/")
   var played = List<Text>()
