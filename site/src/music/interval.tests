@@ -31,7 +31,7 @@ test "intervals have their usual names" {
   expect interval(:major, "B3", "F4").full_name() == "a diminished fifth"
   expect interval(:harmonic, "B3", "A4").full_name() == "a diminished seventh"
   expect interval(:major, "C3", "C4").full_name() == "a perfect octave"
-  expect interval(:major, "C3", "C5").full_name() == "a perfect octave plus an octave"
+  expect interval(:major, "C3", "C5").full_name() == "two octaves"
   expect interval(:major, "C3", "E4").full_name() == "a major third plus an octave"
   expect interval(:minor, "G2", "E5").full_name() == "a minor sixth plus two octaves"
 }
@@ -69,9 +69,16 @@ test "every pair of notes in every scale has its textbook name and figure" {
         }
 
         name = textbook_name(steps, semitones)
+        full_name = if name == "a perfect octave" {
+          Text(["a perfect octave", "two octaves"][octaves])
+        } else {
+          name + ["", " plus an octave", " plus two octaves"][octaves]
+        }
+
         for it in [Interval.between(scale, low, high), Interval.between(scale, high, low)] {
           expect it.short_name() == name and it.figure() == steps + 1
-          expect it.full_name() == name + ["", " plus an octave", " plus two octaves"][octaves]
+          expect it.full_name() == full_name
+          expect it.full_name().split_text("octave").list().size <= 2
         }
       }
     }
