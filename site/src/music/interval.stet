@@ -81,6 +81,7 @@ pub fn Interval.short_name(self) -> Text {
 pub fn Interval.full_name(self) -> Text {
   match @extra_octaves() {
     0 => @short_name()
+    1 if @is_octave() => "two octaves"
     1 => "{@short_name()} plus an octave"
     else => "{@short_name()} plus two octaves"
   }
