@@ -43,6 +43,7 @@ pub type Synth {
   stairwell: AudioBuffer,
   limiter: DynamicsCompressorNode,
   hall: Hall,
+  shut_hall: Hall? = none,
   damper: GainNode? = none,
 }
 
@@ -105,7 +106,10 @@ pub fn Synth.hush(edit self) {
   now = @context.current_time
   @hall.exit.gain.set_value_at_time(1, now)
   @hall.exit.gain.linear_ramp_to_value_at_time(0, now + hush_length)
-  @hall = Hall(@context, @stairwell, @limiter)
+
+  // A shut hall goes on working out its echo for seconds, and too many would starve the new notes.
+  if @shut_hall is some(older) { older.exit.disconnect() }
+  @shut_hall = replace(edit @hall, Hall(@context, @stairwell, @limiter))
 }
 
 fn Synth.sound(self, timbre: Timbre, frequency: F64, start: F64, output: GainNode) {
