@@ -1,5 +1,6 @@
 // A song is what the player chose, and a duet is what comes of it. The partner's notes are never
 // stored, so when a rule changes they can't be left over from the old one.
+import ./finish
 import ./partner
 import ./promises { Spot, spot_at }
 import ./rulebook { Rulebook }
@@ -21,7 +22,12 @@ pub data Note { step: PlayerStep, delay: Ticks = one_beat }
 
 pub fn Note.wait(self) -> Duration { Duration.from_ms(@delay * tick_ms) }
 
-pub data Song { scale: Scale = :major, rulebook: Rulebook = Rulebook(), melody: List<Note> = [] }
+pub data Song {
+  scale: Scale = :major,
+  rulebook: Rulebook = Rulebook(),
+  melody: List<Note> = [],
+  is_finished: Bool = false,
+}
 
 // One note from each voice. `broken` has the rules that the reply breaks, with the highest first.
 pub data Beat { turn: Turn, reply: PartnerStep, broken: List<Rule> }
@@ -57,6 +63,11 @@ pub fn answer(turn: Turn, ranked: [Rule]) -> Beat {
 }
 
 pub fn Song.duet(self) -> List<Beat> {
+  if @is_finished { finish.best_line(self) } else { @improvised() }
+}
+
+// The duet in which the partner answers each note without knowing the next.
+pub fn Song.improvised(self) -> List<Beat> {
   claim never panics
 
   // Every note has a reply, which is judged by where the two really stood a beat earlier.

@@ -88,6 +88,14 @@ pub fn choose_reply(turn: Turn, ranked: [Rule]) -> PartnerStep {
   favorite(turn, ranked, finalists(turn, ranked))
 }
 
+// The notes that it may sing in a finished line. They all break the same rules, or none.
+pub fn choices(turn: Turn, ranked: [Rule]) -> List<PartnerStep> {
+  left = finalists(turn, ranked)
+  if not ranked.has(:contrary) { return left }
+  opposite = left.filter(reply => turn.motion(reply) == :opposite)
+  if opposite.is_empty() { left } else { opposite }
+}
+
 // The notes that are left when each rule has barred what it can. A rule that would bar every note
 // that's left is the one that gives way.
 fn finalists(turn: Turn, ranked: [Rule]) -> List<PartnerStep> {
@@ -146,7 +154,7 @@ fn favorite(turn: Turn, ranked: [Rule], candidates: [PartnerStep]) -> PartnerSte
 
 // The partner likes opposite motion best, then a short move, then being near home, and then the
 // lower note.
-fn distaste(turn: Turn, is_contrary: Bool, reply: PartnerStep) -> (Bool, Int, Int, Int) {
+pub fn distaste(turn: Turn, is_contrary: Bool, reply: PartnerStep) -> (Bool, Int, Int, Int) {
   is_obliging = is_contrary and turn.motion(reply) != :opposite
   (is_obliging, effort(turn.partner_climb(reply).abs()), (reply - home).abs(), reply)
 }

@@ -15,7 +15,7 @@ pub table Rule | title: Str               | summary: Str {
 }
 
 // A leap is a fourth or more. Counterpoint calls a third a skip, which needs no making up for.
-const shortest_leap = 3
+pub const shortest_leap = 3
 
 // Where the two stand after a beat, and how many steps the partner climbed to get there.
 pub data Stance { player: PlayerStep, partner: PartnerStep, partner_climb: Int }

@@ -41,6 +41,8 @@ table lowers(scale: Scale, letter: Letter) -> Bool {
 // The bottom step is four steps above C2.
 fn letter_of(step: Step) -> Letter { Letter.all[(step + 4) % 7] }
 
+pub fn is_c(step: Step) -> Bool { letter_of(step) == :c }
+
 fn octave_of(step: Step) -> Int { 2 + (step + 4) / 7 }
 
 pub fn Scale.is_flat(self, step: Step) -> Bool { lowers(self, letter_of(step)) }
