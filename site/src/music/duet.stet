@@ -1,6 +1,7 @@
 // A song is what the player chose, and a duet is what comes of it. The partner's notes are never
 // stored, so when a rule changes they can't be left over from the old one.
 import ./finish
+import ./outlook { Flaw }
 import ./partner
 import ./promises { Spot, spot_at }
 import ./rulebook { Rulebook }
@@ -30,7 +31,15 @@ pub data Song {
 }
 
 // One note from each voice. `broken` has the rules that the reply breaks, with the highest first.
-pub data Beat { turn: Turn, reply: PartnerStep, broken: List<Rule> }
+pub data Beat {
+  turn: Turn,
+  reply: PartnerStep,
+  broken: List<Rule>,
+
+  // The choices that the partner would have preferred, each with why it was passed over. Only a
+  // finished line has any.
+  drawbacks: Map<PartnerStep, Flaw> = Map(),
+}
 
 pub fn Beat.is_cornered(self) -> Bool { not @broken.is_empty() }
 

@@ -114,14 +114,33 @@ fn best_of(song: Song, lines: [Line]) -> Line {
 }
 
 fn expect_model_to_agree(song: Song) {
-  (beats, best) = (song.duet(), best_of(song, every_line(song)))
+  lines = every_line(song)
+  (beats, best) = (song.duet(), best_of(song, lines))
   expect beats.map(beat => beat.reply) == best.notes
   expect beats.map(beat => beat.turn) == best.turns
+  for at, beat in beats {
+    alike = lines.filter(line => line.notes[..at] == best.notes[..at])
+    for note in partner_steps {
+      rivals =
+        alike.filter(line => line.notes[at] == note and line.taste_at(at) < best.taste_at(at))
+      expect beat.drawbacks.get(note) == model_drawback(song, rivals, best)
+    }
+  }
+}
+
+fn model_drawback(song: Song, rivals: [Line], sung: Line) -> Flaw? {
+  if rivals.is_empty() { return none }
+  (theirs, ours) = (best_of(song, rivals).faults(song), sung.faults(song))
+  for rank, rule in song.rulebook.active() {
+    if theirs.0[rank] != ours.0[rank] { return Flaw.breaks(rule) }
+  }
+
+  if theirs.1 != ours.1 { Flaw.no_last_c } else { Flaw.no_step_to_last_c }
 }
 
 type ShortMelody = List<PlayerStep> where 1 <= it.size <= 4
 
-test "the finished line is the best of all lines, under any rules" (
+test "the finished line and its drawbacks are the model's, under any rules" (
   scale: Scale,
   steps: ShortMelody,
   changes: List<(Rule, Rule, Bool)>,
@@ -137,7 +156,7 @@ test "the finished line is the best of all lines, under any rules" (
 }
 
 // With most rules on there are few lines, so these songs can be long enough for several corners.
-test "the finished line is the best of all lines, in longer songs" {
+test "the finished line and its drawbacks are the model's, in longer songs" {
   set_time_limit(120s)
   var chance = random.new(each(1, 2, 3, 4))
   for _ in 0..25 {

@@ -31,7 +31,7 @@ pub proof fn every_word_is_true(song: Song, at: Int, note: PartnerStep) {
 }
 
 fn explain(beat: Beat, ranked: [Rule]) -> Speech {
-  if beat.is_cornered() { return confess(beat) }
+  if beat.is_cornered() { return confess(beat, ranked) }
   Speech { headline: describe_move(beat, ranked), reason: give_reason(beat, ranked) }
 }
 
@@ -41,7 +41,9 @@ pub fn discuss(beat: Beat, ranked: [Rule], step: PartnerStep) -> Speech {
 
   if step == beat.reply { return explain(beat, ranked) }
   broken = partner.broken_rules(beat.turn, ranked, step)
-  reason = if broken.is_empty() {
+  reason = if hindsight(beat, step) is some(drawback) {
+    drawback
+  } else if broken.is_empty() {
     "It’s perfectly legal. I just like {reply_name(beat)} better."
   } else {
     "It would {objections(beat.turn, broken, step)}."
@@ -61,11 +63,27 @@ pub fn measure(turn: Turn, step: PartnerStep) -> Text {
   "{notes} make {harmony.full_name()}: {steps}, {semitones}."
 }
 
-fn confess(beat: Beat) -> Speech {
+fn confess(beat: Beat, ranked: [Rule]) -> Speech {
   offenses = objections(beat.turn, beat.broken, beat.reply)
+  plea = "No note is legal. {reply_name(beat)} does the least harm, though it has to {offenses}."
   Speech {
     headline: "Cornered! I break {quote_rules(beat.broken)}.",
-    reason: "No note is legal. {reply_name(beat)} does the least harm, though it has to {offenses}.",
+    reason: if regret(beat, ranked) is some(drawback) { "{plea} {drawback}" } else { plea },
+  }
+}
+
+// Why it passed over its favorite choice, if it did.
+fn regret(beat: Beat, ranked: [Rule]) -> Text? {
+  hindsight(beat, partner.choose_reply(beat.turn, ranked))
+}
+
+// Why it passed over this step, if it's a choice that it would have preferred.
+fn hindsight(beat: Beat, step: PartnerStep) -> Text? {
+  name = beat.turn.scale.note_name(step)
+  match try beat.drawbacks.get(step) {
+    :breaks(rule) => "With {name}, I’d break “{rule.title}” more often."
+    :no_last_c => "With {name}, I couldn’t end on C."
+    :no_step_to_last_c => "With {name}, I couldn’t step to my last C."
   }
 }
 
@@ -94,7 +112,9 @@ fn describe_move(beat: Beat, ranked: [Rule]) -> Text {
 fn give_reason(beat: Beat, ranked: [Rule]) -> Text {
   turn = beat.turn
   legal_count = partner.legal_replies(turn, ranked).size
-  choice = if legal_count == 1 {
+  choice = if regret(beat, ranked) is some(drawback) {
+    drawback
+  } else if legal_count == 1 {
     "{reply_name(beat)} is my only legal note."
   } else {
     "Of my {legal_count} legal notes, I like {reply_name(beat)} best."

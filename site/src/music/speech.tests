@@ -1,5 +1,6 @@
 import ./duet
 import ./helpers { first_turn, melody, step_named, turn_after }
+import ./tunes { Tune }
 
 fn said(turn: Turn, ranked: [Rule]) -> Text {
   speech = explain(duet.answer(turn, ranked), ranked)
@@ -123,4 +124,47 @@ test "it talks of passing the player only if it would move" {
   expect objection(turn, :below, step_named("D4")) == "let you pass me on the stairs"
   from_below = turn_after("E4", "C4", then: "C4")
   expect objection(from_below, :below, step_named("D4")) == "pass you on the stairs"
+}
+
+// What it says about a note, at a beat of the finished song that's counted from 1.
+fn with_hindsight(song: Song, beat: Int, about: Str) -> Speech {
+  beats = Song { ..song, is_finished: true }.duet()
+  discuss(beats[beat - 1], song.rulebook.active(), step_named(about))
+}
+
+test "with hindsight, it says why it passed over its favorite" {
+  expect with_hindsight(Song { melody: melody("E4 D4 C4") }, 1, about: "A2") == Speech {
+    headline: "You begin on E4, so I begin on A2.",
+    reason: "With C3, I couldn’t end on C.",
+  }
+
+  var song = Song { melody: melody("E4 F4 G4 A4") }
+  expect with_hindsight(song, 1, about: "G3").reason
+    == "With C3, I’d break “Be contrary” more often."
+  expect with_hindsight(song, 4, about: "C3").reason == "With D3, I couldn’t end on C."
+  song.rulebook.switch(:contrary, false)
+  expect with_hindsight(song, 3, about: "B2").reason == "With C3, I couldn’t step to my last C."
+}
+
+test "with hindsight, each note that it would have preferred has its own reason" {
+  song = Song { melody: melody("E4 F4 G4 A4") }
+  expect with_hindsight(song, 1, about: "E3")
+    == Speech { headline: "Why not E3?", reason: "With E3, I couldn’t end on C." }
+  expect with_hindsight(song, 1, about: "C3").reason
+    == "With C3, I’d break “Be contrary” more often."
+  expect with_hindsight(song, 1, about: "A3").reason
+    == "It’s perfectly legal. I just like G3 better."
+  expect with_hindsight(song, 1, about: "B2").reason
+    == "It would clash with your E4 (a perfect fourth)."
+}
+
+test "with hindsight, it confesses a corner and then gives its reason" {
+  song = Song { melody: Tune.carol.melody() }
+  expect with_hindsight(song, 7, about: "G3") == Speech {
+    headline: "Cornered! I break “Be contrary”.",
+    reason: "No note is legal. G3 does the least harm, though it has to follow you down. With B3, I’d break “Be contrary” more often.",
+  }
+
+  expect with_hindsight(song, 7, about: "B3").reason
+    == "With B3, I’d break “Be contrary” more often."
 }
