@@ -1,33 +1,42 @@
 // A song as a short text that can go in a link, such as "minor.ABCDEFg.2j3j4t".
 //
 // After the scale come the rules by rank, each as a letter that's a capital if the rule is on. Then
-// each note is a digit for its step and a letter for its delay. The partner's notes aren't in it,
-// so a link can't put a wrong reply in its mouth.
+// each note is a digit for its step and a letter for its delay. A finished song's link ends in
+// ".finished". The partner's notes aren't in it, so a link can't put a wrong reply in its mouth.
 import ../music/duet { Note, Song, Ticks }
 import ../music/rulebook { Rulebook }
 import ../music/rules { Rule }
 import ../music/scale { PlayerStep, Scale, middle_c }
+
+const finished_mark = ".finished"
 
 pub fn encode(song: Song) -> Text {
   book = song.rulebook
   rule_letters =
     book.ranking.map(rule => offset(if book.is_on(rule) { 'A' } else { 'a' }, Int(rule)))
   notes = song.melody.map(note => offset('0', note.step - middle_c) + offset('a', note.delay - 1))
-  "{song.scale.name}.{rule_letters.join("")}.{notes.join("")}"
+  ending = if song.is_finished { finished_mark } else { "" }
+  "{song.scale.name}.{rule_letters.join("")}.{notes.join("")}{ending}"
 }
 
 fn offset(first: u8, places: Int) -> Text { "{Char(u8(first + places))}" }
 
-// Returns none for anything that `encode` couldn't have written.
+// Returns none for anything that `encode` couldn't have written, and for a finished song that has
+// no notes.
 pub fn decode(text: Str) -> Song? {
   claim never panics
+  claim if result is some(song) and song.is_finished { not song.melody.is_empty() }
 
-  [scale_name, rule_letters, notes] = text.split('.').list() else return none
-  Song {
+  before_mark = text.strip_suffix(finished_mark)
+  [scale_name, rule_letters, notes] = (before_mark else text).split('.').list() else return none
+  song = Song {
     scale: try Scale.from_name(scale_name),
     rulebook: try decode_rules(rule_letters),
     melody: try decode_melody(notes),
+    is_finished: before_mark is not none,
   }
+
+  if song.is_finished and song.melody.is_empty() { none } else { song }
 }
 
 fn decode_rules(letters: [u8]) -> Rulebook? {

@@ -3,14 +3,16 @@ test "a link is written as its comment says" {
   var song = Song { scale: :minor, melody }
   song.rulebook.switch(:contrary, false)
   expect encode(song) == "minor.ABCDEFg.2j3j4t"
+  expect encode(Song { ..song, is_finished: true }) == "minor.ABCDEFg.2j3j4t.finished"
 }
 
 test "any song comes back from its link" (
   scale: Scale,
   melody: List<Note>,
   changes: List<(Rule, Rule, Bool)>,
+  is_finished: Bool,
 ) {
-  var song = Song { scale, melody }
+  var song = Song { scale, melody, is_finished: is_finished and not melody.is_empty() }
   for (rule, place, is_on) in changes {
     song.rulebook.move(rule, Int(place))
     song.rulebook.switch(rule, is_on)
@@ -32,11 +34,16 @@ test "a damaged link is refused" {
     "major.ABCDEFG.2J",
     "major.ABCDEFG.♭j",
     "major.ABCDEFG.2j.",
+    "major.ABCDEFG..finished",
+    "major.ABCDEFG.finished",
+    "major.ABCDEFG.2j.finish",
+    "major.ABCDEFG.2j.finished.",
+    "major.ABCDEFG.2j.finished.finished",
   )
   expect decode(link) is none
 }
 
 test "whatever is accepted is just what would have been written" (rules: Text, notes: Text) {
-  link = each("major.{rules}.2j", "major.GfEdCbA.{notes}")
+  link = each("major.{rules}.2j", "major.GfEdCbA.{notes}", "major.ABCDEFG.2j.{notes}")
   if decode(link) is some(song) { expect encode(song) == link }
 }
