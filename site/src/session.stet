@@ -43,6 +43,9 @@ pub var asked: PartnerStep? = none
 pub live ranked = @song.rulebook.active()
 pub live beats = @song.duet()
 
+// What the duet would be with Finish off.
+pub live improvised = @song.improvised()
+
 // The beat that the staircase shows, which is none until something has been played.
 pub live position = @bookmark else @beats.size - 1
 pub live shown = @beats.get(@position)
@@ -50,6 +53,7 @@ pub live shown = @beats.get(@position)
 pub live can_undo = @draft.can_undo()
 pub live can_redo = @draft.can_redo()
 pub live can_clear = @notes_played > 0
+pub live can_finish = @puzzle is none and not @song.melody.is_empty()
 
 // A puzzle's first note is played for the player, and can't be taken back.
 live opening = @puzzle.map(current => current.song().melody) else []
@@ -80,6 +84,13 @@ pub fn clear() {
   if @can_clear { set_melody(@opening) }
 }
 
+pub fn toggle_finish() {
+  if not @can_finish { return }
+  go_to_end()
+  revise(it => it.is_finished = not it.is_finished)
+  if @song.is_finished { play_back() }
+}
+
 pub fn undo() {
   go_to_end()
   if @draft.undo() { keep() }
@@ -94,7 +105,7 @@ pub fn redo() {
 
 fn set_melody(take melody: List<Note>) {
   go_to_end()
-  revise(it => it.melody = melody)
+  revise(it => it = it.with_melody(melody))
 }
 
 // Makes a change of the player's own. A tune or a link isn't one, and so isn't kept in place of
@@ -128,7 +139,7 @@ pub fn review(at: Int) {
 
 pub fn perform(tune: Tune) {
   go_to_end()
-  if @draft.change(Song { ..@song, melody: tune.melody() }) { address.drop_link() }
+  if @draft.change(@song.with_melody(tune.melody())) { address.drop_link() }
   play_back()
 }
 
@@ -200,9 +211,10 @@ pub fn toggle_mute() {
   if @is_muted { Speaker.hush() }
 }
 
-// How many legal replies the partner would have, if the player played this next.
+// How many legal replies the partner would have, if the player played this next. That would turn
+// Finish off.
 pub fn ways_out(step: PlayerStep) -> Int {
-  partner.legal_replies(duet.next_turn(@song.scale, @beats.last(), step), @ranked).size
+  partner.legal_replies(duet.next_turn(@song.scale, @improvised.last(), step), @ranked).size
 }
 
 pub fn is_broken(rule: Rule) -> Bool { @shown?.broken.has(rule) else false }

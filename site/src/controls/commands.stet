@@ -9,6 +9,7 @@ pub type Action =
   | earlier
   | later
   | play_back
+  | finish
   | undo
   | redo
   | clear
@@ -21,6 +22,7 @@ pub const all: List<Command<Action>> = [
   Command { id: :earlier, label: "Look back a beat", keys: "left" },
   Command { id: :later, label: "Look forward a beat", keys: "right" },
   Command { id: :play_back, label: "Play the duet back, or stop", keys: "p" },
+  Command { id: :finish, label: "Turn Finish on or off", keys: "e" },
   Command { id: :undo, label: "Undo", keys: "backspace" },
   Command { id: :redo, label: "Redo", keys: "shift+backspace" },
   Command { id: :clear, label: "Clear", keys: "n" },
@@ -37,7 +39,10 @@ pub fn set_help(is_shown: Bool) { @shows_help = is_shown }
 // run a command in the middle of a melody.
 pub fn press(event: KeyEvent) {
   if keys.play_key(event) { return }
-  if @listener.press(event, all) is some(chosen) { run(chosen) }
+  chosen = @listener.press(event, all) else return
+
+  // A held key would flick Finish on and off, and fill Undo with that.
+  if not (chosen == :finish and event.repeat) { run(chosen) }
 }
 
 fn run(chosen: Action) {
@@ -47,6 +52,7 @@ fn run(chosen: Action) {
     :earlier => session.review(session.position - 1)
     :later => session.review(session.position + 1)
     :play_back => session.toggle_playback()
+    :finish => session.toggle_finish()
     :undo => session.undo()
     :redo => session.redo()
     :clear => session.clear()

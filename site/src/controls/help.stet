@@ -13,7 +13,7 @@ pub view Help(on.close) {
       "The wall under the stairs shows Contra’s reasoning. A cross means that a rule bars that step, and an outlined step is legal. Press any of them to hear it, and to ask why it wasn’t chosen."
     </p>
     <p>
-      "Each key says how many ways out it would leave. Leave none, and Contra is cornered, and has to break the lowest rule that will do."
+      "Each key says how many ways out it would leave. Leave none, and Contra is cornered, and has to break the lowest rule that will do. When your melody is done, Finish has Contra sing it again with hindsight."
     </p>
     <p>
       "The numbers under the score are the intervals between you, less any octaves: 3 and 6 are warm, and 5 and 8 are bare."

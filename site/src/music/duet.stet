@@ -30,6 +30,11 @@ pub data Song {
   is_finished: Bool = false,
 }
 
+// A new melody isn't finished, even if it has the same notes.
+pub fn Song.with_melody(take self, take melody: List<Note>) -> Song {
+  Song { ..self, melody, is_finished: false }
+}
+
 // One note from each voice. `broken` has the rules that the reply breaks, with the highest first.
 pub data Beat {
   turn: Turn,

@@ -2,9 +2,15 @@
 
 .playback { min-width: 7.5em; }
 
-@media (width < 520px) {
-  .row { --gap: 4px; }
-  .row > :global(button) { padding-inline: 0.6em; }
+.finish[aria-pressed="true"] {
+  border-color: var(--partner);
+  background: var(--partner);
+  color: var(--night);
+}
+
+@media (width < 640px) {
+  .row { --gap: 4px; flex: 1 0 100%; }
+  .row > :global(button) { flex: auto; padding-inline: 0.25em; }
   .row > :global(button svg) { display: none; }
-  .playback { min-width: 5.7em; }
+  .playback { min-width: 5em; }
 }

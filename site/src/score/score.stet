@@ -23,6 +23,16 @@ pub view Score() {
           }
         </button>
         <button
+          class="small finish"
+          disabled={not session.can_finish}
+          aria-pressed={session.song.is_finished}
+          data-tip="Have Contra sing it with hindsight"
+          data-tip-keys="E"
+          on.click={session.toggle_finish()}
+        >
+          <Icon name={icons.flag}/>"Finish"
+        </button>
+        <button
           class="small"
           disabled={not session.can_undo}
           data-tip="Take back the last change"

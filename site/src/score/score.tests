@@ -67,7 +67,7 @@ test "the score's buttons share one line on a phone" {
   tab = open_blank_tab()
   tab.add_touch_screen()
   tab.visit("/")
-  for width in [360, 414, 480, 520] {
+  for width in [360, 414, 480, 520, 580, 640] {
     tab.resize(width, 800)
     expect tab.bounding_box("Share").y == tab.bounding_box("Undo").y
   }
