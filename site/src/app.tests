@@ -152,8 +152,16 @@ test "the stage, the keys and the whole score fit any laptop, with no scrolling"
   tab = open_blank_tab()
   has_touch_screen = each(false, true)
   if has_touch_screen { tab.add_touch_screen() }
-  tab.visit(each("/", "/#major.ABCDEFG.{"2a3a4a5a".repeat(30)}"))
-  for width in [1150, 1280, 1366, 1440, 1920] {
+
+  // The last has the longest tally, with hundreds in each of its counts.
+  tab.visit(
+    each(
+      "/",
+      "/#major.ABCDEFG.{"2a3a4a5a".repeat(30)}",
+      "/#major.ABCDEFG.{"0a1a2a3a4a5a6a7a8a9a".repeat(100)}.finished",
+    )
+  )
+  for width in [1150, 1200, 1280, 1366, 1440, 1920] {
     for height in [768, 800, 864, 1080] {
       tab.resize(width, height)
       page = tab.bounding_box(css(".page"))

@@ -28,6 +28,8 @@ fn line(tab: BrowserTab) -> Text {
   notes.join(" ")
 }
 
+fn tally(tab: BrowserTab) -> Text { tab.texts(css(".tally")).join("") }
+
 fn show_beat(tab: BrowserTab, number: Int) {
   tab.press_in(css(".beat:nth-of-type({number})"), "enter")
 }
@@ -44,8 +46,13 @@ test "Finish plays back a line that ends on C, and turning it off gives back the
   expect reason(tab) == "With C3, I couldn’t end on C."
   wait(5s)
   expect line(tab) == "A2 B2 C3" and heard()[3..] == ["330/110", "294/123", "262/131"]
+  expect written(tab)
+    == ["E4 over A2, improvised C3", "D4 over B2, improvised D3", "C4 over C3, improvised E3"]
+  expect tally(tab) == "3 notes · 2 in opposite motion · 0 corners · 3 changed"
+  expect tab.count(css(".improvised")) == 3 and tab.count(css(".double-bar")) == 1
   tab.click("Finish")
   wait(5s)
+  expect tab.count(css(".improvised, .double-bar")) == 0
   expect line(tab) == "C3 D3 E3" and not is_finished(tab) and heard().size == 6
   expect tab.screen() == before
 }
@@ -62,6 +69,8 @@ test "turning Finish off stops the playback in silence" {
 test "a finished duet avoids a corner, and Contra says why it passed over each note" {
   tab = finished("dfgh")
   expect line(tab) == "G3 F3 E3 C3" and heard()[4..] == ["330/196", "349/175", "392/165", "440/131"]
+  expect tally(tab) == "4 notes · 3 in opposite motion · 0 corners · 3 changed"
+  expect written(tab)[3] == "A4 over C3" and tab.count(css(".beat:nth-of-type(4) .improvised")) == 0
   expect reason(tab) == "With D3, I couldn’t end on C."
   show_beat(tab, 1)
   expect reason(tab) == "With C3, I’d break “Be contrary” more often."
@@ -101,7 +110,7 @@ test "Clear or a tune turns Finish off in the same step" {
 test "a change of rules or scale leaves the song finished, and plans it afresh" {
   tab = finished("dfgh")
   tab.press_in(role(:switch, "Be contrary"), "space")
-  expect is_finished(tab) and line(tab) == "C3 D3 B2 C3"
+  expect is_finished(tab) and line(tab) == "C3 D3 B2 C3" and tally(tab).ends_with(" · 1 changed")
   show_beat(tab, 3)
   expect reason(tab) == "With C3, I couldn’t step to my last C."
   tab.press_in(role(:switch, "Be contrary"), "space")
@@ -125,6 +134,8 @@ test "Ode to Joy stays finished in a link and at a reload, until it's chosen aga
   tab.press("e")
   sung = line(tab)
   expect not sung.contains("!") and sung.ends_with("C3 D3 E3 C3")
+  expect tally(tab).ends_with(" · 0 corners · 5 changed")
+  expect written(tab)[16] == "E4 over C3, improvised G2"
   tab.click("Share")
   (_, fragment) = (tab.copied() else "").cut('#')
   friend = open_tab("/#{fragment else ""}", browser: "friend")
@@ -139,7 +150,8 @@ test "Joy to the World keeps one corner, which Contra confesses and explains" {
   tab = open_tab("/")
   tab.click("Joy to the World")
   tab.press("e")
-  expect written(tab)[6].starts_with("D4 over G3, breaking “Be contrary”")
+  expect written(tab)[6] == "D4 over G3, breaking “Be contrary”, improvised B3"
+  expect tally(tab).ends_with(" · 1 corner · 1 changed")
   expect written(tab)[7] == "C4 over A3"
   show_beat(tab, 7)
   expect tab.texts(css(".bubble p"))[..2] == [
@@ -150,7 +162,8 @@ test "Joy to the World keeps one corner, which Contra confesses and explains" {
 
 test "if hindsight changes nothing, every speech is as it was" {
   tab = finished("gfdsa")
-  expect line(tab) == "C3 D3 E3 F3 A3"
+  expect line(tab) == "C3 D3 E3 F3 A3" and tally(tab).ends_with(" · 0 changed")
+  expect tab.count(css(".improvised")) == 0 and tab.count(css(".double-bar")) == 1
   said = speeches(tab)
   tab.press("e")
   expect speeches(tab) == said

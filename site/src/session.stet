@@ -217,6 +217,12 @@ pub fn ways_out(step: PlayerStep) -> Int {
   partner.legal_replies(duet.next_turn(@song.scale, @improvised.last(), step), @ranked).size
 }
 
+// The improvised reply at this position, if finishing the song has changed it.
+pub fn replaced_reply(at: Int) -> PartnerStep? {
+  reply = (try @improvised.get(at)).reply
+  if reply == @beats[at].reply { none } else { reply }
+}
+
 pub fn is_broken(rule: Rule) -> Bool { @shown?.broken.has(rule) else false }
 
 // Sounds the shown beat as if the partner had answered with `step`. Asking again puts the question

@@ -71,5 +71,8 @@ fn tally(beats: [Beat]) -> Text {
   if beats.is_empty() { return "Your duet will be written here." }
   opposite = beats.count(beat => beat.turn.motion(beat.reply) == :opposite)
   corners = beats.count(beat => beat.is_cornered())
-  "{beats.size.with_noun("note", "notes")} · {opposite} in opposite motion · {corners.with_noun("corner", "corners")}"
+  counts = "{beats.size.with_noun("note", "notes")} · {opposite} in opposite motion · {corners.with_noun("corner", "corners")}"
+  if not session.song.is_finished { return counts }
+  changed = List.filled_by(beats.size, session.replaced_reply).count(reply => reply is not none)
+  "{counts} · {changed} changed"
 }

@@ -165,3 +165,27 @@ test "a screen reader hears who is on top when the voices meet or cross" {
     "C4 under D4, breaking “Sound sweet” and “Stay below”",
   ]
 }
+
+test "an improvised note is drawn where it would have been, with its flat" {
+  tab = open_tab("/#minor.ABCDEFG.2j0j")
+  height = tab.attribute(css(".beat:nth-of-type(2) .partner ellipse"), "cy")
+  tab.press("e")
+  expect written(tab)[1] == "C4 over C3, improvised E♭3"
+  expect tab.attribute(css(".beat:nth-of-type(2) .improvised ellipse"), "cy") == height
+  expect tab.attribute(css(".beat:nth-of-type(2) .partner ellipse"), "cy") == "101"
+  expect tab.count(css(".beat:nth-of-type(2) .improvised .flat")) == 1
+}
+
+test "the double bar follows the last beat, and is in sight with it" {
+  set_time_limit(120s)
+  tab = open_score_of(each(3, 150))
+  tab.press("e")
+  wait(10s)
+  for width in [320, 390, 1366] {
+    tab.resize(width, 1000)
+    [sheet, last, bar] = ["#beats", ".beat[aria-current=true]", ".double-bar"].map(
+      selector => tab.bounding_box(css(selector))
+    ) else panic("there are three")
+    expect bar.x == last.x + last.width and bar.x + bar.width <= sheet.x + sheet.width
+  }
+}

@@ -1,9 +1,10 @@
 // The staff, which scrolls sideways to follow the music.
 import ../music/duet { Beat }
+import ../music/scale { PartnerStep }
 import ../music/speech
 import ../session
 import ../viewport
-import ./staff { BeatOnStaff, BlankStaff, Clefs, beat_width }
+import ./staff { BeatOnStaff, BlankStaff, Clefs, DoubleBar, beat_width }
 
 // The sheet scrolls to leave this many beats before the shown one, which is fewer on a small phone.
 live beats_of_lead = min(5, viewport.width / 2 / beat_width)
@@ -49,28 +50,33 @@ pub view Sheet() {
       <div class="undrawn" style.width="{@first * beat_width}px"></div>
       for position in @first..@end {
         beat = session.beats.get(position) else continue
+        improvised = session.replaced_reply(position)
         <button
           class="plain beat"
           tabindex="-1"
-          aria-label={describe(position, beat)}
+          aria-label={describe(position, beat, improvised)}
           aria-current={position == session.position}
           on.click={
             @clicked = position
             session.review(position)
           }
         >
-          <BeatOnStaff beat={beat}/>
+          <BeatOnStaff beat={beat} improvised={improvised}/>
         </button>
       }
       <div class="undrawn" style.width="{(session.beats.size - @end) * beat_width}px"></div>
-      <div class="blank"><BlankStaff/></div>
+      <div class="blank">
+        if session.song.is_finished { <DoubleBar/> } else { <BlankStaff/> }
+      </div>
     </div>
   </div>
 }
 
-fn describe(position: Int, beat: Beat) -> Text {
+fn describe(position: Int, beat: Beat, improvised: PartnerStep?) -> Text {
   (scale, player) = (beat.turn.scale, beat.turn.player)
   place = if player == beat.reply { "with" } else if player > beat.reply { "over" } else { "under" }
-  notes = "Beat {position + 1}: {scale.note_name(player)} {place} {scale.note_name(beat.reply)}"
-  if beat.is_cornered() { "{notes}, breaking {speech.quote_rules(beat.broken)}" } else { notes }
+  var words = "Beat {position + 1}: {scale.note_name(player)} {place} {scale.note_name(beat.reply)}"
+  if beat.is_cornered() { words.add(", breaking {speech.quote_rules(beat.broken)}") }
+  if improvised is some(step) { words.add(", improvised {scale.note_name(step)}") }
+  words
 }

@@ -31,13 +31,24 @@ pub view BlankStaff() {
   <svg width="100%" height={height} aria-hidden="true"><Lines/></svg>
 }
 
+// A thin line and a thick one, at which the staff ends.
+pub view DoubleBar() {
+  <svg class="double-bar" width="18" height={height} role="img" aria-label="Double bar">
+    <Lines/>
+    <path class="bar" d="M8 {y_of(20)}h1.5V{y_of(0)}h-1.5zM13 {y_of(20)}h5V{y_of(0)}h-5z"/>
+  </svg>
+}
+
 // Each voice is joined to its last note by a line, so that the two can be seen to mirror each
-// other.
-pub view BeatOnStaff(beat: Beat) {
+// other. `improvised` is a note that the partner would have sung without hindsight.
+pub view BeatOnStaff(beat: Beat, improvised: Step?) {
   live turn = beat.turn
 
   <svg width={beat_width} height={height} class.cornered={beat.is_cornered()} aria-hidden="true">
     <Lines/>
+    if improvised is some(step) {
+      <g class="improvised"><Notehead scale={@turn.scale} step={step} from={none}/></g>
+    }
     <g class="player">
       <Notehead scale={@turn.scale} step={@turn.player} from={@turn.before?.player}/>
     </g>
