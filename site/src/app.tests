@@ -114,6 +114,14 @@ test "the help lists the shortcuts, and no notes are played while it's open" {
   expect heard() == ["392/131"]
 }
 
+test "the help fits a laptop" {
+  tab = open_tab("/")
+  tab.resize(1150, 768)
+  tab.press("?")
+  wait(1s)
+  expect tab.bounding_box(role(:dialog, "How to play")).height < 700.0
+}
+
 test "the keys still play after the focused button has been disabled" {
   tab = open_tab("/")
   tab.click(role(:button, "E4"))

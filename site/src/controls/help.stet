@@ -18,7 +18,7 @@ pub view Help(on.close) {
     <p>
       "The numbers under the score are the intervals between you, less any octaves: 3 and 6 are warm, and 5 and 8 are bare."
     </p>
-    <shortcuts.Sheet commands={commands.all}/>
+    <shortcuts.Sheet class="shortcuts" commands={commands.all}/>
     <footer><button class="primary" on.click={on.close()}>"Got it"</button></footer>
   </Dialog>
 }

@@ -25,9 +25,10 @@ test "on a phone, the bubble holds a confession of two rules" {
 
 test "at any size, the bubble holds the longest speeches, and the keys stay put" {
   set_time_limit(120s)
-  (song, step) = wordiest(is_asked: each(false, true))
-  beat = song.duet().last() else panic("the melody has a note")
+  (song, at, step) = wordiest(is_asked: each(false, true), is_finished: each(false, true))
+  beat = song.duet()[at]
   (quiet, tab) = (open_tab("/"), open_tab("/#{link.encode(song)}"))
+  tab.press_in(css(".beat:nth-of-type({at + 1})"), "enter")
   if step != beat.reply {
     tab.press_in("Ask about {song.scale.note_name(step)}", "enter")
   }
@@ -42,21 +43,19 @@ test "at any size, the bubble holds the longest speeches, and the keys stay put"
   }
 }
 
-// Of many random songs, the one whose last beat has the most to say, about the reply or about a
+// Of many random songs, the one that has the most to say at some beat, about the reply or about a
 // step that's asked about.
-fn wordiest(is_asked: Bool) -> (Song, PartnerStep) {
-  var chance = random.new(1), best: (Song, PartnerStep) = (Song {}, 0), most = 0
+fn wordiest(is_asked: Bool, is_finished: Bool) -> (Song, Int, PartnerStep) {
+  var chance = random.new(1), best: (Song, Int, PartnerStep) = (Song {}, 0, 0), most = 0
   for _ in 0..2000 {
-    var song = Song { scale: Scale.all[chance.below(Scale.all.size)] }
+    var song = Song { scale: Scale.all[chance.below(Scale.all.size)], is_finished }
     for rule in Rule.all { song.rulebook.move(rule, chance.below(Rule.all.size)) }
     song.melody = List.filled_by(12, _ => Note { step: player_steps[chance.below(10)] })
     for at, beat in song.duet() {
       for step in partner_steps.filter(step => (step != beat.reply) == is_asked) {
         said = speech.discuss(beat, song.rulebook.active(), step)
         size = said.headline.size + said.reason.size + speech.measure(beat.turn, step).size
-        if size > most {
-          (best, most) = ((Song { ..song, melody: song.melody[..at + 1] }, step), size)
-        }
+        if size > most { (best, most) = ((song, at, step), size) }
       }
     }
   }
