@@ -79,8 +79,9 @@ class Studio:
     def __init__(self, chromium, origin):
         self.chromium, self.origin, self.unread, self.calls = chromium, origin, b"", 0
 
-    def record(self, presses, seconds, link=""):
-        """Each press is a time and a key, or a time and a selector in brackets to click."""
+    @contextlib.contextmanager
+    def open_tab(self, link, seconds):
+        """The page in a new profile, with this many seconds of tape."""
         profile = self.call("Target.createBrowserContext")
         target = self.call("Target.createTarget", url="about:blank", **profile)
         tab = self.call("Target.attachToTarget", flatten=True, **target)["sessionId"]
@@ -92,14 +93,20 @@ class Studio:
             pass
 
         self.evaluate(tab, "studio.shownNotes()")
-        shown = []
-        for time, key in presses:
-            self.evaluate(tab, f"studio.rollTo({time})")
-            self.press(tab, key)
-            shown.append(self.evaluate(tab, "studio.shownNotes()"))
-
-        samples = array.array("f", base64.b64decode(self.evaluate(tab, "studio.finish()")))
+        yield tab
         self.call("Target.disposeBrowserContext", **profile)
+
+    def record(self, presses, seconds, link=""):
+        """Each press is a time and a key, or a time and a selector in brackets to click."""
+        with self.open_tab(link, seconds) as tab:
+            shown = []
+            for time, key in presses:
+                self.evaluate(tab, f"studio.rollTo({time})")
+                self.press(tab, key)
+                shown.append(self.evaluate(tab, "studio.shownNotes()"))
+
+            samples = array.array("f", base64.b64decode(self.evaluate(tab, "studio.finish()")))
+
         return Recording(samples, shown)
 
     def press(self, tab, key):

@@ -44,7 +44,7 @@ pub live ranked = @song.rulebook.active()
 pub live beats = @song.duet()
 
 // What the duet would be with Finish off.
-pub live improvised = @song.improvised()
+pub live improvised = if @song.is_finished { @song.improvised() } else { @beats }
 
 // The beat that the staircase shows, which is none until something has been played.
 pub live position = @bookmark else @beats.size - 1

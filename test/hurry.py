@@ -1,0 +1,46 @@
+#!/usr/bin/env -S python3 -B
+"""A song of 1,000 notes is finished within a second, and is then as quick to look through."""
+import os
+import random
+import statistics
+import time
+import unittest
+
+from studio import open_studio
+
+
+class Speed(unittest.TestCase):
+    @classmethod
+    def setUpClass(cls):
+        cls.studio = cls.enterClassContext(open_studio(os.environ["SITE"]))
+
+    def seconds_for(self, tab, key):
+        """From the press until the page has drawn what came of it."""
+        start = time.monotonic()
+        self.studio.press(tab, key)
+        self.studio.evaluate(tab, "studio.shownNotes()")
+        return time.monotonic() - start
+
+    def usual_seconds_to_look(self, tab):
+        keys = ["ArrowRight"] * 5 + ["ArrowLeft"] * 10 + ["ArrowRight"] * 5
+        return statistics.median(self.seconds_for(tab, key) for key in keys)
+
+    def test_a_thousand_notes(self):
+        notes = "".join(f"{step}z" for step in random.Random(1).choices(range(10), k=1000))
+
+        # The rules take longest when the first few bar little, and no rules leave the most choices.
+        for rules in ["ABCDEFG", "BCDFAEG", "abcdefg"]:
+            with self.subTest(rules), self.studio.open_tab(f"major.{rules}.{notes}", 1) as tab:
+                improvised = self.usual_seconds_to_look(tab)
+
+                # Other scripts run beside this one, so it takes the quickest of three tries.
+                tries = [self.seconds_for(tab, "e") for _ in range(5)][::2]
+                self.assertLess(min(tries), 1)
+                tally = self.studio.evaluate(tab, "document.querySelector('.tally').textContent")
+                self.assertRegex(tally, "^1,000 notes .* changed$")
+
+                # Planning the line again at each beat would take several times as long.
+                self.assertLess(self.usual_seconds_to_look(tab), 3 * improvised)
+
+
+unittest.main()
