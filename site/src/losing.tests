@@ -16,6 +16,7 @@ with test_tabs, Speaker = SilentSpeaker {}
 type Change =
   | play(PlayerStep)
   | clear
+  | finish
   | switch(Rule)
   | lower(Rule)
   | reset_rules
@@ -28,8 +29,8 @@ type Climb = up | down
 type Moves = List<Move> where it.size <= 6
 
 const one_of_each: List<Change> = [
-  :play(12), :set_scale(:minor), :lower(:sweet), :switch(:below), :reset_rules, :perform(:carol),
-  :open_link(:dorian, :contrary, 14), :clear,
+  :play(12), :finish, :set_scale(:minor), :lower(:sweet), :switch(:below), :reset_rules,
+  :perform(:carol), :open_link(:dorian, :contrary, 14), :clear,
 ]
 
 test "no moves lose the player's song" (moves: Moves) {
@@ -64,6 +65,10 @@ test "a reload after a change of each kind, or after its Undo or Redo, loses not
 test "each puzzle waits while the player is in free play" {
   set_time_limit(120s)
   expect_no_loss([:change(:play(12)), :try_puzzle(each(Puzzle.all), :up)])
+}
+
+test "a finished song waits during a puzzle, with its history" {
+  expect_no_loss([:change(:play(12)), :change(:finish), :try_puzzle(:cellar, :up)])
 }
 
 // `own` is the song as the player last changed it. A tune or a link isn't their own work.
@@ -155,6 +160,7 @@ fn make_change(tab: BrowserTab, change: Change) {
   match change {
     :play(step) => tab.press("asdfghjkl;"[step - 10..step - 9])
     :clear => tab.press("n")
+    :finish => tab.press("e")
     :switch(rule) => tab.press_in(role(:switch, rule.title), "space")
     :lower(rule) => {
       tab.press_in("Move {rule.title}", "space")
@@ -172,7 +178,7 @@ fn make_change(tab: BrowserTab, change: Change) {
   }
 }
 
-// The scale, the rules, and the melody with its rhythm, which only a link shows.
+// The scale, the rules, and the melody with its rhythm and whether it's finished, as a link shows.
 fn song_in(tab: BrowserTab) -> Text {
   settings = [".scales [aria-pressed=true]", ".rule strong", ".rule.off strong"]
     .map(selector => tab.texts(css(selector)).join(", "))

@@ -18,6 +18,7 @@ type Move =
   | switch(Rule)
   | reset_rules
   | set_scale(Scale)
+  | finish
   | undo
   | redo
   | clear
@@ -39,10 +40,12 @@ test "the page shows the proved duet, whatever is played or changed" (
   opening: Opening,
   lowest: Rule,
   highest: Rule,
+  is_finished: Bool,
   moves: Moves,
 ) {
   set_time_limit(120s)
   var song = Song { melody: opening.map(step => Note { step }) }
+  song.is_finished = is_finished and not opening.is_empty()
   song.rulebook.move(lowest, 6)
   song.rulebook.move(highest, 0)
   expect_page_to_follow(song, moves)
@@ -57,6 +60,15 @@ test "the page shows the proved duet through corners, with the ranking upside do
     :ask(5), :switch(:singable), :play(16), :set_scale(:dorian), :look_back, :ask(11), :play(10),
     :switch(:contrary), :clear, :undo, :look_back, :reset_rules, :undo, :undo, :look_back, :ask(3),
     :redo, :redo, :look_back, :redo,
+  ])
+}
+
+test "the page shows the proved duet as Finish goes on and off" {
+  set_time_limit(120s)
+  song = Song { melody: [17, 16, 15, 14, 13, 12, 11, 10].map(step => Note { step }) }
+  expect_page_to_follow(song, [
+    :finish, :ask(5), :switch(:contrary), :undo, :look_back, :ask(9), :set_scale(:harmonic),
+    :play(14), :undo, :finish, :finish, :clear, :finish, :undo, :undo, :redo,
   ])
 }
 
@@ -95,6 +107,7 @@ fn make_move(tab: BrowserTab, edit model: Model, move: Move) -> Bool {
   match move {
     :play(step) => {
       tab.press("asdfghjkl;"[step - 10..step - 9])
+      model.song.is_finished = false
       model.show_end_of(model.song.melody + [Note { step }])
       return true
     }
@@ -109,6 +122,18 @@ fn make_move(tab: BrowserTab, edit model: Model, move: Move) -> Bool {
     :set_scale(scale) => {
       tab.click(scale.title)
       model.song.scale = scale
+    }
+    :finish => {
+      tab.press("e")
+      if model.song.melody.is_empty() { return false }
+      model.song.is_finished = not model.song.is_finished
+      model.show_end_of(model.song.melody)
+      if model.song.is_finished {
+        // This stops the playback at its first beat, if that wasn't its last.
+        if model.song.melody.size > 1 { tab.press("p") }
+        model.at = 0
+        return true
+      }
     }
     :undo => {
       tab.press("backspace")
@@ -127,6 +152,7 @@ fn make_move(tab: BrowserTab, edit model: Model, move: Move) -> Bool {
     }
     :clear => {
       tab.press("n")
+      model.song.is_finished = false
       model.show_end_of([])
     }
     :look_back => {
@@ -166,7 +192,7 @@ fn expect_page_to_show(tab: BrowserTab, model: Model) {
   expect tab.texts(css(".rule:not(.off) strong")) == titles(active)
   expect tab.texts(css(".wall .label")) == titles(active)
   expect tab.is_disabled("Redo") == model.later_songs.is_empty()
-  expect written(tab) == beats.map(beat => in_score(song.scale, beat))
+  expect_score_to_show(tab, song)
   expect tab.texts(css(".ways-out")) == player_steps.map(step => ways_out_after(song, step))
 
   beat = beats.get(model.at) else return
@@ -179,6 +205,22 @@ fn expect_page_to_show(tab: BrowserTab, model: Model) {
   expect tab.texts(css(".label.broken")) == titles(beat.broken)
   expect tab.texts(css(".rule.broken strong")) == titles(beat.broken)
   expect_wall_to_show(tab, beat, active)
+}
+
+fn expect_score_to_show(tab: BrowserTab, song: Song) {
+  improvised = Song { ..song, is_finished: false }.duet()
+  var expected = List<Text>(), changed = 0
+  for at, beat in song.duet() {
+    expected.push(in_score(song.scale, beat))
+    if improvised[at].reply != beat.reply {
+      expected[at].add(", improvised {song.scale.note_name(improvised[at].reply)}")
+      changed += 1
+    }
+  }
+
+  expect written(tab) == expected and tab.count(css(".improvised")) == changed
+  expect tab.texts(css(".tally"))[0].ends_with(" · {changed} changed") == song.is_finished
+  expect tab.count(css(".double-bar")) == Int(song.is_finished)
 }
 
 fn expect_wall_to_show(tab: BrowserTab, beat: Beat, active: [Rule]) {
@@ -210,7 +252,7 @@ fn in_score(scale: Scale, beat: Beat) -> Text {
 
 // This plays the note, where the page has to foresee it.
 fn ways_out_after(song: Song, step: PlayerStep) -> Text {
-  longer = Song { ..song, melody: song.melody + [Note { step }] }
+  longer = Song { ..song, melody: song.melody + [Note { step }], is_finished: false }
   turn = longer.duet()[song.melody.size].turn
   count = partner.legal_replies(turn, song.rulebook.active()).size
   if count == 0 { "Trap!" } else { count.with_noun("way out", "ways out") }
