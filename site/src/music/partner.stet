@@ -41,6 +41,21 @@ spec fn gives_up_more(
   }
 }
 
+// Whether two notes break just the same rules, among those that outrank the one at `rank`.
+pub spec fn breaks_alike(
+  turn: Turn,
+  ranked: [Rule],
+  rank: Int,
+  one: PartnerStep,
+  other: PartnerStep,
+) -> Bool {
+  require rank <= ranked.size
+
+  every higher in 0..rank {
+    turn.breaks(ranked[higher], one) == turn.breaks(ranked[higher], other)
+  }
+}
+
 // The rule at `rank` is kept, or else every note that would keep it gives up a higher rule.
 spec fn is_kept_or_excused(turn: Turn, ranked: [Rule], rank: Int, reply: PartnerStep) -> Bool {
   every other: PartnerStep {
@@ -70,6 +85,18 @@ pub spec fn is_best_of_equals(turn: Turn, ranked: [Rule], reply: PartnerStep) ->
   }
 }
 
+pub spec fn is_choice(turn: Turn, ranked: [Rule], reply: PartnerStep) -> Bool {
+  opaque
+
+  yields_least(turn, ranked, reply) and every other: PartnerStep {
+    if ranked.has(:contrary)
+        and yields_least(turn, ranked, other)
+        and turn.motion(other) == :opposite {
+      turn.motion(reply) == :opposite
+    }
+  }
+}
+
 pub fn choose_reply(turn: Turn, ranked: [Rule]) -> PartnerStep {
   // It never breaks an active rule while a legal note exists in its range.
   claim if any other: PartnerStep { is_legal(turn, ranked, other) } {
@@ -85,11 +112,17 @@ pub fn choose_reply(turn: Turn, ranked: [Rule]) -> PartnerStep {
   // Its taste settles whatever the rules leave open.
   claim is_best_of_equals(turn, ranked, result)
 
+  // So the improvised line is one of those that a finished line has to beat.
+  claim is_choice(turn, ranked, result)
+
   favorite(turn, ranked, finalists(turn, ranked))
 }
 
 // The notes that it may sing in a finished line. They all break the same rules, or none.
 pub fn choices(turn: Turn, ranked: [Rule]) -> List<PartnerStep> {
+  claim not result.is_empty()
+  claim every reply: PartnerStep { result.has(reply) == is_choice(turn, ranked, reply) }
+
   left = finalists(turn, ranked)
   if not ranked.has(:contrary) { return left }
   opposite = left.filter(reply => turn.motion(reply) == :opposite)
@@ -100,7 +133,11 @@ pub fn choices(turn: Turn, ranked: [Rule]) -> List<PartnerStep> {
 // that's left is the one that gives way.
 fn finalists(turn: Turn, ranked: [Rule]) -> List<PartnerStep> {
   claim not result.is_empty()
-  claim every reply in result { yields_least(turn, ranked, reply) }
+  claim every reply: PartnerStep { result.has(reply) == yields_least(turn, ranked, reply) }
+  claim every reply in result {
+    every other in result { breaks_alike(turn, ranked, ranked.size, reply, other) }
+  }
+
   claim every reply in result {
     every other: PartnerStep {
       result.has(other) or gives_up_more(turn, ranked, ranked.size, other, reply)
@@ -116,6 +153,11 @@ fn finalists(turn: Turn, ranked: [Rule]) -> List<PartnerStep> {
   var left = copy partner_steps
   for rank, rule in ranked {
     invariant not left.is_empty()
+    invariant every other: PartnerStep { left.has(other) or not yields_least(turn, ranked, other) }
+    invariant every reply in left {
+      every other in left { breaks_alike(turn, ranked, rank, reply, other) }
+    }
+
     invariant every reply in left {
       every other: PartnerStep {
         left.has(other) or gives_up_more(turn, ranked, rank, other, reply)

@@ -87,3 +87,51 @@ pub proof fn distaste_as_promised(spot: Spot, one: PartnerStep) {
     }
   }
 }
+
+pub proof fn choices_break_alike(turn: Turn, ranked: [Rule], one: PartnerStep, other: PartnerStep) {
+  require is_choice(turn, ranked, one), is_choice(turn, ranked, other)
+  claim breaks_alike(turn, ranked, ranked.size, one, other)
+
+  prove finalists(turn, ranked).has(one) and finalists(turn, ranked).has(other)
+}
+
+pub proof fn a_choice_is_fair(turn: Turn, ranked: [Rule], reply: PartnerStep) {
+  require is_choice(turn, ranked, reply)
+  claim yields_least(turn, ranked, reply) and is_contrary_if_it_can_be(turn, ranked, reply)
+  claim if any other: PartnerStep { is_legal(turn, ranked, other) } {
+    is_legal(turn, ranked, reply)
+  }
+
+  prove finalists(turn, ranked).has(reply)
+}
+
+pub proof fn choice_as_promised(spot: Spot, note: PartnerStep) {
+  spec (turn, ranked) = (turn_for(spot), spot.rulebook.active())
+  claim is_choice(turn, ranked, note) == spot.is_choice(note)
+
+  rules.rules_are_as_promised(spot)
+  prove every other: PartnerStep {
+    yields_least(turn, ranked, other) == spot.gives_up_the_lowest(other)
+  } by {
+    if yields_least(turn, ranked, other) { lowest_as_promised(spot, other) }
+    if spot.gives_up_the_lowest(other) { lowest_yields_least(spot, other) }
+  }
+}
+
+proof fn lowest_yields_least(spot: Spot, reply: PartnerStep) {
+  require spot.gives_up_the_lowest(reply)
+  claim yields_least(turn_for(spot), spot.rulebook.active(), reply)
+
+  spec (turn, ranked) = (turn_for(spot), spot.rulebook.active())
+  prove every rank in 0..ranked.size {
+    every other: PartnerStep {
+      if turn.breaks(ranked[rank], reply) and not turn.breaks(ranked[rank], other) {
+        gives_up_more(turn, ranked, rank, other, reply)
+      }
+    }
+  } by {
+    rules.rules_are_as_promised(spot)
+    prove spot.breaks(ranked[rank], reply) and not spot.breaks(ranked[rank], other)
+    prove spot.costs_more(other, ranked[rank], reply)
+  }
+}

@@ -168,6 +168,18 @@ pub spec fn Spot.is_opposite_if_it_can_be(self, reply: PartnerStep) -> Bool {
   }
 }
 
+// The notes that it may sing. Giving up the lowest rule that it can means none, if any note is
+// legal.
+pub spec fn Spot.is_choice(self, note: PartnerStep) -> Bool {
+  opaque
+
+  @gives_up_the_lowest(note)
+    and if @rulebook.is_on(:contrary)
+        and any other: PartnerStep { @gives_up_the_lowest(other) and @goes_opposite(other) } {
+          @goes_opposite(note)
+        }
+}
+
 const c3 = 3
 
 // The partner's taste. Distances are counted in steps.
