@@ -19,7 +19,7 @@ pub fn best_line(song: Song) -> List<Beat> {
 fn answer(turn: Turn, ranked: [Rule], ahead: Outlook) -> Beat {
   (choices, is_contrary) = (partner.choices(turn, ranked), ranked.has(:contrary))
   best =
-    choices.min_by(note => (ahead.after(turn, note)[..], partner.distaste(turn, is_contrary, note)))
+    choices.min_by(note => (ahead.after(turn, note), partner.distaste(turn, is_contrary, note)))
   reply = best else panic("there's always a choice")
   var drawbacks = Map<PartnerStep, Flaw>()
   for note in choices {

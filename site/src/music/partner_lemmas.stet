@@ -135,3 +135,26 @@ proof fn lowest_yields_least(spot: Spot, reply: PartnerStep) {
     prove spot.costs_more(other, ranked[rank], reply)
   }
 }
+
+// Of how it came to its last note, only the step that it owes makes a difference.
+pub proof fn same_choices(turn: Turn, other: Turn, ranked: [Rule]) {
+  require turn.scale == other.scale, turn.player == other.player
+  require turn.before?.player == other.before?.player, turn.before?.partner == other.before?.partner
+  require turn.owed_climb() == other.owed_climb()
+  claim every rule: Rule {
+    every note: PartnerStep { turn.breaks(rule, note) == other.breaks(rule, note) }
+  }
+
+  claim every note: PartnerStep {
+    is_choice(turn, ranked, note) == is_choice(other, ranked, note)
+  }
+
+  prove every rule: Rule {
+    every note: PartnerStep { turn.breaks(rule, note) == other.breaks(rule, note) }
+  }
+
+  prove every note: PartnerStep { turn.motion(note) == other.motion(note) }
+  prove every note: PartnerStep {
+    yields_least(turn, ranked, note) == yields_least(other, ranked, note)
+  }
+}
