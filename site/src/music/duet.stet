@@ -1,6 +1,7 @@
 // A song is what the player chose, and a duet is what comes of it. The partner's notes are never
 // stored, so when a rule changes they can't be left over from the old one.
 import ./finish
+import ./judging
 import ./outlook { Flaw }
 import ./partner
 import ./promises { Spot, spot_at }
@@ -55,14 +56,19 @@ pub fn next_turn(scale: Scale, last: read Beat?, player: PlayerStep) -> Turn {
   Turn { scale, before: last.map(beat => beat.stance()), player }
 }
 
-spec fn is_faithful(beat: Beat, ranked: [Rule]) -> Bool {
+pub spec fn is_faithful(beat: Beat, ranked: [Rule]) -> Bool {
   opaque
 
   has_legal_reply = any reply: PartnerStep { partner.is_legal(beat.turn, ranked, reply) }
   beat.is_cornered() != has_legal_reply
     and partner.yields_least(beat.turn, ranked, beat.reply)
     and partner.is_contrary_if_it_can_be(beat.turn, ranked, beat.reply)
-    and partner.is_best_of_equals(beat.turn, ranked, beat.reply)
+    and partner.is_choice(beat.turn, ranked, beat.reply)
+    and every note: PartnerStep {
+      beat.drawbacks.has(note)
+        == (partner.is_choice(beat.turn, ranked, note)
+          and partner.prefers(beat.turn, ranked, note, beat.reply))
+    }
     and beat.broken == partner.broken_rules(beat.turn, ranked, beat.reply)
     and every rule: Rule {
       beat.broken.has(rule) == (ranked.has(rule) and beat.turn.breaks(rule, beat.reply))
@@ -71,18 +77,21 @@ spec fn is_faithful(beat: Beat, ranked: [Rule]) -> Bool {
 
 pub fn answer(turn: Turn, ranked: [Rule]) -> Beat {
   claim result.turn == turn and is_faithful(result, ranked)
+  claim partner.is_best_of_equals(turn, ranked, result.reply) and result.drawbacks.is_empty()
 
   reply = partner.choose_reply(turn, ranked)
+  prove every note: PartnerStep {
+    if partner.is_choice(turn, ranked, note) { not partner.prefers(turn, ranked, note, reply) }
+  } by {
+    partner.choices_break_alike(turn, ranked, note, reply)
+  }
+
   Beat { turn, reply, broken: partner.broken_rules(turn, ranked, reply) }
 }
 
 pub fn Song.duet(self) -> List<Beat> {
-  if @is_finished { finish.best_line(self) } else { @improvised() }
-}
-
-// The duet in which the partner answers each note without knowing the next.
-pub fn Song.improvised(self) -> List<Beat> {
   claim never panics
+  claim terminates
 
   // Every note has a reply, which is judged by where the two really stood a beat earlier.
   claim result.size == @melody.size
@@ -99,6 +108,45 @@ pub fn Song.improvised(self) -> List<Beat> {
     answer_is_as_promised(spot_at(self, result, at), beat)
   }
 
+  // Until it's finished, each reply is the favorite among those that the rules leave.
+  claim if not @is_finished {
+    every at, beat in result { spot_at(self, result, at).is_to_its_taste(beat.reply) }
+  }
+
+  // Once it's finished, the line is made of choices, and is better than every other that is.
+  claim if @is_finished { judging.is_best_after(self, [], judging.line_of(result)) }
+
+  // Each reason for passing over a note is the first way in which that note's best line is worse.
+  claim every at, beat in result {
+    every note, flaw in beat.drawbacks {
+      judging.is_drawback(self, judging.line_of(result), at, note, flaw)
+    }
+  }
+
+  if @is_finished { finish.best_line(self) } else { @improvised() }
+}
+
+// The duet in which the partner answers each note without knowing the next.
+pub fn Song.improvised(self) -> List<Beat> {
+  claim never panics
+  claim result.size == @melody.size
+  claim every at, beat in result {
+    beat.turn == next_turn(@scale, result.get(at - 1), @melody[at].step)
+  }
+
+  claim every beat in result {
+    is_faithful(beat, @rulebook.active()) and beat.drawbacks.is_empty()
+  }
+
+  claim every beat in result {
+    partner.is_best_of_equals(beat.turn, @rulebook.active(), beat.reply)
+  }
+
+  claim every at, beat in result { is_answer_at(spot_at(self, result, at), beat) }
+  claim every at, beat in result { spot_at(self, result, at).is_to_its_taste(beat.reply) } by {
+    partner.taste_as_promised(spot_at(self, result, at), beat.reply)
+  }
+
   ranked = @rulebook.active()
   var beats = List<Beat>()
   for note in @melody {
@@ -106,6 +154,12 @@ pub fn Song.improvised(self) -> List<Beat> {
   }
 
   beats
+}
+
+// Finishing changes nothing that the improvised duet is made from.
+pub proof fn finish_off_gives_back_the_duet(song: Song) {
+  spec unfinished = Song { ..song, is_finished: false }
+  claim unfinished.duet() == Song { ..song, is_finished: true }.improvised()
 }
 
 // No melody can force the partner into these corners, whatever the ranking.
@@ -124,6 +178,7 @@ pub proof fn some_corners_are_impossible(song: Song, at: Int) {
     only_a_higher_rule_can_force(spot_at(song, beats, at), beats[at].reply, rule)
   }
 
+  prove beats.size == song.melody.size
   if at == 0 { first_note_can_be_legal(spot_at(song, beats, at)) }
 }
 
@@ -152,6 +207,13 @@ proof fn answer_is_as_promised(spot: Spot, beat: Beat) {
   partner.legal_as_promised(spot)
   partner.lowest_as_promised(spot, beat.reply)
   partner.opposite_as_promised(spot, beat.reply)
-  partner.taste_as_promised(spot, beat.reply)
+  partner.choice_as_promised(spot, beat.reply)
+  prove every note: PartnerStep {
+    beat.drawbacks.has(note) == (spot.is_choice(note) and spot.prefers(note, beat.reply))
+  } by {
+    partner.choice_as_promised(spot, note)
+    partner.preference_as_promised(spot, note, beat.reply)
+  }
+
   partner.listed_as_promised(spot, beat.reply)
 }

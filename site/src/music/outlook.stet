@@ -10,6 +10,10 @@ pub type Flaw = breaks(Rule) | no_last_c | no_step_to_last_c
 
 // With the gravest first.
 pub fn flaws(ranked: [Rule]) -> List<Flaw> {
+  claim result.size == ranked.size + 2
+  claim every rank, rule in ranked { result[rank] == :breaks(rule) }
+  claim result[ranked.size] == :no_last_c and result[ranked.size + 1] == :no_step_to_last_c
+
   ranked.map(rule => Flaw.breaks(rule)) + [Flaw.no_last_c, Flaw.no_step_to_last_c]
 }
 
@@ -212,6 +216,19 @@ fn fewest_flaws(turn: Turn, ranked: [Rule], ahead: Outlook) -> Counts {
 
   prove is_wise(turn, ranked, ahead, best)
   counts
+}
+
+pub proof fn foreseen_from(song: Song, found: [Outlook], at: Int, stance: Stance) {
+  require are_outlooks(song, found), 0 <= at < found.size, stance.player == song.melody[at].step
+
+  spec (ranked, counts) = (song.rulebook.active(), found[at].from(stance))
+  claim counts.size == ranked.size + 2
+  claim if at + 1 == found.size {
+    is_ending(ranked, stance, counts)
+  } else {
+    turn = Turn { scale: song.scale, before: stance, player: song.melody[at + 1].step }
+    is_fewest(turn, ranked, found[at + 1], counts)
+  }
 }
 
 proof fn only_the_footing_matters(

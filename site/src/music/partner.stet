@@ -120,7 +120,7 @@ pub fn choose_reply(turn: Turn, ranked: [Rule]) -> PartnerStep {
 
 // The notes that it may sing in a finished line. They all break the same rules, or none.
 pub fn choices(turn: Turn, ranked: [Rule]) -> List<PartnerStep> {
-  claim not result.is_empty()
+  claim 1 <= result.size <= partner_steps.size
   claim every reply: PartnerStep { result.has(reply) == is_choice(turn, ranked, reply) }
 
   left = finalists(turn, ranked)
@@ -192,6 +192,11 @@ fn favorite(turn: Turn, ranked: [Rule], candidates: [PartnerStep]) -> PartnerSte
   is_contrary = ranked.has(:contrary)
   best = candidates.min_by(reply => distaste(turn, is_contrary, reply))
   best else panic("there's always a candidate")
+}
+
+// Whether it likes one note better than another, rules aside.
+pub fn prefers(turn: Turn, ranked: [Rule], one: PartnerStep, other: PartnerStep) -> Bool {
+  distaste(turn, ranked.has(:contrary), one) < distaste(turn, ranked.has(:contrary), other)
 }
 
 // The partner likes opposite motion best, then a short move, then being near home, and then the

@@ -158,3 +158,10 @@ pub proof fn same_choices(turn: Turn, other: Turn, ranked: [Rule]) {
     yields_least(turn, ranked, note) == yields_least(other, ranked, note)
   }
 }
+
+pub proof fn preference_as_promised(spot: Spot, one: PartnerStep, other: PartnerStep) {
+  claim prefers(turn_for(spot), spot.rulebook.active(), one, other) == spot.prefers(one, other)
+
+  distaste_as_promised(spot, one)
+  distaste_as_promised(spot, other)
+}

@@ -209,15 +209,23 @@ pub spec fn Spot.is_to_its_taste(self, reply: PartnerStep) -> Bool {
   }
 }
 
+pub spec fn Spot.is_favorite(self, note: PartnerStep) -> Bool {
+  @is_choice(note) and @is_to_its_taste(note)
+}
+
 // With the highest first.
 pub spec fn Spot.rules_broken_by(self, note: PartnerStep) -> [Rule] {
   @rulebook.ranking.filter(rule => @breaks(rule, note))
 }
 
+// Finished or not. It has a reason for just the choices that it prefers to its reply.
 pub spec fn Spot.is_well_answered(self, beat: Beat) -> Bool {
   @is_legal_if_it_can_be(beat.reply)
     and @gives_up_the_lowest(beat.reply)
     and @is_opposite_if_it_can_be(beat.reply)
-    and @is_to_its_taste(beat.reply)
+    and @is_choice(beat.reply)
     and beat.broken == @rules_broken_by(beat.reply)
+    and every note: PartnerStep {
+      beat.drawbacks.has(note) == (@is_choice(note) and @prefers(note, beat.reply))
+    }
 }

@@ -17,8 +17,8 @@ pub proof fn every_word_is_true(song: Song, at: Int, note: PartnerStep) {
   spec beats = song.duet()
   spec (spot, beat) = (spot_at(song, beats, at), beats[at])
   spec said = discuss(beat, song.rulebook.active(), note)
-  claim if note == beat.reply { truth.explains(spot, beat.reply, said) }
-  claim if note != beat.reply { truth.excuses(spot, beat.reply, note, said) }
+  claim if note == beat.reply { truth.explains(spot, beat, said) }
+  claim if note != beat.reply { truth.excuses(spot, beat, note, said) }
   claim truth.measures(spot, note, measure(beat.turn, note))
 
   if note == beat.reply {

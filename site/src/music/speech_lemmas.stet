@@ -36,14 +36,40 @@ proof fn count_is_true(spot: Spot) {
   )
 }
 
+proof fn hindsight_is_true(spot: Spot, beat: Beat, note: PartnerStep) {
+  require beat.turn == turn_for(spot)
+  claim hindsight(beat, note) == truth.hindsight(spot, beat, note)
+  claim (hindsight(beat, note) is not none) == beat.drawbacks.has(note)
+
+  prove beat.turn.scale == spot.scale
+}
+
+proof fn favorite_is_true(spot: Spot, beat: Beat) {
+  spec (turn, ranked) = (turn_for(spot), spot.rulebook.active())
+  spec favorite = partner.choose_reply(turn, ranked)
+
+  require spot.is_well_answered(beat)
+
+  claim spot.is_favorite(favorite)
+  claim beat.drawbacks.has(favorite) == (favorite != beat.reply)
+
+  partner.taste_as_promised(spot, favorite)
+  partner.choice_as_promised(spot, favorite)
+  partner.choice_as_promised(spot, beat.reply)
+  partner.choices_break_alike(turn, ranked, favorite, beat.reply)
+  partner.preference_as_promised(spot, favorite, beat.reply)
+}
+
 proof fn reason_is_true(spot: Spot, beat: Beat) {
   spec ranked = spot.rulebook.active()
   spec wish = partner.first_wish(beat.turn, ranked)
+  spec favorite = partner.choose_reply(beat.turn, ranked)
 
-  require beat.turn == turn_for(spot)
+  require beat.turn == turn_for(spot), beat.drawbacks.has(favorite) or favorite == beat.reply
 
-  claim give_reason(beat, ranked) == truth.reason(spot, beat.reply, wish)
+  claim give_reason(beat, ranked) == truth.reason(spot, beat, favorite, wish)
 
+  hindsight_is_true(spot, beat, favorite)
   dead_end_is_true(spot)
   count_is_true(spot)
   partner.listed_as_promised(spot, wish)
@@ -69,8 +95,11 @@ proof fn objections_are_true(spot: Spot, note: PartnerStep) {
 
 proof fn explanation_is_true(spot: Spot, beat: Beat) {
   require beat.turn == turn_for(spot), spot.is_well_answered(beat)
-  claim truth.explains(spot, beat.reply, explain(beat, spot.rulebook.active()))
+  claim truth.explains(spot, beat, explain(beat, spot.rulebook.active()))
 
+  spec favorite = partner.choose_reply(beat.turn, spot.rulebook.active())
+  favorite_is_true(spot, beat)
+  hindsight_is_true(spot, beat, favorite)
   prove beat.is_cornered() == not spot.is_legal(beat.reply)
 
   if spot.is_legal(beat.reply) {
@@ -82,13 +111,31 @@ proof fn explanation_is_true(spot: Spot, beat: Beat) {
     objections_are_true(spot, beat.reply)
     list_is_true(beat.broken.map(rule => "“{rule.title}”"))
   }
+
+  prove truth.explains_beside(spot, beat, favorite, explain(beat, spot.rulebook.active()))
+}
+
+proof fn reply_is_liked_better(spot: Spot, beat: Beat, note: PartnerStep) {
+  require spot.is_well_answered(beat),
+    note != beat.reply,
+    spot.is_legal(note),
+    not beat.drawbacks.has(note)
+  claim spot.prefers(beat.reply, note)
+
+  prove spot.gives_up_the_lowest(note)
+  prove spot.prefers(beat.reply, note) or spot.prefers(note, beat.reply)
 }
 
 proof fn excuse_is_true(spot: Spot, beat: Beat, note: PartnerStep) {
   require beat.turn == turn_for(spot), spot.is_well_answered(beat), note != beat.reply
-  claim truth.excuses(spot, beat.reply, note, discuss(beat, spot.rulebook.active(), note))
+  claim truth.excuses(spot, beat, note, discuss(beat, spot.rulebook.active(), note))
 
   prove beat.turn.scale == spot.scale
+
+  hindsight_is_true(spot, beat, note)
+  if spot.is_legal(note) and not beat.drawbacks.has(note) {
+    reply_is_liked_better(spot, beat, note)
+  }
 
   partner.listed_as_promised(spot, note)
   objections_are_true(spot, note)

@@ -1,6 +1,7 @@
 // Each sentence that the partner can say, with what has to be so for it to be true. Like
 // promises.stet, this is only for claims. It takes the names of notes and intervals from the code,
 // and tests check every one of those.
+import ./duet { Beat }
 import ./interval { Interval }
 import ./promises { Spot }
 import ./rules { Rule }
@@ -69,11 +70,25 @@ pub spec fn offense(spot: Spot, rule: Rule, note: PartnerStep) -> Text {
   }
 }
 
-// That the reply is legal, and its favorite, is in Spot.is_well_answered.
-pub spec fn choice(spot: Spot, reply: PartnerStep) -> Text {
+// Its reason for passing over a choice that it prefers, if it has one. Which notes have one is in
+// Spot.is_well_answered, and what each flaw says of the whole line is in judging.is_drawback.
+pub spec fn hindsight(spot: Spot, beat: Beat, note: PartnerStep) -> Text? {
   opaque
 
-  mine = spot.scale.note_name(reply)
+  name = spot.scale.note_name(note)
+  match try beat.drawbacks.get(note) {
+    :breaks(rule) => "With {name}, I’d break “{rule.title}” more often."
+    :no_last_c => "With {name}, I couldn’t end on C."
+    :no_step_to_last_c => "With {name}, I couldn’t step to my last C."
+  }
+}
+
+// The note that it says it likes best is its favorite, and never just the one that it sang.
+pub spec fn choice(spot: Spot, beat: Beat, favorite: PartnerStep) -> Text {
+  opaque
+
+  if hindsight(spot, beat, favorite) is some(regret) { return regret }
+  mine = spot.scale.note_name(favorite)
   count = partner_steps.count(note => spot.is_legal(note))
   if count == 1 {
     "{mine} is my only legal note."
@@ -100,10 +115,10 @@ pub spec fn dead_end(spot: Spot) -> Str? {
 }
 
 // It names the highest rule that bars its wish.
-pub spec fn reason(spot: Spot, reply: PartnerStep, wish: PartnerStep) -> Text {
+pub spec fn reason(spot: Spot, beat: Beat, favorite: PartnerStep, wish: PartnerStep) -> Text {
   opaque
 
-  ending = choice(spot, reply)
+  ending = choice(spot, beat, favorite)
   if spot.rulebook.is_on(:contrary) and dead_end(spot) is some(barred_way) {
     return "I can’t go any further {barred_way}. {ending}"
   }
@@ -128,25 +143,38 @@ pub spec fn offenses(spot: Spot, note: PartnerStep) -> Text {
   listing(spot.rules_broken_by(note).map(rule => offense(spot, rule, note)))
 }
 
-// What it says of its own reply.
-pub spec fn explains(spot: Spot, reply: PartnerStep, said: Speech) -> Bool {
+// What it says of its own reply. It gives a reason just when that isn't its favorite choice.
+pub spec fn explains(spot: Spot, beat: Beat, said: Speech) -> Bool {
+  any favorite: PartnerStep {
+    spot.is_favorite(favorite)
+      and beat.drawbacks.has(favorite) == (favorite != beat.reply)
+      and explains_beside(spot, beat, favorite, said)
+  }
+}
+
+pub spec fn explains_beside(spot: Spot, beat: Beat, favorite: PartnerStep, said: Speech) -> Bool {
+  reply = beat.reply
   if any note: PartnerStep { spot.is_legal(note) } {
     tells_move(spot, reply, said.headline) and any wish: PartnerStep {
-      is_dearest(spot, wish) and said.reason == reason(spot, reply, wish)
+      is_dearest(spot, wish) and said.reason == reason(spot, beat, favorite, wish)
     }
   } else {
     titles = listing(spot.rules_broken_by(reply).map(rule => "“{rule.title}”"))
     mine = spot.scale.note_name(reply)
+    plea = "No note is legal. {mine} does the least harm, though it has to {offenses(spot, reply)}."
     said.headline == "Cornered! I break {titles}."
       and said.reason
-        == "No note is legal. {mine} does the least harm, though it has to {offenses(spot, reply)}."
+        == if hindsight(spot, beat, favorite) is some(regret) { "{plea} {regret}" } else { plea }
   }
 }
 
 // What it says of a note that it passed over.
-pub spec fn excuses(spot: Spot, reply: PartnerStep, note: PartnerStep, said: Speech) -> Bool {
+pub spec fn excuses(spot: Spot, beat: Beat, note: PartnerStep, said: Speech) -> Bool {
+  reply = beat.reply
   said.headline == "Why not {spot.scale.note_name(note)}?"
-    and if spot.is_legal(note) {
+    and if spot.is_choice(note) and spot.prefers(note, reply) {
+      hindsight(spot, beat, note) == said.reason
+    } else if spot.is_legal(note) {
       spot.prefers(reply, note)
         and said.reason == "It’s perfectly legal. I just like {spot.scale.note_name(reply)} better."
     } else {

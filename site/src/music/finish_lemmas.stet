@@ -1,0 +1,549 @@
+// Why a line is the best of all, if each of its notes is picked by the outlook at its beat.
+part of finish
+
+spec fn turn_on(song: Song, line: [PartnerStep], at: Int) -> Turn {
+  require 0 <= at < song.melody.size
+
+  turn_for(spot_on(song, line, at))
+}
+
+// Each note from this beat onward is the one that `answer` picks.
+spec fn is_planned(song: Song, ahead: [Outlook], line: [PartnerStep], from: Int) -> Bool {
+  0 <= from and line.size == ahead.size == song.melody.size and every at in from..line.size {
+    is_pick(turn_on(song, line, at), song.rulebook.active(), ahead[at], line[at])
+  }
+}
+
+// The line's ending and its breaks from this beat onward, counted as an outlook counts them.
+spec fn rest(song: Song, line: [PartnerStep], from: Int) -> [Int] {
+  opaque
+  spec ranked = song.rulebook.active()
+  claim result.size == ranked.size + 2
+  claim every number in result { 0 <= number <= song.melody.size + 1 }
+  claim every rank, rule in ranked { result[rank] == breaks_from(song, line, rule, from) }
+  claim result[ranked.size] == Int(not judging.ends_on_c(song, line))
+  claim result[ranked.size + 1] == Int(not judging.steps_to_last_c(song, line))
+
+  song.rulebook.active().map(rule => breaks_from(song, line, rule, from))
+    + [Int(not judging.ends_on_c(song, line)), Int(not judging.steps_to_last_c(song, line))]
+}
+
+proof fn turn_follows(song: Song, line: [PartnerStep], at: Int) {
+  require line.size == song.melody.size, 0 <= at < line.size
+
+  spec turn = turn_on(song, line, at)
+  claim turn.player == song.melody[at].step and turn.scale == song.scale
+  claim turn.partner_climb(line[at]) == line[at] - (line.get(at - 1) else line[at])
+  claim if at == 0 { turn.before is none }
+  claim if at + 1 < line.size {
+    turn_on(song, line, at + 1) == Turn {
+      scale: song.scale,
+      before: turn.stance_after(line[at]),
+      player: song.melody[at + 1].step,
+    }
+  }
+}
+
+proof fn same_spot(song: Song, line: [PartnerStep], other: [PartnerStep], at: Int) {
+  require 0 <= at < song.melody.size, at <= line.size, at <= other.size, line[..at] == other[..at]
+  claim identical(spot_on(song, line, at), spot_on(song, other, at))
+}
+
+proof fn choice_at(song: Song, line: [PartnerStep], at: Int, note: PartnerStep) {
+  require 0 <= at < song.melody.size
+  claim partner.is_choice(turn_on(song, line, at), song.rulebook.active(), note)
+    == spot_on(song, line, at).is_choice(note)
+
+  prove identical(spot_on(song, line, at).rulebook, song.rulebook)
+
+  partner.choice_as_promised(spot_on(song, line, at), note)
+}
+
+proof fn rest_adds_up(song: Song, line: [PartnerStep], at: Int) {
+  require line.size == song.melody.size, 0 <= at < line.size
+
+  spec ranked = song.rulebook.active()
+  claim adds_up(
+    turn_on(song, line, at),
+    ranked,
+    line[at],
+    rest(song, line, at + 1),
+    rest(song, line, at),
+  )
+
+  spec spot = spot_on(song, line, at)
+  prove identical(spot.rulebook, song.rulebook)
+  rules.rules_are_as_promised(spot)
+  prove every rule in ranked {
+    breaks_from(song, line, rule, at)
+      == breaks_from(song, line, rule, at + 1) + Int(turn_for(spot).breaks(rule, line[at]))
+  }
+}
+
+proof fn rest_at_the_end(song: Song, line: [PartnerStep], counts: [Int]) {
+  require line.size == song.melody.size, line.size > 0
+
+  spec last = line.size - 1
+
+  require is_ending(
+    song.rulebook.active(),
+    turn_on(song, line, last).stance_after(line[last]),
+    counts,
+  )
+
+  claim counts == rest(song, line, line.size)
+
+  turn_follows(song, line, last)
+  prove is_c(line[last]) == judging.ends_on_c(song, line)
+  prove every rank in 0..counts.size { counts[rank] == rest(song, line, line.size)[rank] }
+}
+
+// Adding the same breaks to two lists leaves them in the same order.
+proof fn adding_keeps_order(
+  turn: Turn,
+  ranked: [Rule],
+  one: PartnerStep,
+  one_later: [Int],
+  one_sum: [Int],
+  other: PartnerStep,
+  other_later: [Int],
+  other_sum: [Int],
+) {
+  require partner.is_choice(turn, ranked, one), partner.is_choice(turn, ranked, other)
+  require adds_up(turn, ranked, one, one_later, one_sum),
+    adds_up(turn, ranked, other, other_later, other_sum)
+  require one_later.size == other_later.size, one_later <= other_later
+  claim one_sum <= other_sum
+  claim if one_later == other_later { one_sum == other_sum }
+
+  partner.choices_break_alike(turn, ranked, one, other)
+  prove every rank in 0..one_sum.size {
+    one_sum[rank] - other_sum[rank] == one_later[rank] - other_later[rank]
+  }
+}
+
+// No line of choices does better than the outlook foresaw, and a planned one does just as well.
+proof fn outlook_comes_true(song: Song, ahead: [Outlook], line: [PartnerStep], at: Int) {
+  require are_outlooks(song, ahead), is_made_of_choices(song, line), 0 <= at < line.size
+  decreases line.size - at
+
+  spec foreseen = ahead[at].after(turn_on(song, line, at), line[at])
+  claim foreseen <= rest(song, line, at + 1)
+  claim if is_planned(song, ahead, line, at + 1) { foreseen == rest(song, line, at + 1) }
+
+  turn_follows(song, line, at)
+  spec stance = turn_on(song, line, at).stance_after(line[at])
+  outlook.foreseen_from(song, ahead, at, stance)
+  if at + 1 == line.size {
+    rest_at_the_end(song, line, foreseen)
+  } else {
+    outlook_comes_true(song, ahead, line, at + 1)
+    rest_adds_up(song, line, at + 1)
+    choice_at(song, line, at + 1, line[at + 1])
+    fewest_is_a_bound(
+      turn_on(song, line, at + 1),
+      song.rulebook.active(),
+      ahead[at + 1],
+      foreseen,
+      line[at + 1],
+      rest(song, line, at + 2),
+      rest(song, line, at + 1),
+    )
+  }
+}
+
+proof fn fewest_is_a_bound(
+  turn: Turn,
+  ranked: [Rule],
+  ahead: Outlook,
+  fewest: [Int],
+  reply: PartnerStep,
+  later: [Int],
+  sum: [Int],
+) {
+  require is_fewest(turn, ranked, ahead, fewest), fewest.size == later.size
+  require partner.is_choice(turn, ranked, reply), adds_up(turn, ranked, reply, later, sum)
+  require ahead.after(turn, reply) <= later
+  claim fewest <= sum
+  claim if is_pick(turn, ranked, ahead, reply) and ahead.after(turn, reply) == later {
+    fewest == sum
+  }
+
+  spec is_tight = is_pick(turn, ranked, ahead, reply) and ahead.after(turn, reply) == later
+  prove every best: PartnerStep {
+    if is_wise(turn, ranked, ahead, best)
+        and adds_up(turn, ranked, best, ahead.after(turn, best), fewest) {
+      fewest <= sum and (fewest == sum or not is_tight)
+    }
+  } by {
+    prove ahead.after(turn, best) <= ahead.after(turn, reply)
+    prove if is_tight { ahead.after(turn, reply) <= ahead.after(turn, best) }
+    adding_keeps_order(turn, ranked, best, ahead.after(turn, best), fewest, reply, later, sum)
+  }
+}
+
+// Two lines of choices that agree before a beat have the same breaks up to it, and at it too.
+spec fn agree_before(song: Song, line: [PartnerStep], other: [PartnerStep], at: Int) -> Bool {
+  is_made_of_choices(song, line)
+    and is_made_of_choices(song, other)
+    and 0 <= at < line.size
+    and line[..at] == other[..at]
+}
+
+proof fn same_breaks_at(
+  song: Song,
+  line: [PartnerStep],
+  other: [PartnerStep],
+  at: Int,
+  rule: Rule,
+) {
+  require agree_before(song, line, other, at)
+  claim spot_on(song, line, at).breaks(rule, line[at])
+    == spot_on(song, other, at).breaks(rule, other[at])
+
+  spec (spot, ranked) = (spot_on(song, line, at), song.rulebook.active())
+  prove identical(spot.rulebook, song.rulebook)
+  same_spot(song, line, other, at)
+  choice_at(song, line, at, line[at])
+  choice_at(song, line, at, other[at])
+  partner.choices_break_alike(turn_for(spot), ranked, line[at], other[at])
+  rules.rules_are_as_promised(spot)
+}
+
+proof fn only_later_breaks_differ(
+  song: Song,
+  line: [PartnerStep],
+  other: [PartnerStep],
+  at: Int,
+  rule: Rule,
+) {
+  require agree_before(song, line, other, at)
+  decreases at
+  claim count(song, line, :breaks(rule)) - count(song, other, :breaks(rule))
+    == breaks_from(song, line, rule, at + 1) - breaks_from(song, other, rule, at + 1)
+
+  same_breaks_at(song, line, other, at, rule)
+  if at > 0 { only_later_breaks_differ(song, line, other, at - 1, rule) }
+}
+
+proof fn idle_rule_is_kept(song: Song, line: [PartnerStep], rule: Rule, at: Int) {
+  require not song.rulebook.is_on(rule)
+  decreases line.size - at
+  claim breaks_from(song, line, rule, at) == 0
+
+  if 0 <= at < min(line.size, song.melody.size) { idle_rule_is_kept(song, line, rule, at + 1) }
+}
+
+// Two such lines differ in each flaw by just as much as their rests do.
+proof fn counts_follow_rests(song: Song, line: [PartnerStep], other: [PartnerStep], at: Int) {
+  require agree_before(song, line, other, at)
+
+  spec listed = flaws(song.rulebook.active())
+  claim every rank, flaw in listed {
+    count(song, line, flaw) - count(song, other, flaw)
+      == rest(song, line, at + 1)[rank] - rest(song, other, at + 1)[rank]
+  } by {
+    if flaw is :breaks(rule) { only_later_breaks_differ(song, line, other, at, rule) }
+  }
+
+  claim every flaw: Flaw {
+    listed.has(flaw) or count(song, line, flaw) == count(song, other, flaw)
+  } by {
+    if flaw is :breaks(rule) {
+      if not song.rulebook.is_on(rule) {
+        idle_rule_is_kept(song, line, rule, 0)
+        idle_rule_is_kept(song, other, rule, 0)
+      }
+    }
+  }
+}
+
+proof fn flaws_are_in_order(book: Rulebook) {
+  spec listed = flaws(book.active())
+  claim every rank, flaw in listed {
+    every other_rank, other in listed {
+      judging.is_graver(book, flaw, other) == (rank < other_rank)
+    }
+  }
+}
+
+proof fn worse_rest_is_worse(
+  song: Song,
+  line: [PartnerStep],
+  other: [PartnerStep],
+  at: Int,
+  flaw: Flaw,
+) {
+  require agree_before(song, line, other, at)
+  require is_first_flaw(
+    song.rulebook.active(),
+    rest(song, line, at + 1),
+    rest(song, other, at + 1),
+    flaw,
+  )
+  claim is_worse_by(song, line, other, flaw)
+
+  counts_follow_rests(song, line, other, at)
+  flaws_are_in_order(song.rulebook)
+}
+
+proof fn better_is_one_way(song: Song, line: [PartnerStep], other: [PartnerStep]) {
+  require is_better(song, line, other)
+  claim not is_better(song, other, line)
+
+  prove every at in 0..line.size {
+    every other_at in 0..other.size {
+      if is_tastier_at(song, line, other, at) and is_tastier_at(song, other, line, other_at) {
+        false
+      }
+    }
+  } by {
+    prove at == other_at
+    same_spot(song, line, other, at)
+  }
+
+  prove every flaw: Flaw {
+    every other_flaw: Flaw {
+      if is_worse_by(song, other, line, flaw) and is_worse_by(song, line, other, other_flaw) {
+        false
+      }
+    }
+  } by {
+    prove flaw == other_flaw
+      or judging.is_graver(song.rulebook, flaw, other_flaw)
+      or judging.is_graver(song.rulebook, other_flaw, flaw)
+  }
+}
+
+// A planned line beats one that parts from it at this beat.
+proof fn pick_wins(
+  song: Song,
+  ahead: [Outlook],
+  line: [PartnerStep],
+  other: [PartnerStep],
+  at: Int,
+) {
+  require are_outlooks(song, ahead), agree_before(song, line, other, at)
+  require is_planned(song, ahead, line, at), line[at] != other[at]
+  claim is_better(song, line, other)
+
+  spec (spot, ranked) = (spot_on(song, line, at), song.rulebook.active())
+  spec (turn, ours, theirs) = (turn_for(spot), rest(song, line, at + 1), rest(song, other, at + 1))
+  prove identical(spot.rulebook, song.rulebook)
+  same_spot(song, line, other, at)
+  choice_at(song, line, at, other[at])
+  outlook_comes_true(song, ahead, line, at)
+  outlook_comes_true(song, ahead, other, at)
+  prove is_pick(turn, ranked, ahead[at], line[at])
+  prove ours == ahead[at].after(turn, line[at])
+  prove ours <= ahead[at].after(turn, other[at]) <= theirs
+  if ours == theirs {
+    counts_follow_rests(song, line, other, at)
+    prove every flaw: Flaw { count(song, line, flaw) == count(song, other, flaw) }
+    prove ours == ahead[at].after(turn, other[at])
+    partner.distaste_as_promised(spot, line[at])
+    prove is_tastier_at(song, line, other, at)
+  } else {
+    prove any flaw: Flaw { is_first_flaw(ranked, theirs, ours, flaw) } by {
+      some_flaw_is_first(ranked, theirs, ours)
+    }
+
+    prove every flaw: Flaw {
+      if is_first_flaw(ranked, theirs, ours, flaw) { is_better(song, line, other) }
+    } by {
+      worse_rest_is_worse(song, other, line, at, flaw)
+    }
+  }
+}
+
+proof fn some_flaw_is_first(ranked: [Rule], worse: [Int], better: [Int]) {
+  require worse.size == better.size == ranked.size + 2, better < worse
+  claim any flaw: Flaw { is_first_flaw(ranked, worse, better, flaw) }
+
+  prove every rank in 0..worse.size {
+    if worse[rank] > better[rank] and every higher in 0..rank { worse[higher] == better[higher] } {
+      is_first_flaw(ranked, worse, better, flaws(ranked)[rank])
+    }
+  }
+}
+
+proof fn planned_wins(
+  song: Song,
+  ahead: [Outlook],
+  line: [PartnerStep],
+  other: [PartnerStep],
+  from: Int,
+) {
+  require are_outlooks(song, ahead), is_made_of_choices(song, line), is_made_of_choices(song, other)
+  require is_planned(song, ahead, line, from),
+    from <= line.size,
+    line[..from] == other[..from],
+    line != other
+  decreases line.size - from
+  claim is_better(song, line, other)
+
+  prove from < line.size
+
+  if line[from] == other[from] {
+    planned_wins(song, ahead, line, other, from + 1)
+  } else {
+    pick_wins(song, ahead, line, other, from)
+  }
+}
+
+proof fn planned_is_best(
+  song: Song,
+  ahead: [Outlook],
+  opening: [PartnerStep],
+  line: [PartnerStep],
+) {
+  require are_outlooks(song, ahead),
+    goes_on_from(song, opening, line),
+    is_planned(song, ahead, line, opening.size)
+  claim is_best_after(song, opening, line)
+
+  prove every other: List<PartnerStep> {
+    if goes_on_from(song, opening, other) and other != line {
+      is_better(song, line, other) and not is_better(song, other, line)
+    }
+  } by {
+    planned_wins(song, ahead, line, other, opening.size)
+    better_is_one_way(song, line, other)
+  }
+}
+
+// Goes on from an opening as `best_line` would.
+spec fn completed(song: Song, ahead: [Outlook], opening: [PartnerStep]) -> [PartnerStep] {
+  require ahead.size == song.melody.size
+  decreases ahead.size - opening.size
+
+  at = opening.size
+  if at >= ahead.size { return opening }
+  completed(
+    song,
+    ahead,
+    opening + [pick(turn_on(song, opening, at), song.rulebook.active(), ahead[at])],
+  )
+}
+
+spec fn pick(turn: Turn, ranked: [Rule], ahead: Outlook) -> PartnerStep {
+  opaque
+
+  partner_steps.first_where(note => is_pick(turn, ranked, ahead, note)) else 0
+}
+
+proof fn there_is_a_pick(turn: Turn, ranked: [Rule], ahead: Outlook) {
+  require ranked.size <= 7
+  claim is_pick(turn, ranked, ahead, pick(turn, ranked, ahead))
+
+  prove is_pick(turn, ranked, ahead, best_choice(turn, ranked, ahead))
+}
+
+proof fn completed_is_planned(song: Song, ahead: [Outlook], opening: [PartnerStep]) {
+  require ahead.size == song.melody.size, opening.size <= ahead.size
+  decreases ahead.size - opening.size
+
+  spec line = completed(song, ahead, opening)
+  claim is_planned(song, ahead, line, opening.size) and line[..opening.size] == opening
+
+  spec at = opening.size
+  if at < ahead.size {
+    spec (turn, ranked) = (turn_on(song, opening, at), song.rulebook.active())
+    spec longer = opening + [pick(turn, ranked, ahead[at])]
+    there_is_a_pick(turn, ranked, ahead[at])
+    completed_is_planned(song, ahead, longer)
+    prove line == completed(song, ahead, longer)
+    prove line[..at] == opening and line[at] == pick(turn, ranked, ahead[at])
+    same_spot(song, line, opening, at)
+  }
+}
+
+proof fn planned_is_made_of_choices(song: Song, ahead: [Outlook], line: [PartnerStep], from: Int) {
+  require is_planned(song, ahead, line, from), from <= line.size
+  require every at in 0..from { spot_on(song, line, at).is_choice(line[at]) }
+  claim is_made_of_choices(song, line)
+
+  prove every at in from..line.size { spot_on(song, line, at).is_choice(line[at]) } by {
+    choice_at(song, line, at, line[at])
+  }
+}
+
+proof fn drawback_is_real(
+  song: Song,
+  ahead: [Outlook],
+  line: [PartnerStep],
+  at: Int,
+  note: PartnerStep,
+  flaw: Flaw,
+) {
+  require are_outlooks(song, ahead),
+    is_made_of_choices(song, line),
+    is_planned(song, ahead, line, 0)
+  require 0 <= at < line.size
+
+  spec (turn, ranked) = (turn_on(song, line, at), song.rulebook.active())
+
+  require partner.is_choice(turn, ranked, note)
+  require is_first_flaw(ranked, ahead[at].after(turn, note), ahead[at].after(turn, line[at]), flaw)
+
+  claim judging.is_drawback(song, line, at, note, flaw)
+
+  spec opening = line[..at] + [note]
+  spec rival = completed(song, ahead, opening)
+  completed_is_planned(song, ahead, opening)
+  prove rival[..at] == line[..at] and rival[at] == note
+  choice_at(song, line, at, note)
+  prove every earlier in 0..at + 1 { spot_on(song, rival, earlier).is_choice(rival[earlier]) } by {
+    same_spot(song, line, rival, earlier)
+  }
+
+  planned_is_made_of_choices(song, ahead, rival, at + 1)
+  planned_is_best(song, ahead, opening, rival)
+  same_spot(song, line, rival, at)
+  outlook_comes_true(song, ahead, line, at)
+  outlook_comes_true(song, ahead, rival, at)
+  prove rest(song, line, at + 1) == ahead[at].after(turn, line[at])
+  prove rest(song, rival, at + 1) == ahead[at].after(turn, note)
+  worse_rest_is_worse(song, rival, line, at, flaw)
+}
+
+// What `best_line` builds.
+spec fn are_planned_beats(song: Song, ahead: [Outlook], beats: [Beat]) -> Bool {
+  beats.size <= ahead.size == song.melody.size and every at, beat in beats {
+    beat.turn == next_turn(song.scale, beats.get(at - 1), song.melody[at].step)
+      and is_planned_answer(beat, song.rulebook.active(), ahead[at])
+  }
+}
+
+proof fn turn_of_beat(song: Song, ahead: [Outlook], beats: [Beat], at: Int) {
+  require are_planned_beats(song, ahead, beats), beats.size == ahead.size, 0 <= at < beats.size
+  claim beats[at].turn == turn_on(song, line_of(beats), at)
+
+  turn_follows(song, line_of(beats), at)
+  if at > 0 {
+    turn_of_beat(song, ahead, beats, at - 1)
+    turn_follows(song, line_of(beats), at - 1)
+  }
+}
+
+proof fn planned_beats_are_best(song: Song, ahead: [Outlook], beats: [Beat]) {
+  require are_outlooks(song, ahead), are_planned_beats(song, ahead, beats), beats.size == ahead.size
+
+  spec line = line_of(beats)
+  claim is_best_after(song, [], line)
+  claim every at, beat in beats {
+    every note, flaw in beat.drawbacks { judging.is_drawback(song, line, at, note, flaw) }
+  } by {
+    turn_of_beat(song, ahead, beats, at)
+    drawback_is_real(song, ahead, line, at, note, flaw)
+  }
+
+  prove every at in 0..line.size {
+    is_pick(turn_on(song, line, at), song.rulebook.active(), ahead[at], line[at])
+  } by {
+    turn_of_beat(song, ahead, beats, at)
+  }
+
+  planned_is_made_of_choices(song, ahead, line, 0)
+  planned_is_best(song, ahead, [], line)
+}
