@@ -178,7 +178,6 @@ pub proof fn some_corners_are_impossible(song: Song, at: Int) {
     only_a_higher_rule_can_force(spot_at(song, beats, at), beats[at].reply, rule)
   }
 
-  prove beats.size == song.melody.size
   if at == 0 { first_note_can_be_legal(spot_at(song, beats, at)) }
 }
 

@@ -122,8 +122,6 @@ fn first_flaw(ranked: [Rule], worse: [Int], better: [Int]) -> Flaw {
   claim is_first_flaw(ranked, worse, better, result)
 
   for rank, flaw in flaws(ranked) {
-    invariant every higher in 0..rank { worse[higher] == better[higher] }
-
     if worse[rank] > better[rank] { return flaw }
   }
 

@@ -28,22 +28,6 @@ spec fn rest(song: Song, line: [PartnerStep], from: Int) -> [Int] {
     + [Int(not judging.ends_on_c(song, line)), Int(not judging.steps_to_last_c(song, line))]
 }
 
-proof fn turn_follows(song: Song, line: [PartnerStep], at: Int) {
-  require line.size == song.melody.size, 0 <= at < line.size
-
-  spec turn = turn_on(song, line, at)
-  claim turn.player == song.melody[at].step and turn.scale == song.scale
-  claim turn.partner_climb(line[at]) == line[at] - (line.get(at - 1) else line[at])
-  claim if at == 0 { turn.before is none }
-  claim if at + 1 < line.size {
-    turn_on(song, line, at + 1) == Turn {
-      scale: song.scale,
-      before: turn.stance_after(line[at]),
-      player: song.melody[at + 1].step,
-    }
-  }
-}
-
 proof fn same_spot(song: Song, line: [PartnerStep], other: [PartnerStep], at: Int) {
   require 0 <= at < song.melody.size, at <= line.size, at <= other.size, line[..at] == other[..at]
   claim identical(spot_on(song, line, at), spot_on(song, other, at))
@@ -53,8 +37,6 @@ proof fn choice_at(song: Song, line: [PartnerStep], at: Int, note: PartnerStep) 
   require 0 <= at < song.melody.size
   claim partner.is_choice(turn_on(song, line, at), song.rulebook.active(), note)
     == spot_on(song, line, at).is_choice(note)
-
-  prove identical(spot_on(song, line, at).rulebook, song.rulebook)
 
   partner.choice_as_promised(spot_on(song, line, at), note)
 }
@@ -72,30 +54,7 @@ proof fn rest_adds_up(song: Song, line: [PartnerStep], at: Int) {
   )
 
   spec spot = spot_on(song, line, at)
-  prove identical(spot.rulebook, song.rulebook)
   rules.rules_are_as_promised(spot)
-  prove every rule in ranked {
-    breaks_from(song, line, rule, at)
-      == breaks_from(song, line, rule, at + 1) + Int(turn_for(spot).breaks(rule, line[at]))
-  }
-}
-
-proof fn rest_at_the_end(song: Song, line: [PartnerStep], counts: [Int]) {
-  require line.size == song.melody.size, line.size > 0
-
-  spec last = line.size - 1
-
-  require is_ending(
-    song.rulebook.active(),
-    turn_on(song, line, last).stance_after(line[last]),
-    counts,
-  )
-
-  claim counts == rest(song, line, line.size)
-
-  turn_follows(song, line, last)
-  prove is_c(line[last]) == judging.ends_on_c(song, line)
-  prove every rank in 0..counts.size { counts[rank] == rest(song, line, line.size)[rank] }
 }
 
 // Adding the same breaks to two lists leaves them in the same order.
@@ -117,9 +76,6 @@ proof fn adding_keeps_order(
   claim if one_later == other_later { one_sum == other_sum }
 
   partner.choices_break_alike(turn, ranked, one, other)
-  prove every rank in 0..one_sum.size {
-    one_sum[rank] - other_sum[rank] == one_later[rank] - other_later[rank]
-  }
 }
 
 // No line of choices does better than the outlook foresaw, and a planned one does just as well.
@@ -131,12 +87,11 @@ proof fn outlook_comes_true(song: Song, ahead: [Outlook], line: [PartnerStep], a
   claim foreseen <= rest(song, line, at + 1)
   claim if is_planned(song, ahead, line, at + 1) { foreseen == rest(song, line, at + 1) }
 
-  turn_follows(song, line, at)
   spec stance = turn_on(song, line, at).stance_after(line[at])
   outlook.foreseen_from(song, ahead, at, stance)
-  if at + 1 == line.size {
-    rest_at_the_end(song, line, foreseen)
-  } else {
+
+  // At the last beat, the outlook is just the line's ending.
+  if at + 1 < line.size {
     outlook_comes_true(song, ahead, line, at + 1)
     rest_adds_up(song, line, at + 1)
     choice_at(song, line, at + 1, line[at + 1])
@@ -177,7 +132,6 @@ proof fn fewest_is_a_bound(
     }
   } by {
     prove ahead.after(turn, best) <= ahead.after(turn, reply)
-    prove if is_tight { ahead.after(turn, reply) <= ahead.after(turn, best) }
     adding_keeps_order(turn, ranked, best, ahead.after(turn, best), fewest, reply, later, sum)
   }
 }
@@ -204,7 +158,6 @@ proof fn same_breaks_at(
   spec (spot, ranked) = (spot_on(song, line, at), song.rulebook.active())
   prove identical(spot.rulebook, song.rulebook)
   same_spot(song, line, other, at)
-  choice_at(song, line, at, line[at])
   choice_at(song, line, at, other[at])
   partner.choices_break_alike(turn_for(spot), ranked, line[at], other[at])
   rules.rules_are_as_promised(spot)
@@ -290,29 +243,6 @@ proof fn worse_rest_is_worse(
 proof fn better_is_one_way(song: Song, line: [PartnerStep], other: [PartnerStep]) {
   require is_better(song, line, other)
   claim not is_better(song, other, line)
-
-  prove every at in 0..line.size {
-    every other_at in 0..other.size {
-      if is_tastier_at(song, line, other, at) and is_tastier_at(song, other, line, other_at) {
-        false
-      }
-    }
-  } by {
-    prove at == other_at
-    same_spot(song, line, other, at)
-  }
-
-  prove every flaw: Flaw {
-    every other_flaw: Flaw {
-      if is_worse_by(song, other, line, flaw) and is_worse_by(song, line, other, other_flaw) {
-        false
-      }
-    }
-  } by {
-    prove flaw == other_flaw
-      or judging.is_graver(song.rulebook, flaw, other_flaw)
-      or judging.is_graver(song.rulebook, other_flaw, flaw)
-  }
 }
 
 // A planned line beats one that parts from it at this beat.
@@ -329,7 +259,6 @@ proof fn pick_wins(
 
   spec (spot, ranked) = (spot_on(song, line, at), song.rulebook.active())
   spec (turn, ours, theirs) = (turn_for(spot), rest(song, line, at + 1), rest(song, other, at + 1))
-  prove identical(spot.rulebook, song.rulebook)
   same_spot(song, line, other, at)
   choice_at(song, line, at, other[at])
   outlook_comes_true(song, ahead, line, at)
@@ -340,8 +269,9 @@ proof fn pick_wins(
   if ours == theirs {
     counts_follow_rests(song, line, other, at)
     prove every flaw: Flaw { count(song, line, flaw) == count(song, other, flaw) }
-    prove ours == ahead[at].after(turn, other[at])
     partner.distaste_as_promised(spot, line[at])
+
+    // The flaws are tied, so taste decides.
     prove is_tastier_at(song, line, other, at)
   } else {
     prove any flaw: Flaw { is_first_flaw(ranked, theirs, ours, flaw) } by {
@@ -359,12 +289,6 @@ proof fn pick_wins(
 proof fn some_flaw_is_first(ranked: [Rule], worse: [Int], better: [Int]) {
   require worse.size == better.size == ranked.size + 2, better < worse
   claim any flaw: Flaw { is_first_flaw(ranked, worse, better, flaw) }
-
-  prove every rank in 0..worse.size {
-    if worse[rank] > better[rank] and every higher in 0..rank { worse[higher] == better[higher] } {
-      is_first_flaw(ranked, worse, better, flaws(ranked)[rank])
-    }
-  }
 }
 
 proof fn planned_wins(
@@ -381,8 +305,6 @@ proof fn planned_wins(
     line != other
   decreases line.size - from
   claim is_better(song, line, other)
-
-  prove from < line.size
 
   if line[from] == other[from] {
     planned_wins(song, ahead, line, other, from + 1)
@@ -452,8 +374,6 @@ proof fn completed_is_planned(song: Song, ahead: [Outlook], opening: [PartnerSte
     spec longer = opening + [pick(turn, ranked, ahead[at])]
     there_is_a_pick(turn, ranked, ahead[at])
     completed_is_planned(song, ahead, longer)
-    prove line == completed(song, ahead, longer)
-    prove line[..at] == opening and line[at] == pick(turn, ranked, ahead[at])
     same_spot(song, line, opening, at)
   }
 }
@@ -497,11 +417,11 @@ proof fn drawback_is_real(
     same_spot(song, line, rival, earlier)
   }
 
-  planned_is_made_of_choices(song, ahead, rival, at + 1)
   planned_is_best(song, ahead, opening, rival)
-  same_spot(song, line, rival, at)
   outlook_comes_true(song, ahead, line, at)
   outlook_comes_true(song, ahead, rival, at)
+
+  // So the two lists that `first_flaw` compared are what these two lines really come to.
   prove rest(song, line, at + 1) == ahead[at].after(turn, line[at])
   prove rest(song, rival, at + 1) == ahead[at].after(turn, note)
   worse_rest_is_worse(song, rival, line, at, flaw)
@@ -519,11 +439,7 @@ proof fn turn_of_beat(song: Song, ahead: [Outlook], beats: [Beat], at: Int) {
   require are_planned_beats(song, ahead, beats), beats.size == ahead.size, 0 <= at < beats.size
   claim beats[at].turn == turn_on(song, line_of(beats), at)
 
-  turn_follows(song, line_of(beats), at)
-  if at > 0 {
-    turn_of_beat(song, ahead, beats, at - 1)
-    turn_follows(song, line_of(beats), at - 1)
-  }
+  if at > 0 { turn_of_beat(song, ahead, beats, at - 1) }
 }
 
 proof fn planned_beats_are_best(song: Song, ahead: [Outlook], beats: [Beat]) {

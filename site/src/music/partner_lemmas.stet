@@ -101,8 +101,6 @@ pub proof fn a_choice_is_fair(turn: Turn, ranked: [Rule], reply: PartnerStep) {
   claim if any other: PartnerStep { is_legal(turn, ranked, other) } {
     is_legal(turn, ranked, reply)
   }
-
-  prove finalists(turn, ranked).has(reply)
 }
 
 pub proof fn choice_as_promised(spot: Spot, note: PartnerStep) {
@@ -163,5 +161,4 @@ pub proof fn preference_as_promised(spot: Spot, one: PartnerStep, other: Partner
   claim prefers(turn_for(spot), spot.rulebook.active(), one, other) == spot.prefers(one, other)
 
   distaste_as_promised(spot, one)
-  distaste_as_promised(spot, other)
 }

@@ -40,8 +40,6 @@ proof fn hindsight_is_true(spot: Spot, beat: Beat, note: PartnerStep) {
   require beat.turn == turn_for(spot)
   claim hindsight(beat, note) == truth.hindsight(spot, beat, note)
   claim (hindsight(beat, note) is not none) == beat.drawbacks.has(note)
-
-  prove beat.turn.scale == spot.scale
 }
 
 proof fn favorite_is_true(spot: Spot, beat: Beat) {
@@ -55,7 +53,6 @@ proof fn favorite_is_true(spot: Spot, beat: Beat) {
 
   partner.taste_as_promised(spot, favorite)
   partner.choice_as_promised(spot, favorite)
-  partner.choice_as_promised(spot, beat.reply)
   partner.choices_break_alike(turn, ranked, favorite, beat.reply)
   partner.preference_as_promised(spot, favorite, beat.reply)
 }
@@ -121,9 +118,6 @@ proof fn reply_is_liked_better(spot: Spot, beat: Beat, note: PartnerStep) {
     spot.is_legal(note),
     not beat.drawbacks.has(note)
   claim spot.prefers(beat.reply, note)
-
-  prove spot.gives_up_the_lowest(note)
-  prove spot.prefers(beat.reply, note) or spot.prefers(note, beat.reply)
 }
 
 proof fn excuse_is_true(spot: Spot, beat: Beat, note: PartnerStep) {
