@@ -82,8 +82,8 @@ fn hindsight(beat: Beat, step: PartnerStep) -> Text? {
   name = beat.turn.scale.note_name(step)
   match try beat.drawbacks.get(step) {
     :breaks(rule) => "With {name}, I’d break “{rule.title}” more often."
-    :no_last_c => "With {name}, I couldn’t end on C."
-    :no_step_to_last_c => "With {name}, I couldn’t step to my last C."
+    :no_last_c => "With {name}, I wouldn’t end on C."
+    :no_step_to_last_c => "With {name}, I wouldn’t step to my last C."
   }
 }
 

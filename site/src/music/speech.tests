@@ -135,21 +135,21 @@ fn with_hindsight(song: Song, beat: Int, about: Str) -> Speech {
 test "with hindsight, it says why it passed over its favorite" {
   expect with_hindsight(Song { melody: melody("E4 D4 C4") }, 1, about: "A2") == Speech {
     headline: "You begin on E4, so I begin on A2.",
-    reason: "With C3, I couldn’t end on C.",
+    reason: "With C3, I wouldn’t end on C.",
   }
 
   var song = Song { melody: melody("E4 F4 G4 A4") }
   expect with_hindsight(song, 1, about: "G3").reason
     == "With C3, I’d break “Be contrary” more often."
-  expect with_hindsight(song, 4, about: "C3").reason == "With D3, I couldn’t end on C."
+  expect with_hindsight(song, 4, about: "C3").reason == "With D3, I wouldn’t end on C."
   song.rulebook.switch(:contrary, false)
-  expect with_hindsight(song, 3, about: "B2").reason == "With C3, I couldn’t step to my last C."
+  expect with_hindsight(song, 3, about: "B2").reason == "With C3, I wouldn’t step to my last C."
 }
 
 test "with hindsight, each note that it would have preferred has its own reason" {
   song = Song { melody: melody("E4 F4 G4 A4") }
   expect with_hindsight(song, 1, about: "E3")
-    == Speech { headline: "Why not E3?", reason: "With E3, I couldn’t end on C." }
+    == Speech { headline: "Why not E3?", reason: "With E3, I wouldn’t end on C." }
   expect with_hindsight(song, 1, about: "C3").reason
     == "With C3, I’d break “Be contrary” more often."
   expect with_hindsight(song, 1, about: "A3").reason

@@ -78,8 +78,8 @@ pub spec fn hindsight(spot: Spot, beat: Beat, note: PartnerStep) -> Text? {
   name = spot.scale.note_name(note)
   match try beat.drawbacks.get(note) {
     :breaks(rule) => "With {name}, I’d break “{rule.title}” more often."
-    :no_last_c => "With {name}, I couldn’t end on C."
-    :no_step_to_last_c => "With {name}, I couldn’t step to my last C."
+    :no_last_c => "With {name}, I wouldn’t end on C."
+    :no_step_to_last_c => "With {name}, I wouldn’t step to my last C."
   }
 }
 
