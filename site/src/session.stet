@@ -56,8 +56,8 @@ pub live can_clear = @notes_played > 0
 pub live can_finish = @puzzle is none and not @song.melody.is_empty()
 
 // A puzzle's first note is played for the player, and can't be taken back.
-live opening = @puzzle.map(current => current.song().melody) else []
-pub live notes_played = @song.melody.size - @opening.size
+live given_notes = @puzzle.map(current => current.song().melody) else []
+pub live notes_played = @song.melody.size - @given_notes.size
 pub live is_solved = @puzzle is some(current) and @beats.any(beat => current.is_solved_by(beat))
 
 pub fn can_play(step: PlayerStep) -> Bool {
@@ -81,7 +81,7 @@ pub fn climb(steps: Int) {
 }
 
 pub fn clear() {
-  if @can_clear { set_melody(@opening) }
+  if @can_clear { set_melody(@given_notes) }
 }
 
 pub fn toggle_finish() {

@@ -26,7 +26,7 @@ type Move =
   | ask(PartnerStep)
 
 type Moves = List<Move> where it.size <= 8
-type Opening = List<PlayerStep> where it.size <= 6
+type Steps = List<PlayerStep> where it.size <= 6
 
 data Model {
   song: Song,
@@ -37,15 +37,15 @@ data Model {
 }
 
 test "the page shows the proved duet, whatever is played or changed" (
-  opening: Opening,
+  steps: Steps,
   lowest: Rule,
   highest: Rule,
   is_finished: Bool,
   moves: Moves,
 ) {
   set_time_limit(120s)
-  var song = Song { melody: opening.map(step => Note { step }) }
-  song.is_finished = is_finished and not opening.is_empty()
+  var song = Song { melody: steps.map(step => Note { step }) }
+  song.is_finished = is_finished and not steps.is_empty()
   song.rulebook.move(lowest, 6)
   song.rulebook.move(highest, 0)
   expect_page_to_follow(song, moves)

@@ -316,35 +316,35 @@ proof fn planned_wins(
 proof fn planned_is_best(
   song: Song,
   ahead: [Outlook],
-  opening: [PartnerStep],
+  start: [PartnerStep],
   line: [PartnerStep],
 ) {
   require are_outlooks(song, ahead),
-    goes_on_from(song, opening, line),
-    is_planned(song, ahead, line, opening.size)
-  claim is_best_after(song, opening, line)
+    goes_on_from(song, start, line),
+    is_planned(song, ahead, line, start.size)
+  claim is_best_after(song, start, line)
 
   prove every other: List<PartnerStep> {
-    if goes_on_from(song, opening, other) and other != line {
+    if goes_on_from(song, start, other) and other != line {
       is_better(song, line, other) and not is_better(song, other, line)
     }
   } by {
-    planned_wins(song, ahead, line, other, opening.size)
+    planned_wins(song, ahead, line, other, start.size)
     better_is_one_way(song, line, other)
   }
 }
 
-// Goes on from an opening as `best_line` would.
-spec fn completed(song: Song, ahead: [Outlook], opening: [PartnerStep]) -> [PartnerStep] {
+// Goes on from these first notes as `best_line` would.
+spec fn completed(song: Song, ahead: [Outlook], start: [PartnerStep]) -> [PartnerStep] {
   require ahead.size == song.melody.size
-  decreases ahead.size - opening.size
+  decreases ahead.size - start.size
 
-  at = opening.size
-  if at >= ahead.size { return opening }
+  at = start.size
+  if at >= ahead.size { return start }
   completed(
     song,
     ahead,
-    opening + [pick(turn_on(song, opening, at), song.rulebook.active(), ahead[at])],
+    start + [pick(turn_on(song, start, at), song.rulebook.active(), ahead[at])],
   )
 }
 
@@ -361,20 +361,20 @@ proof fn there_is_a_pick(turn: Turn, ranked: [Rule], ahead: Outlook) {
   prove is_pick(turn, ranked, ahead, best_choice(turn, ranked, ahead))
 }
 
-proof fn completed_is_planned(song: Song, ahead: [Outlook], opening: [PartnerStep]) {
-  require ahead.size == song.melody.size, opening.size <= ahead.size
-  decreases ahead.size - opening.size
+proof fn completed_is_planned(song: Song, ahead: [Outlook], start: [PartnerStep]) {
+  require ahead.size == song.melody.size, start.size <= ahead.size
+  decreases ahead.size - start.size
 
-  spec line = completed(song, ahead, opening)
-  claim is_planned(song, ahead, line, opening.size) and line[..opening.size] == opening
+  spec line = completed(song, ahead, start)
+  claim is_planned(song, ahead, line, start.size) and line[..start.size] == start
 
-  spec at = opening.size
+  spec at = start.size
   if at < ahead.size {
-    spec (turn, ranked) = (turn_on(song, opening, at), song.rulebook.active())
-    spec longer = opening + [pick(turn, ranked, ahead[at])]
+    spec (turn, ranked) = (turn_on(song, start, at), song.rulebook.active())
+    spec longer = start + [pick(turn, ranked, ahead[at])]
     there_is_a_pick(turn, ranked, ahead[at])
     completed_is_planned(song, ahead, longer)
-    same_spot(song, line, opening, at)
+    same_spot(song, line, start, at)
   }
 }
 
@@ -408,16 +408,16 @@ proof fn drawback_is_real(
 
   claim judging.is_drawback(song, line, at, note, flaw)
 
-  spec opening = line[..at] + [note]
-  spec rival = completed(song, ahead, opening)
-  completed_is_planned(song, ahead, opening)
+  spec start = line[..at] + [note]
+  spec rival = completed(song, ahead, start)
+  completed_is_planned(song, ahead, start)
   prove rival[..at] == line[..at] and rival[at] == note
   choice_at(song, line, at, note)
   prove every earlier in 0..at + 1 { spot_on(song, rival, earlier).is_choice(rival[earlier]) } by {
     same_spot(song, line, rival, earlier)
   }
 
-  planned_is_best(song, ahead, opening, rival)
+  planned_is_best(song, ahead, start, rival)
   outlook_comes_true(song, ahead, line, at)
   outlook_comes_true(song, ahead, rival, at)
 

@@ -103,19 +103,19 @@ pub spec fn is_better(song: Song, line: [PartnerStep], other: [PartnerStep]) -> 
   }
 }
 
-// Of all the lines that are made of choices and begin with `opening`, this is the best.
-pub spec fn is_best_after(song: Song, opening: [PartnerStep], line: [PartnerStep]) -> Bool {
+// Of all the lines that are made of choices and begin with `start`, this is the best.
+pub spec fn is_best_after(song: Song, start: [PartnerStep], line: [PartnerStep]) -> Bool {
   opaque
 
-  goes_on_from(song, opening, line) and every other: List<PartnerStep> {
-    if goes_on_from(song, opening, other) and other != line {
+  goes_on_from(song, start, line) and every other: List<PartnerStep> {
+    if goes_on_from(song, start, other) and other != line {
       is_better(song, line, other) and not is_better(song, other, line)
     }
   }
 }
 
-pub spec fn goes_on_from(song: Song, opening: [PartnerStep], line: [PartnerStep]) -> Bool {
-  is_made_of_choices(song, line) and opening.size <= line.size and line[..opening.size] == opening
+pub spec fn goes_on_from(song: Song, start: [PartnerStep], line: [PartnerStep]) -> Bool {
+  is_made_of_choices(song, line) and start.size <= line.size and line[..start.size] == start
 }
 
 // The best line with the same earlier notes, and `note` at this beat, is worse by this flaw.
