@@ -29,11 +29,20 @@ pub data Song {
   rulebook: Rulebook = Rulebook(),
   melody: List<Note> = [],
   is_finished: Bool = false,
+
+  // The note that the player has asked the partner to begin on. It's kept even while a rule bars
+  // it.
+  opening: PartnerStep? = none,
 }
 
 // A new melody isn't finished, even if it has the same notes.
 pub fn Song.with_melody(take self, take melody: List<Note>) -> Song {
   Song { ..self, melody, is_finished: false }
+}
+
+// Only the first beat has one.
+pub fn Song.opening_at(self, at: Int) -> PartnerStep? {
+  if at == 0 { @opening } else { none }
 }
 
 // One note from each voice. `broken` has the rules that the reply breaks, with the highest first.
@@ -45,6 +54,18 @@ pub data Beat {
   // The choices that the partner would have preferred, each with why it was passed over. Only a
   // finished line has any.
   drawbacks: Map<PartnerStep, Flaw> = Map(),
+
+  // At the first beat, the song's opening. It's the reply too, unless a rule bars it.
+  opening: PartnerStep? = none,
+}
+
+// An opening outranks the partner's own choice, but never a rule.
+pub fn Beat.with_opening(take self, ranked: [Rule], opening: PartnerStep?) -> Beat {
+  if opening is some(reply) and partner.is_legal(@turn, ranked, reply) {
+    return Beat { turn: @turn, reply, broken: [], opening }
+  }
+
+  Beat { ..self, opening }
 }
 
 pub fn Beat.is_cornered(self) -> Bool { not @broken.is_empty() }
@@ -149,8 +170,9 @@ pub fn Song.improvised(self) -> List<Beat> {
 
   ranked = @rulebook.active()
   var beats = List<Beat>()
-  for note in @melody {
-    beats.push(answer(next_turn(@scale, beats.last(), note.step), ranked))
+  for at, note in @melody {
+    beat = answer(next_turn(@scale, beats.last(), note.step), ranked)
+    beats.push(beat.with_opening(ranked, @opening_at(at)))
   }
 
   beats

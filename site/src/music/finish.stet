@@ -34,7 +34,8 @@ pub fn best_line(song: Song) -> List<Beat> {
   for at, note in song.melody {
     invariant beats.size == at and are_planned_beats(song, ahead, beats)
 
-    beats.push(answer(next_turn(song.scale, beats.last(), note.step), ranked, ahead[at]))
+    beat = answer(next_turn(song.scale, beats.last(), note.step), ranked, ahead[at])
+    beats.push(beat.with_opening(ranked, song.opening_at(at)))
   }
 
   proof planned_beats_are_best(song, ahead, beats)

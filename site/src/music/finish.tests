@@ -1,6 +1,6 @@
 import random
 import ./duet { Note }
-import ./helpers { melody }
+import ./helpers { melody, step_named }
 import ./scale { PartnerStep, PlayerStep, Scale, partner_steps, player_steps }
 import ./tunes { Tune }
 
@@ -59,6 +59,17 @@ test "a song of one note or none can be finished" {
   expect replies(finished("E4")) == "C3" and replies(finished("D4")) == "B2"
 }
 
+test "a finished line begins with the opening, as does the one that it's compared with" {
+  song = Song { ..finished("E4 F4 G4 A4"), opening: step_named("A3") }
+  expect replies(song) == "A3 F3 E3 C3" and changes(song) == ["4: D3 to C3"]
+}
+
+test "hindsight doesn't overrule an opening that leads to a corner, or misses C" {
+  song = Song { ..finished("E4 F4 G4 A4"), opening: step_named("C3") }
+  expect replies(song) == "C3 A2 G2 C3" and corners(song.duet()) == [4]
+  expect replies(Song { ..finished("E4"), opening: step_named("G3") }) == "G3"
+}
+
 // The model lists every line of choices, and judges each as README.md says. It takes only the
 // table of rules from the code.
 data Line { notes: List<PartnerStep> = [], turns: List<Turn> = [] }
@@ -74,7 +85,8 @@ fn every_line(song: Song) -> List<Line> {
     })
   }
 
-  lines
+  begun = lines.filter(line => line.notes.first() == song.opening)
+  if begun.is_empty() { lines } else { begun }
 }
 
 fn model_choices(turn: Turn, ranked: [Rule]) -> List<PartnerStep> {
@@ -144,6 +156,7 @@ test "the finished line and its drawbacks are the model's, under any rules" (
   scale: Scale,
   steps: ShortMelody,
   changes: List<(Rule, Rule, Bool)>,
+  opening: PartnerStep,
 ) {
   set_time_limit(120s)
   var song = Song { scale, melody: steps.map(step => Note { step }), is_finished: true }
@@ -153,16 +166,18 @@ test "the finished line and its drawbacks are the model's, under any rules" (
   }
 
   expect_model_to_agree(song)
+  expect_model_to_agree(Song { ..song, opening })
 }
 
 // With most rules on there are few lines, so these songs can be long enough for several corners.
 test "the finished line and its drawbacks are the model's, in longer songs" {
   set_time_limit(120s)
   var chance = random.new(each(1, 2, 3, 4))
-  for _ in 0..25 {
+  for round in 0..25 {
     var song = Song { scale: Scale.all[chance.below(4)], is_finished: true }
     for rule in Rule.all { song.rulebook.move(rule, chance.below(7)) }
     song.melody = List.filled_by(9, _ => Note { step: player_steps[chance.below(10)] })
     expect_model_to_agree(song)
+    expect_model_to_agree(Song { ..song, opening: partner_steps[round % 12] })
   }
 }

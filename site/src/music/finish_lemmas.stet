@@ -313,12 +313,7 @@ proof fn planned_wins(
   }
 }
 
-proof fn planned_is_best(
-  song: Song,
-  ahead: [Outlook],
-  start: [PartnerStep],
-  line: [PartnerStep],
-) {
+proof fn planned_is_best(song: Song, ahead: [Outlook], start: [PartnerStep], line: [PartnerStep]) {
   require are_outlooks(song, ahead),
     goes_on_from(song, start, line),
     is_planned(song, ahead, line, start.size)
