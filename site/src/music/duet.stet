@@ -70,6 +70,8 @@ pub fn Beat.with_opening(take self, ranked: [Rule], opening: PartnerStep?) -> Be
 
 pub fn Beat.is_cornered(self) -> Bool { not @broken.is_empty() }
 
+pub fn Beat.is_asked_for(self) -> Bool { @opening == @reply }
+
 pub fn Beat.stance(self) -> Stance { @turn.stance_after(@reply) }
 
 // The turn in which the player answers `last` with `player`.

@@ -43,6 +43,8 @@ pub fn discuss(beat: Beat, ranked: [Rule], step: PartnerStep) -> Speech {
   broken = partner.broken_rules(beat.turn, ranked, step)
   reason = if hindsight(beat, step) is some(drawback) {
     drawback
+  } else if broken.is_empty() and beat.is_asked_for() {
+    "It’s perfectly legal, but you asked for {reply_name(beat)}."
   } else if broken.is_empty() {
     "It’s perfectly legal. I just like {reply_name(beat)} better."
   } else {
@@ -110,6 +112,7 @@ fn describe_move(beat: Beat, ranked: [Rule]) -> Text {
 }
 
 fn give_reason(beat: Beat, ranked: [Rule]) -> Text {
+  if beat.is_asked_for() { return "You asked for {reply_name(beat)}." }
   turn = beat.turn
   legal_count = partner.legal_replies(turn, ranked).size
   choice = if regret(beat, ranked) is some(drawback) {
@@ -124,9 +127,10 @@ fn give_reason(beat: Beat, ranked: [Rule]) -> Text {
     return "I can’t go any further {direction(-turn.player_climb())}. {choice}"
   }
 
-  wish = partner.first_wish(turn, ranked)
+  wish = beat.opening else partner.first_wish(turn, ranked)
   rule = partner.broken_rules(turn, ranked, wish).first() else return choice
-  "I wanted {turn.scale.note_name(wish)}, but it would {objection(turn, rule, wish)}. {choice}"
+  wanted = if beat.opening is none { "I wanted" } else { "You asked for" }
+  "{wanted} {turn.scale.note_name(wish)}, but it would {objection(turn, rule, wish)}. {choice}"
 }
 
 fn is_out_of_stairs(turn: Turn) -> Bool {

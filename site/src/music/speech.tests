@@ -168,3 +168,34 @@ test "with hindsight, it confesses a corner and then gives its reason" {
   expect with_hindsight(song, 7, about: "B3").reason
     == "With B3, I’d break “Be contrary” more often."
 }
+
+fn first_words(song: Song, about: Str) -> Speech {
+  discuss(song.duet()[0], song.rulebook.active(), step_named(about))
+}
+
+test "an opening is its whole reason, finished or not" {
+  var song = Song { melody: melody("E4 F4 G4 A4"), is_finished: each(false, true) }
+  song.opening = step_named("G3")
+  expect first_words(song, about: "G3")
+    == Speech { headline: "You begin on E4, so I begin on G3.", reason: "You asked for G3." }
+
+  // It likes C3 better than G3, and A3 less.
+  expect first_words(song, about: each("C3", "A3")).reason
+    == "It’s perfectly legal, but you asked for G3."
+  expect first_words(song, about: "B2").reason == "It would clash with your E4 (a perfect fourth)."
+}
+
+test "it gives the player the credit for an opening that it likes best anyway" {
+  song = Song { melody: melody("E4 E4"), opening: step_named("C3") }
+  expect first_words(song, about: "C3").reason == "You asked for C3."
+  expect last_words(song, about: "C3") == last_words(Song { ..song, opening: none }, about: "C3")
+}
+
+test "it says which rule bars an opening, and then why it chose its own note" {
+  var song = Song { melody: melody("E4 D4 C4"), opening: step_named("F3") }
+  refusal = "You asked for F3, but it would clash with your E4 (a major seventh)."
+  expect first_words(song, about: "C3").reason == "{refusal} Of my 7 legal notes, I like C3 best."
+  expect first_words(song, about: "G3").reason == "It’s perfectly legal. I just like C3 better."
+  song.is_finished = true
+  expect first_words(song, about: "A2").reason == "{refusal} With C3, I wouldn’t end on C."
+}
