@@ -4,6 +4,9 @@ test "a link is written as its comment says" {
   song.rulebook.switch(:contrary, false)
   expect encode(song) == "minor.ABCDEFg.2j3j4t"
   expect encode(Song { ..song, is_finished: true }) == "minor.ABCDEFg.2j3j4t.finished"
+  song.opening = 7
+  expect encode(song) == "minor.ABCDEFg.2j3j4t.opening-h"
+  expect encode(Song { ..song, is_finished: true }) == "minor.ABCDEFg.2j3j4t.opening-h.finished"
 }
 
 test "any song comes back from its link" (
@@ -11,8 +14,10 @@ test "any song comes back from its link" (
   melody: List<Note>,
   changes: List<(Rule, Rule, Bool)>,
   is_finished: Bool,
+  opening: PartnerStep?,
 ) {
   var song = Song { scale, melody, is_finished: is_finished and not melody.is_empty() }
+  if not melody.is_empty() { song.opening = opening }
   for (rule, place, is_on) in changes {
     song.rulebook.move(rule, Int(place))
     song.rulebook.switch(rule, is_on)
@@ -39,11 +44,24 @@ test "a damaged link is refused" {
     "major.ABCDEFG.2j.finish",
     "major.ABCDEFG.2j.finished.",
     "major.ABCDEFG.2j.finished.finished",
+    "major.ABCDEFG..opening-h",
+    "major.ABCDEFG.opening-h",
+    "major.ABCDEFG.2j.opening",
+    "major.ABCDEFG.2j.opening-",
+    "major.ABCDEFG.2j.opening-m",
+    "major.ABCDEFG.2j.opening-H",
+    "major.ABCDEFG.2j.opening-h.opening-h",
+    "major.ABCDEFG.2j.finished.opening-h",
   )
   expect decode(link) is none
 }
 
 test "whatever is accepted is just what would have been written" (rules: Text, notes: Text) {
-  link = each("major.{rules}.2j", "major.GfEdCbA.{notes}", "major.ABCDEFG.2j.{notes}")
+  link = each(
+    "major.{rules}.2j",
+    "major.GfEdCbA.{notes}",
+    "major.ABCDEFG.2j.{notes}",
+    "major.ABCDEFG.2j.opening-{notes}",
+  )
   if decode(link) is some(song) { expect encode(song) == link }
 }
