@@ -1,5 +1,7 @@
 import test_tabs { BrowserTab, css, open_tab, role, wait }
-import ./helpers { SilentSpeaker, heard, play_keys, standing, written }
+import ./helpers {
+  SilentSpeaker, heard, is_finished, line, play_keys, reason, show_beat, standing, tally, written,
+}
 import ./sound/speaker { Speaker }
 
 with test_tabs, Speaker = SilentSpeaker {}
@@ -16,25 +18,6 @@ fn finished(letters: Str) -> BrowserTab {
   wait(5s)
   tab
 }
-
-fn is_finished(tab: BrowserTab) -> Bool { tab.attribute("Finish", "aria-pressed") == "true" }
-
-// Contra's notes in the score, with a "!" for a corner.
-fn line(tab: BrowserTab) -> Text {
-  notes = written(tab).map(beat => {
-    "{beat.cut(',').0.words().list()[2]}{if beat.contains("breaking") { "!" } else { "" }}"
-  })
-
-  notes.join(" ")
-}
-
-fn tally(tab: BrowserTab) -> Text { tab.texts(css(".tally")).join("") }
-
-fn show_beat(tab: BrowserTab, number: Int) {
-  tab.press_in(css(".beat:nth-of-type({number})"), "enter")
-}
-
-fn reason(tab: BrowserTab) -> Text { tab.texts(css(".reason")).join("") }
 
 test "Finish plays back a line that ends on C, and turning it off gives back the first" {
   tab = open_tab("/")

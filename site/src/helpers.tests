@@ -38,3 +38,22 @@ pub fn written(tab: BrowserTab) -> List<Text> {
     Text(notes else "")
   })
 }
+
+pub fn is_finished(tab: BrowserTab) -> Bool { tab.attribute("Finish", "aria-pressed") == "true" }
+
+// Contra's notes in the score, with a "!" for a corner.
+pub fn line(tab: BrowserTab) -> Text {
+  notes = written(tab).map(beat => {
+    "{beat.cut(',').0.words().list()[2]}{if beat.contains("breaking") { "!" } else { "" }}"
+  })
+
+  notes.join(" ")
+}
+
+pub fn tally(tab: BrowserTab) -> Text { tab.texts(css(".tally")).join("") }
+
+pub fn show_beat(tab: BrowserTab, number: Int) {
+  tab.press_in(css(".beat:nth-of-type({number})"), "enter")
+}
+
+pub fn reason(tab: BrowserTab) -> Text { tab.texts(css(".reason")).join("") }
