@@ -55,6 +55,16 @@ pub live can_redo = @draft.can_redo()
 pub live can_clear = @notes_played > 0
 pub live can_finish = @puzzle is none and not @song.melody.is_empty()
 
+live can_change_opening = @puzzle is none and @position == 0
+pub live can_drop_opening = @can_change_opening and @song.opening is not none
+
+// The note that Begin here is offered for.
+pub live proposed_opening = if @can_change_opening and @asked != @shown?.reply {
+  @asked
+} else {
+  none
+}
+
 // A puzzle's first note is played for the player, and can't be taken back.
 live given_notes = @puzzle.map(current => current.song().melody) else []
 pub live notes_played = @song.melody.size - @given_notes.size
@@ -68,7 +78,9 @@ pub fn can_play(step: PlayerStep) -> Bool {
 pub fn play(step: PlayerStep) {
   if not can_play(step) { return }
   now = Clock.monotonic()
-  set_melody(@song.melody + [Note { step, delay: duet.ticks_in(now - @last_played) }])
+  note = Note { step, delay: duet.ticks_in(now - @last_played) }
+  go_to_end()
+  revise(it => it.add_note(note))
   @last_played = now
   strike()
   if @is_solved and @puzzle is some(current) { progress.record(current, @notes_played) }
@@ -81,7 +93,9 @@ pub fn climb(steps: Int) {
 }
 
 pub fn clear() {
-  if @can_clear { set_melody(@given_notes) }
+  if not @can_clear { return }
+  go_to_end()
+  revise(it => it = it.with_melody(@given_notes))
 }
 
 pub fn toggle_finish() {
@@ -89,6 +103,15 @@ pub fn toggle_finish() {
   go_to_end()
   revise(it => it.is_finished = not it.is_finished)
   if @song.is_finished { play_back() }
+}
+
+pub fn can_begin_on(step: PartnerStep) -> Bool {
+  @beats.first() is some(beat) and partner.is_legal(beat.turn, @ranked, step)
+}
+
+pub fn set_opening(opening: PartnerStep?) {
+  revise(it => it.opening = opening)
+  review(0)
 }
 
 pub fn undo() {
@@ -101,11 +124,6 @@ pub fn redo() {
   go_to_end()
   @draft.redo()
   keep()
-}
-
-fn set_melody(take melody: List<Note>) {
-  go_to_end()
-  revise(it => it = it.with_melody(melody))
 }
 
 // Makes a change of the player's own. A tune or a link isn't one, and so isn't kept in place of

@@ -35,9 +35,14 @@ pub data Song {
   opening: PartnerStep? = none,
 }
 
-// A new melody isn't finished, even if it has the same notes.
+// A new melody isn't finished and has no opening, even if it has the same notes.
 pub fn Song.with_melody(take self, take melody: List<Note>) -> Song {
-  Song { ..self, melody, is_finished: false }
+  Song { ..self, melody, is_finished: false, opening: none }
+}
+
+pub fn Song.add_note(edit self, note: Note) {
+  @melody.push(note)
+  @is_finished = false
 }
 
 // Only the first beat has one.

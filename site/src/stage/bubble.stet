@@ -1,6 +1,7 @@
 // The partner's speech bubble.
 import ../music/speech
 import ../session
+import ./opening { OpeningButtons }
 
 // Its tail points toward the partner, which is `speaker_percent` of the way across the stage.
 pub view Bubble(speaker_percent: Int) {
@@ -16,6 +17,7 @@ pub view Bubble(speaker_percent: Int) {
         <p class="headline">{said.headline}</p>
         <p class="reason">{said.reason}</p>
         <p class="measure">{speech.measure(beat.turn, step)}</p>
+        <OpeningButtons/>
       } else {
         <p class="headline">"I’m Contra, and I disagree."</p>
         <p class="reason">
