@@ -10,6 +10,7 @@
   width: 44cqw;
   padding: 0.75em 1em;
   border-radius: 0.9em;
+  outline: none;
   background: var(--bubble);
   box-shadow: 0 0.5em 1.5em #0005;
   color: var(--paper-ink);

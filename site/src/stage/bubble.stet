@@ -6,7 +6,13 @@ import ./opening { OpeningButtons }
 // Its tail points toward the partner, which is `speaker_percent` of the way across the stage.
 pub view Bubble(speaker_percent: Int) {
   <div class="room">
-    <div class="bubble" class.cornered={session.shown?.is_cornered() else false} role="status">
+    // It takes the focus from a button that goes away when it's pressed.
+    <div
+      class="bubble"
+      class.cornered={session.shown?.is_cornered() else false}
+      role="status"
+      tabindex="-1"
+    >
       <span class="tail" style.--speaker="{speaker_percent}cqw"></span>
       if session.puzzle is some(puzzle) and session.notes_played == 0 and session.asked is none {
         <p class="headline">"Make me break {speech.quote_rules(puzzle.goal)}? Never."</p>

@@ -1,7 +1,7 @@
 import random
-import test_tabs { BrowserTab, css, open_tab }
-import ../helpers { SilentSpeaker, headline }
-import ../music/duet { Note, Song }
+import test_tabs { BrowserTab, css, open_blank_tab, open_tab }
+import ../helpers { SilentSpeaker, headline, show_beat }
+import ../music/duet { Beat, Note, Song }
 import ../music/rules { Rule }
 import ../music/scale { PartnerStep, Scale, partner_steps, player_steps }
 import ../sharing/link
@@ -11,8 +11,9 @@ with test_tabs, Speaker = SilentSpeaker {}
 
 fn expect_bubble_to_hold_its_words(tab: BrowserTab) {
   bubble = tab.bounding_box(css(".bubble"))
-  for line in tab.bounding_boxes(css(".bubble p")) {
+  for line in tab.bounding_boxes(css(".bubble p, .bubble button")) {
     expect bubble.y <= line.y and line.y + line.height <= bubble.y + bubble.height
+    expect bubble.x <= line.x and line.x + line.width <= bubble.x + bubble.width
   }
 }
 
@@ -34,6 +35,27 @@ test "at any size, the bubble holds the longest speeches, and the keys stay put"
   }
 
   expect headline(tab) == speech.discuss(beat, song.rulebook.active(), step).headline
+  expect_fit_at_any_size(tab, quiet)
+}
+
+test "at any size, the bubble holds an opening's buttons under the longest speeches" {
+  set_time_limit(120s)
+  is_asked = each(false, true)
+  (song, step) = wordiest_opening(is_asked)
+  (quiet, tab) = (open_blank_tab(), open_blank_tab())
+
+  // Buttons are larger on a touch screen.
+  for each_tab in [quiet, tab] { each_tab.add_touch_screen() }
+  quiet.visit("/")
+  tab.visit("/#{link.encode(song)}")
+  show_beat(tab, 1)
+  tab.press_in("Ask about {song.scale.note_name(step)}", "enter")
+  expect tab.is_visible("Let Contra choose") and tab.is_visible("Begin here") == is_asked
+  expect_fit_at_any_size(tab, quiet)
+}
+
+// `quiet` is a tab in which nothing has been played.
+fn expect_fit_at_any_size(tab: BrowserTab, quiet: BrowserTab) {
   tall = [320, 360, 414, 500, 700, 810, 1130, 1180, 1440].map(width => (width, 900))
   for (width, height) in tall + [(1366, 768), (1440, 600)] {
     for each_tab in [quiet, tab] { each_tab.resize(width, height) }
@@ -53,12 +75,37 @@ fn wordiest(is_asked: Bool, is_finished: Bool) -> (Song, Int, PartnerStep) {
     song.melody = List.filled_by(12, _ => Note { step: player_steps[chance.below(10)] })
     for at, beat in song.duet() {
       for step in partner_steps.filter(step => (step != beat.reply) == is_asked) {
-        said = speech.discuss(beat, song.rulebook.active(), step)
-        size = said.headline.size + said.reason.size + speech.measure(beat.turn, step).size
+        size = speech_size(song, beat, step)
         if size > most { (best, most) = ((song, at, step), size) }
       }
     }
   }
 
   best
+}
+
+// The same, at the first beat of a finished song that has an opening.
+fn wordiest_opening(is_asked: Bool) -> (Song, PartnerStep) {
+  var chance = random.new(1), best: (Song, PartnerStep) = (Song {}, 0), most = 0
+  for _ in 0..2000 {
+    song = Song {
+      scale: Scale.all[chance.below(Scale.all.size)],
+      melody: List.filled_by(4, _ => Note { step: player_steps[chance.below(10)] }),
+      is_finished: true,
+      opening: partner_steps[chance.below(12)],
+    }
+
+    beat = song.duet()[0]
+    for step in partner_steps.filter(step => (step != beat.reply) == is_asked) {
+      size = speech_size(song, beat, step)
+      if size > most { (best, most) = ((song, step), size) }
+    }
+  }
+
+  best
+}
+
+fn speech_size(song: Song, beat: Beat, step: PartnerStep) -> Int {
+  said = speech.discuss(beat, song.rulebook.active(), step)
+  said.headline.size + said.reason.size + speech.measure(beat.turn, step).size
 }

@@ -168,3 +168,24 @@ test "a barred note can't be made the opening, and one that becomes barred waits
   tab.press_in(role(:switch, "Sound sweet"), "space")
   expect line(tab) == "F3" and reason(tab) == "You asked for F3."
 }
+
+test "the keyboard keeps its place when a button goes away" {
+  tab = played("d")
+  tab.press_in("Ask about G3", "enter")
+  tab.press_in("Begin here", "enter")
+  expect tab.is_focused(css(".bubble"))
+  tab.press("tab")
+  expect tab.is_focused("Let Contra choose")
+  tab.press("enter")
+  play_keys(tab, "f")
+  expect line(tab) == "C3 A2"
+}
+
+test "Let Contra choose doesn't appear under the finger that pressed Begin here" {
+  tab = played("d")
+  tab.resize(320, 740)
+  tab.click("Ask about G3")
+  pressed = tab.bounding_box("Begin here")
+  tab.click("Begin here")
+  expect not tab.bounding_box("Let Contra choose").overlaps(pressed)
+}
