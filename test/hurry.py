@@ -29,8 +29,9 @@ class Speed(unittest.TestCase):
         notes = "".join(f"{step}z" for step in random.Random(1).choices(range(10), k=1000))
 
         # The rules take longest when the first few bar little, and no rules leave the most choices.
-        for rules in ["ABCDEFG", "BCDFAEG", "abcdefg"]:
-            with self.subTest(rules), self.studio.open_tab(f"major.{rules}.{notes}", 1) as tab:
+        for rules, opening in [("ABCDEFG", ""), ("BCDFAEG", ""), ("abcdefg", ""), ("aBCDEFG", ".opening-h")]:
+            link = f"major.{rules}.{notes}{opening}"
+            with self.subTest(rules), self.studio.open_tab(link, 1) as tab:
                 improvised = self.usual_seconds_to_look(tab)
 
                 # Other scripts run beside this one, so it takes the quickest of three tries.

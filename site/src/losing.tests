@@ -1,7 +1,7 @@
 // Nothing that the player makes should be lost. These tests have no model of the page. They make
 // any changes, and compare what's there afterward with what was there before.
 import test_tabs { BrowserTab, css, open_tab, role }
-import ./helpers { SilentSpeaker, written }
+import ./helpers { SilentSpeaker, show_beat, written }
 import ./music/duet { Note, Song }
 import ./music/rules { Rule }
 import ./music/scale { PlayerStep, Scale }
@@ -17,6 +17,8 @@ type Change =
   | play(PlayerStep)
   | clear
   | finish
+  | begin_elsewhere
+  | let_contra_choose
   | switch(Rule)
   | lower(Rule)
   | reset_rules
@@ -29,8 +31,8 @@ type Climb = up | down
 type Moves = List<Move> where it.size <= 6
 
 const one_of_each: List<Change> = [
-  :play(12), :finish, :set_scale(:minor), :lower(:sweet), :switch(:below), :reset_rules,
-  :perform(:carol), :open_link(:dorian, :contrary, 14), :clear,
+  :play(12), :begin_elsewhere, :finish, :set_scale(:minor), :let_contra_choose, :lower(:sweet),
+  :switch(:below), :reset_rules, :perform(:carol), :open_link(:dorian, :contrary, 14), :clear,
 ]
 
 test "no moves lose the player's song" (moves: Moves) {
@@ -69,6 +71,18 @@ test "each puzzle waits while the player is in free play" {
 
 test "a finished song waits during a puzzle, with its history" {
   expect_no_loss([:change(:play(12)), :change(:finish), :try_puzzle(:cellar, :up)])
+}
+
+test "an opening waits during a puzzle, and outlasts a tune or a link" {
+  set_time_limit(120s)
+  other: Change = each(:perform(:carol), :open_link(:dorian, :contrary, 14))
+  expect_no_loss([
+    :change(:play(12)),
+    :change(:begin_elsewhere),
+    :try_puzzle(:cellar, :up),
+    :change(other),
+    :reload,
+  ])
 }
 
 // `own` is the song as the player last changed it. A tune or a link isn't their own work.
@@ -161,6 +175,14 @@ fn make_change(tab: BrowserTab, change: Change) {
     :play(step) => tab.press("asdfghjkl;"[step - 10..step - 9])
     :clear => tab.press("n")
     :finish => tab.press("e")
+    :begin_elsewhere => if tab.is_enabled("Share") {
+      show_beat(tab, 1)
+      tab.press_in(css(".column:nth-child(1 of .legal:not(.chosen))"), "enter")
+      tab.press_in("Begin here", "enter")
+    }
+    :let_contra_choose => if tab.is_visible("Let Contra choose") {
+      tab.press_in("Let Contra choose", "enter")
+    }
     :switch(rule) => tab.press_in(role(:switch, rule.title), "space")
     :lower(rule) => {
       tab.press_in("Move {rule.title}", "space")

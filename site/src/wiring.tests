@@ -24,6 +24,8 @@ type Move =
   | clear
   | look_back
   | ask(PartnerStep)
+  | begin_here
+  | let_contra_choose
 
 type Moves = List<Move> where it.size <= 8
 type Steps = List<PlayerStep> where it.size <= 6
@@ -41,11 +43,13 @@ test "the page shows the proved duet, whatever is played or changed" (
   lowest: Rule,
   highest: Rule,
   is_finished: Bool,
+  opening: PartnerStep?,
   moves: Moves,
 ) {
   set_time_limit(120s)
   var song = Song { melody: steps.map(step => Note { step }) }
   song.is_finished = is_finished and not steps.is_empty()
+  if not steps.is_empty() { song.opening = opening }
   song.rulebook.move(lowest, 6)
   song.rulebook.move(highest, 0)
   expect_page_to_follow(song, moves)
@@ -69,6 +73,16 @@ test "the page shows the proved duet as Finish goes on and off" {
   expect_page_to_follow(song, [
     :finish, :ask(5), :switch(:contrary), :undo, :look_back, :ask(9), :set_scale(:harmonic),
     :play(14), :undo, :finish, :finish, :clear, :finish, :undo, :undo, :redo,
+  ])
+}
+
+test "the page shows the proved duet as an opening is given, barred and dropped" {
+  set_time_limit(120s)
+  song = Song { scale: :minor, melody: [13, 12].map(step => Note { step }) }
+  expect_page_to_follow(song, [
+    :look_back, :ask(1), :begin_here, :ask(2), :begin_here, :set_scale(:major), :ask(2),
+    :begin_here, :finish, :set_scale(:dorian), :let_contra_choose, :undo, :play(14), :clear,
+    :play(13), :undo, :undo,
   ])
 }
 
@@ -152,7 +166,7 @@ fn make_move(tab: BrowserTab, edit model: Model, move: Move) -> Bool {
     }
     :clear => {
       tab.press("n")
-      model.song.is_finished = false
+      (model.song.is_finished, model.song.opening) = (false, none)
       model.show_end_of([])
     }
     :look_back => {
@@ -167,10 +181,31 @@ fn make_move(tab: BrowserTab, edit model: Model, move: Move) -> Bool {
       model.asked = if model.asked == step { none } else { step }
       return model.asked is not none
     }
+    :begin_here => if model.can_begin() {
+      tab.press_in("Begin here", "enter")
+      model.song.opening = model.asked.take()
+      return true
+    }
+    :let_contra_choose => if model.can_drop_opening() {
+      tab.press_in("Let Contra choose", "enter")
+      (model.song.opening, model.asked) = (none, none)
+      return true
+    }
   }
 
   false
 }
+
+fn Model.offers_to_begin(self) -> Bool {
+  @at == 0 and @asked is some(step) and step != @song.duet()[0].reply
+}
+
+// This tries the opening, where the page has to foresee whether it would be sung.
+fn Model.can_begin(self) -> Bool {
+  @offers_to_begin() and Song { ..@song, opening: @asked }.duet()[0].reply == @asked
+}
+
+fn Model.can_drop_opening(self) -> Bool { @at == 0 and @song.opening is not none }
 
 fn Model.show_end_of(edit self, take melody: List<Note>) {
   (@at, @asked) = (melody.size - 1, none)
@@ -194,6 +229,9 @@ fn expect_page_to_show(tab: BrowserTab, model: Model) {
   expect tab.is_disabled("Redo") == model.later_songs.is_empty()
   expect_score_to_show(tab, song)
   expect tab.texts(css(".ways-out")) == player_steps.map(step => ways_out_after(song, step))
+  expect tab.is_visible("Begin here") == model.offers_to_begin()
+  if model.offers_to_begin() { expect tab.is_enabled("Begin here") == model.can_begin() }
+  expect tab.is_visible("Let Contra choose") == model.can_drop_opening()
 
   beat = beats.get(model.at) else return
   step = model.asked else beat.reply
