@@ -66,6 +66,15 @@ pub data Beat {
 
 // An opening outranks the partner's own choice, but never a rule.
 pub fn Beat.with_opening(take self, ranked: [Rule], opening: PartnerStep?) -> Beat {
+  proved require opening is none or @turn.before is none
+  proved require @opening is none, is_faithful(self, ranked)
+  claim result.turn == @turn and result.opening == opening and is_faithful(result, ranked)
+  claim if result.is_asked_for() {
+    result.drawbacks.is_empty()
+  } else {
+    identical(result, Beat { ..self, opening })
+  }
+
   if opening is some(reply) and partner.is_legal(@turn, ranked, reply) {
     return Beat { turn: @turn, reply, broken: [], opening }
   }
@@ -92,9 +101,12 @@ pub spec fn is_faithful(beat: Beat, ranked: [Rule]) -> Bool {
     and partner.yields_least(beat.turn, ranked, beat.reply)
     and partner.is_contrary_if_it_can_be(beat.turn, ranked, beat.reply)
     and partner.is_choice(beat.turn, ranked, beat.reply)
+    and beat.is_asked_for()
+      == (beat.opening is some(opening) and partner.is_legal(beat.turn, ranked, opening))
     and every note: PartnerStep {
       beat.drawbacks.has(note)
-        == (partner.is_choice(beat.turn, ranked, note)
+        == (not beat.is_asked_for()
+          and partner.is_choice(beat.turn, ranked, note)
           and partner.prefers(beat.turn, ranked, note, beat.reply))
     }
     and beat.broken == partner.broken_rules(beat.turn, ranked, beat.reply)
@@ -104,7 +116,7 @@ pub spec fn is_faithful(beat: Beat, ranked: [Rule]) -> Bool {
 }
 
 pub fn answer(turn: Turn, ranked: [Rule]) -> Beat {
-  claim result.turn == turn and is_faithful(result, ranked)
+  claim result.turn == turn and result.opening is none and is_faithful(result, ranked)
   claim partner.is_best_of_equals(turn, ranked, result.reply) and result.drawbacks.is_empty()
 
   reply = partner.choose_reply(turn, ranked)
@@ -136,13 +148,24 @@ pub fn Song.duet(self) -> List<Beat> {
     answer_is_as_promised(spot_at(self, result, at), beat)
   }
 
-  // Until it's finished, each reply is the favorite among those that the rules leave.
+  // It begins on the opening just when no rule bars that.
+  claim if @opening is some(note) and result.first() is some(first) {
+    spot = spot_at(self, result, 0)
+    (first.reply == note) == spot.is_legal(note)
+  }
+
+  // Until it's finished, each other reply is the favorite among those that the rules leave.
   claim if not @is_finished {
-    every at, beat in result { spot_at(self, result, at).is_to_its_taste(beat.reply) }
+    every at, beat in result {
+      spot_at(self, result, at).has_legal_opening()
+        or spot_at(self, result, at).is_to_its_taste(beat.reply)
+    }
   }
 
   // Once it's finished, the line is made of choices, and is better than every other that is.
-  claim if @is_finished { judging.is_best_after(self, [], judging.line_of(result)) }
+  claim if @is_finished {
+    judging.is_best_after(self, judging.given_start(self), judging.line_of(result))
+  }
 
   // Each reason for passing over a note is the first way in which that note's best line is worse.
   claim every at, beat in result {
@@ -167,12 +190,18 @@ pub fn Song.improvised(self) -> List<Beat> {
   }
 
   claim every beat in result {
-    partner.is_best_of_equals(beat.turn, @rulebook.active(), beat.reply)
+    beat.is_asked_for() or partner.is_best_of_equals(beat.turn, @rulebook.active(), beat.reply)
   }
 
   claim every at, beat in result { is_answer_at(spot_at(self, result, at), beat) }
-  claim every at, beat in result { spot_at(self, result, at).is_to_its_taste(beat.reply) } by {
-    partner.taste_as_promised(spot_at(self, result, at), beat.reply)
+  claim every at, beat in result {
+    spot_at(self, result, at).has_legal_opening()
+      or spot_at(self, result, at).is_to_its_taste(beat.reply)
+  } by {
+    partner.legal_as_promised(spot_at(self, result, at))
+    if not beat.is_asked_for() {
+      partner.taste_as_promised(spot_at(self, result, at), beat.reply)
+    }
   }
 
   ranked = @rulebook.active()
@@ -197,8 +226,9 @@ pub proof fn some_corners_are_impossible(song: Song, at: Int) {
 
   spec (beats, book) = (song.duet(), song.rulebook)
 
-  // It's never cornered on the first note.
+  // It's never cornered on the first note, and no opening can make it break a rule there.
   claim if at == 0 { not beats[at].is_cornered() }
+  claim if at == 0 { spot_at(song, beats, at).is_legal(beats[at].reply) }
 
   // The highest active rule is never broken.
   claim every rule in beats[at].broken {
@@ -225,7 +255,9 @@ proof fn only_a_higher_rule_can_force(spot: Spot, reply: PartnerStep, rule: Rule
 }
 
 spec fn is_answer_at(spot: Spot, beat: Beat) -> Bool {
-  beat.turn == turn_for(spot) and is_faithful(beat, spot.rulebook.active())
+  beat.turn == turn_for(spot)
+    and beat.opening == spot.opening
+    and is_faithful(beat, spot.rulebook.active())
 }
 
 proof fn answer_is_as_promised(spot: Spot, beat: Beat) {
@@ -237,7 +269,8 @@ proof fn answer_is_as_promised(spot: Spot, beat: Beat) {
   partner.opposite_as_promised(spot, beat.reply)
   partner.choice_as_promised(spot, beat.reply)
   prove every note: PartnerStep {
-    beat.drawbacks.has(note) == (spot.is_choice(note) and spot.prefers(note, beat.reply))
+    beat.drawbacks.has(note)
+      == (not spot.has_legal_opening() and spot.is_choice(note) and spot.prefers(note, beat.reply))
   } by {
     partner.choice_as_promised(spot, note)
     partner.preference_as_promised(spot, note, beat.reply)

@@ -19,10 +19,11 @@ pub fn best_line(song: Song) -> List<Beat> {
   claim result.size == song.melody.size
   claim every at, beat in result {
     beat.turn == next_turn(song.scale, result.get(at - 1), song.melody[at].step)
+      and beat.opening == song.opening_at(at)
   }
 
   claim every beat in result { is_faithful(beat, song.rulebook.active()) }
-  claim is_best_after(song, [], line_of(result))
+  claim is_best_after(song, judging.given_start(song), line_of(result))
   claim every at, beat in result {
     every note, flaw in beat.drawbacks {
       judging.is_drawback(song, line_of(result), at, note, flaw)
@@ -46,7 +47,7 @@ spec fn is_planned_answer(beat: Beat, ranked: [Rule], ahead: Outlook) -> Bool {
   opaque
 
   is_faithful(beat, ranked)
-    and is_pick(beat.turn, ranked, ahead, beat.reply)
+    and (beat.is_asked_for() or is_pick(beat.turn, ranked, ahead, beat.reply))
     and every note, flaw in beat.drawbacks {
       partner.is_choice(beat.turn, ranked, note)
         and is_first_flaw(
@@ -61,7 +62,7 @@ spec fn is_planned_answer(beat: Beat, ranked: [Rule], ahead: Outlook) -> Bool {
 fn answer(turn: Turn, ranked: [Rule], ahead: Outlook) -> Beat {
   proved require ranked.size <= 7, ahead.is_within(ranked, 1 << 56)
   claim never panics
-  claim result.turn == turn and is_planned_answer(result, ranked, ahead)
+  claim result.turn == turn and result.opening is none and is_planned_answer(result, ranked, ahead)
 
   reply = best_choice(turn, ranked, ahead)
   choices = partner.choices(turn, ranked)

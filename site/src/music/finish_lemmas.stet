@@ -393,7 +393,7 @@ proof fn drawback_is_real(
 ) {
   require are_outlooks(song, ahead),
     is_made_of_choices(song, line),
-    is_planned(song, ahead, line, 0)
+    is_planned(song, ahead, line, at)
   require 0 <= at < line.size
 
   spec (turn, ranked) = (turn_on(song, line, at), song.rulebook.active())
@@ -426,6 +426,7 @@ proof fn drawback_is_real(
 spec fn are_planned_beats(song: Song, ahead: [Outlook], beats: [Beat]) -> Bool {
   beats.size <= ahead.size == song.melody.size and every at, beat in beats {
     beat.turn == next_turn(song.scale, beats.get(at - 1), song.melody[at].step)
+      and beat.opening == song.opening_at(at)
       and is_planned_answer(beat, song.rulebook.active(), ahead[at])
   }
 }
@@ -437,11 +438,27 @@ proof fn turn_of_beat(song: Song, ahead: [Outlook], beats: [Beat], at: Int) {
   if at > 0 { turn_of_beat(song, ahead, beats, at - 1) }
 }
 
+proof fn start_is_sung(song: Song, ahead: [Outlook], beats: [Beat]) {
+  require are_planned_beats(song, ahead, beats), beats.size == ahead.size
+
+  spec (start, line) = (judging.given_start(song), line_of(beats))
+  claim start.size <= line.size and line[..start.size] == start
+  claim every at, beat in beats { beat.is_asked_for() == (at < start.size) }
+  claim every at in 0..start.size { spot_on(song, line, at).is_choice(line[at]) }
+
+  if beats.size > 0 {
+    turn_of_beat(song, ahead, beats, 0)
+    same_spot(song, line, [], 0)
+    partner.legal_as_promised(spot_on(song, line, 0))
+    choice_at(song, line, 0, line[0])
+  }
+}
+
 proof fn planned_beats_are_best(song: Song, ahead: [Outlook], beats: [Beat]) {
   require are_outlooks(song, ahead), are_planned_beats(song, ahead, beats), beats.size == ahead.size
 
-  spec line = line_of(beats)
-  claim is_best_after(song, [], line)
+  spec (start, line) = (judging.given_start(song), line_of(beats))
+  claim is_best_after(song, start, line)
   claim every at, beat in beats {
     every note, flaw in beat.drawbacks { judging.is_drawback(song, line, at, note, flaw) }
   } by {
@@ -449,12 +466,13 @@ proof fn planned_beats_are_best(song: Song, ahead: [Outlook], beats: [Beat]) {
     drawback_is_real(song, ahead, line, at, note, flaw)
   }
 
-  prove every at in 0..line.size {
+  start_is_sung(song, ahead, beats)
+  prove every at in start.size..line.size {
     is_pick(turn_on(song, line, at), song.rulebook.active(), ahead[at], line[at])
   } by {
     turn_of_beat(song, ahead, beats, at)
   }
 
-  planned_is_made_of_choices(song, ahead, line, 0)
-  planned_is_best(song, ahead, [], line)
+  planned_is_made_of_choices(song, ahead, line, start.size)
+  planned_is_best(song, ahead, start, line)
 }

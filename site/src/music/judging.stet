@@ -25,7 +25,14 @@ pub spec fn spot_on(song: Song, line: [PartnerStep], at: Int) -> Spot {
     player: song.melody[at].step,
     last: pair_on(song, line, at - 1),
     before_last: pair_on(song, line, at - 2),
+    opening: if at == 0 { song.opening } else { none },
   }
+}
+
+// What a line has to begin with, which is the song's opening unless a rule bars it.
+pub spec fn given_start(song: Song) -> [PartnerStep] {
+  note = song.opening else return []
+  if song.melody.size > 0 and spot_on(song, [], 0).is_legal(note) { [note] } else { [] }
 }
 
 pub spec fn is_made_of_choices(song: Song, line: [PartnerStep]) -> Bool {

@@ -66,6 +66,7 @@ pub spec data Spot {
   player: PlayerStep,
   last: Pair?,
   before_last: Pair?,
+  opening: PartnerStep?,
 }
 
 // The player's notes come from the melody, and nothing but its reply is read from a beat.
@@ -82,6 +83,7 @@ pub spec fn spot_at(song: Song, beats: [Beat], at: Int) -> Spot {
     player: song.melody[at].step,
     last: pair_at(song, beats, at - 1),
     before_last: pair_at(song, beats, at - 2),
+    opening: if at == 0 { song.opening } else { none },
   }
 }
 
@@ -136,6 +138,9 @@ pub spec fn Spot.breaks(self, rule: Rule, note: PartnerStep) -> Bool {
 pub spec fn Spot.is_legal(self, note: PartnerStep) -> Bool {
   every rule: Rule { not @breaks(rule, note) }
 }
+
+// Whether the player has asked for a note here, and no rule bars it.
+pub spec fn Spot.has_legal_opening(self) -> Bool { @opening is some(note) and @is_legal(note) }
 
 // It never breaks an active rule while a legal note exists in its range.
 pub spec fn Spot.is_legal_if_it_can_be(self, reply: PartnerStep) -> Bool {
@@ -218,14 +223,18 @@ pub spec fn Spot.rules_broken_by(self, note: PartnerStep) -> [Rule] {
   @rulebook.ranking.filter(rule => @breaks(rule, note))
 }
 
-// Finished or not. It has a reason for just the choices that it prefers to its reply.
+// Finished or not. It sings an opening just when that's legal, and then needs no other reason.
+// Otherwise it has a reason for just the choices that it prefers to its reply.
 pub spec fn Spot.is_well_answered(self, beat: Beat) -> Bool {
   @is_legal_if_it_can_be(beat.reply)
     and @gives_up_the_lowest(beat.reply)
     and @is_opposite_if_it_can_be(beat.reply)
     and @is_choice(beat.reply)
     and beat.broken == @rules_broken_by(beat.reply)
+    and beat.opening == @opening
+    and (@opening == beat.reply) == @has_legal_opening()
     and every note: PartnerStep {
-      beat.drawbacks.has(note) == (@is_choice(note) and @prefers(note, beat.reply))
+      beat.drawbacks.has(note)
+        == (not @has_legal_opening() and @is_choice(note) and @prefers(note, beat.reply))
     }
 }

@@ -46,7 +46,7 @@ proof fn favorite_is_true(spot: Spot, beat: Beat) {
   spec (turn, ranked) = (turn_for(spot), spot.rulebook.active())
   spec favorite = partner.choose_reply(turn, ranked)
 
-  require spot.is_well_answered(beat)
+  require spot.is_well_answered(beat), not beat.is_asked_for()
 
   claim spot.is_favorite(favorite)
   claim beat.drawbacks.has(favorite) == (favorite != beat.reply)
@@ -63,14 +63,17 @@ proof fn reason_is_true(spot: Spot, beat: Beat) {
   spec favorite = partner.choose_reply(beat.turn, ranked)
 
   require beat.turn == turn_for(spot), beat.drawbacks.has(favorite) or favorite == beat.reply
+  require beat.opening == spot.opening, not beat.is_asked_for(), not spot.has_legal_opening()
 
   claim give_reason(beat, ranked) == truth.reason(spot, beat, favorite, wish)
 
   hindsight_is_true(spot, beat, favorite)
   dead_end_is_true(spot)
   count_is_true(spot)
-  partner.listed_as_promised(spot, wish)
-  if spot.rules_broken_by(wish).first() is some(rule) { objection_is_true(spot, rule, wish) }
+  spec barred = spot.opening else wish
+  partner.listed_as_promised(spot, barred)
+  prove spot.opening is none or not spot.rules_broken_by(barred).is_empty()
+  if spot.rules_broken_by(barred).first() is some(rule) { objection_is_true(spot, rule, barred) }
 }
 
 proof fn list_is_true(phrases: [Text]) { claim in_a_list(phrases) == truth.listing(phrases) }
@@ -90,8 +93,15 @@ proof fn objections_are_true(spot: Spot, note: PartnerStep) {
   list_is_true(broken.map(rule => objection(turn_for(spot), rule, note)))
 }
 
+proof fn credit_is_true(spot: Spot, beat: Beat) {
+  require beat.turn == turn_for(spot), spot.is_well_answered(beat), beat.is_asked_for()
+  claim truth.explains(spot, beat, explain(beat, spot.rulebook.active()))
+
+  move_is_true(spot, beat)
+}
+
 proof fn explanation_is_true(spot: Spot, beat: Beat) {
-  require beat.turn == turn_for(spot), spot.is_well_answered(beat)
+  require beat.turn == turn_for(spot), spot.is_well_answered(beat), not beat.is_asked_for()
   claim truth.explains(spot, beat, explain(beat, spot.rulebook.active()))
 
   spec favorite = partner.choose_reply(beat.turn, spot.rulebook.active())
@@ -114,6 +124,7 @@ proof fn explanation_is_true(spot: Spot, beat: Beat) {
 
 proof fn reply_is_liked_better(spot: Spot, beat: Beat, note: PartnerStep) {
   require spot.is_well_answered(beat),
+    not beat.is_asked_for(),
     note != beat.reply,
     spot.is_legal(note),
     not beat.drawbacks.has(note)
@@ -127,7 +138,7 @@ proof fn excuse_is_true(spot: Spot, beat: Beat, note: PartnerStep) {
   prove beat.turn.scale == spot.scale
 
   hindsight_is_true(spot, beat, note)
-  if spot.is_legal(note) and not beat.drawbacks.has(note) {
+  if spot.is_legal(note) and not beat.is_asked_for() and not beat.drawbacks.has(note) {
     reply_is_liked_better(spot, beat, note)
   }
 

@@ -114,13 +114,17 @@ pub spec fn dead_end(spot: Spot) -> Str? {
   none
 }
 
-// It names the highest rule that bars its wish.
+// It names the highest rule that bars the player's opening, or else its own wish.
 pub spec fn reason(spot: Spot, beat: Beat, favorite: PartnerStep, wish: PartnerStep) -> Text {
   opaque
 
   ending = choice(spot, beat, favorite)
   if spot.rulebook.is_on(:contrary) and dead_end(spot) is some(barred_way) {
     return "I can’t go any further {barred_way}. {ending}"
+  }
+
+  if spot.opening is some(asked) and spot.rules_broken_by(asked).first() is some(bar) {
+    return "You asked for {spot.scale.note_name(asked)}, but it would {offense(spot, bar, asked)}. {ending}"
   }
 
   rule = spot.rules_broken_by(wish).first() else return ending
@@ -143,8 +147,14 @@ pub spec fn offenses(spot: Spot, note: PartnerStep) -> Text {
   listing(spot.rules_broken_by(note).map(rule => offense(spot, rule, note)))
 }
 
-// What it says of its own reply. It gives a reason just when that isn't its favorite choice.
+// What it says of its own reply. Unless that was asked for, it gives a reason just when it isn't
+// its favorite choice.
 pub spec fn explains(spot: Spot, beat: Beat, said: Speech) -> Bool {
+  if spot.opening == beat.reply {
+    return tells_move(spot, beat.reply, said.headline)
+      and said.reason == "You asked for {spot.scale.note_name(beat.reply)}."
+  }
+
   any favorite: PartnerStep {
     spot.is_favorite(favorite)
       and beat.drawbacks.has(favorite) == (favorite != beat.reply)
@@ -172,7 +182,9 @@ pub spec fn explains_beside(spot: Spot, beat: Beat, favorite: PartnerStep, said:
 pub spec fn excuses(spot: Spot, beat: Beat, note: PartnerStep, said: Speech) -> Bool {
   reply = beat.reply
   said.headline == "Why not {spot.scale.note_name(note)}?"
-    and if spot.is_choice(note) and spot.prefers(note, reply) {
+    and if spot.opening == reply and spot.is_legal(note) {
+      said.reason == "It’s perfectly legal, but you asked for {spot.scale.note_name(reply)}."
+    } else if spot.is_choice(note) and spot.prefers(note, reply) {
       hindsight(spot, beat, note) == said.reason
     } else if spot.is_legal(note) {
       spot.prefers(reply, note)
