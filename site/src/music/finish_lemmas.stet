@@ -450,7 +450,6 @@ proof fn start_is_sung(song: Song, ahead: [Outlook], beats: [Beat]) {
     turn_of_beat(song, ahead, beats, 0)
     same_spot(song, line, [], 0)
     partner.legal_as_promised(spot_on(song, line, 0))
-    choice_at(song, line, 0, line[0])
   }
 }
 

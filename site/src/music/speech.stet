@@ -21,12 +21,10 @@ pub proof fn every_word_is_true(song: Song, at: Int, note: PartnerStep) {
   claim if note != beat.reply { truth.excuses(spot, beat, note, said) }
   claim truth.measures(spot, note, measure(beat.turn, note))
 
-  if note == beat.reply and beat.is_asked_for() {
-    credit_is_true(spot, beat)
-  } else if note == beat.reply {
-    explanation_is_true(spot, beat)
-  } else {
+  if note != beat.reply {
     excuse_is_true(spot, beat, note)
+  } else if not beat.is_asked_for() {
+    explanation_is_true(spot, beat)
   }
 
   measure_is_true(spot, note)

@@ -93,13 +93,6 @@ proof fn objections_are_true(spot: Spot, note: PartnerStep) {
   list_is_true(broken.map(rule => objection(turn_for(spot), rule, note)))
 }
 
-proof fn credit_is_true(spot: Spot, beat: Beat) {
-  require beat.turn == turn_for(spot), spot.is_well_answered(beat), beat.is_asked_for()
-  claim truth.explains(spot, beat, explain(beat, spot.rulebook.active()))
-
-  move_is_true(spot, beat)
-}
-
 proof fn explanation_is_true(spot: Spot, beat: Beat) {
   require beat.turn == turn_for(spot), spot.is_well_answered(beat), not beat.is_asked_for()
   claim truth.explains(spot, beat, explain(beat, spot.rulebook.active()))
