@@ -1,5 +1,60 @@
 # Reviews
 
+## 2027-01-09, of c1b3ac8
+
+A second look at the same code, where the review below didn't go. Its three bugs are still open. Here are three more, all of them presses that land on something that the player didn't aim at, and none in the music. Each was seen in the built page, in Chromium, and the phones were its emulation. Sizes are of the page, so 390 by 664 is about what a phone of 390 by 844 has left inside its browser's bars.
+
+### 1. On a phone, Listen lies over the keys, and a double tap on it loses your song
+
+**Input:** on a touch screen of 390 by 664, play E4, F4, G4 and A4. Open a friend's link `#major.ABCDEFG.7j6j5j` in a new tab, and close the first. Double-tap Listen, on "Someone has sent you a duet." Then open the page in a new tab.
+
+**Right answer:** the friend's three notes play, and the new tab has your four, as after a single tap. README says that a link takes your song's place "only once you change something", and this player only asked to listen.
+
+**What it did:** the second tap played the key C5, which is under Listen. That stopped the playback and added a fourth note to the friend's duet. The new tab had C5, B4, A4, C5, with Undo disabled, so your song is gone once the link's tab is closed.
+
+- A double tap also plays a key at 393 by 659, 375 by 635 and 360 by 640. It doesn't at 390 by 844.
+- One tap is enough if it comes just as the offer goes away by itself, after about ten seconds. At 412 by 700 that tap presses Clear, and an empty song is kept in place of yours.
+- A double tap on Help's "Got it" adds D5 to the song, at the same four sizes.
+
+### 2. A press on the wall, beside the column for C4 or D4, adds a note
+
+**Input:** at 1366 by 768, play E4, F4, G4 and A4. Choose Ode to Joy, and stop it. Click the wall midway between the columns for C4 and D4, clear of the faint lines that run across it. Reload.
+
+**Right answer:** Contra is asked about C4 or D4, or else nothing happens, as between any two of the columns from G2 to B3. The reload gives your four notes. README and Help say that pressing the wall sounds a note and asks about it, and neither says that it can change the song.
+
+**What it did:** it added a 31st note to the tune. The reload gave that, with Undo disabled, so your song is gone for good.
+
+- On your own four notes, finished, the same click adds C4 and turns Finish off. The line G3, F3, E3, C3 becomes C3, A2, G2, C3, E3, with two corners.
+- There are two such strips, one on each side of C4's column, each about 3 pixels wide and as tall as the wall. Nothing marks them, since a barred column has no outline.
+- It's easier to hit on a phone, where a column is only 13 pixels wide. At 390 by 844, I tapped every second pixel from the middle of B3's column to the far edge of D4's, with a fingertip of radius 12. Of 66 taps, 8 added a note.
+
+### 3. On a phone, the tap that solves a puzzle also presses the score (small)
+
+**Input:** on a touch screen of 844 by 340, which is a phone on its side, choose Corner Contra and "Wrong-footed". Scroll just far enough to show the keys, and tap A4, F4 and D4.
+
+**Right answer:** Contra stays on the winning beat, and confesses that it breaks "Step back after a leap", as it does on a laptop. The brief says that when it's cornered it names the rule.
+
+**What it did:** the page jumped down while the finger was on D4, and the same tap pressed beat 2 of the score. So beside "Solved in 3 notes." Contra is back on beat 2, isn't cornered, and says "You go up, so I go down to A2." "Trespass" and "Mind the gap" do the same, and all three do at four other sizes from 667 by 331 to 915 by 356. The result is still recorded.
+
+Upright at 390 by 664, solving "The cellar door" with F4, G4 and A4 jumps the page 375 pixels, which puts Contra's confession wholly off the screen. Next puzzle leaves it there, so the next puzzle begins with Contra's speech out of sight.
+
+### For the owner to decide
+
+- **Left can leave a puzzle.** A click on Corner Contra leaves the focus on that tab. Up and Down then play the puzzle, but Left, which Help gives as "Look back a beat", goes to free play. The next Up adds a note to the song there, and if that's a tune, saves it over yours. The tests expect Left to change the tab.
+- **Help lists shortcuts that some keyboards don't have.** On Dvorak `N` adds a note in place of clearing, and on AZERTY `M` adds one in place of muting. On a Russian layout the keys for `P` and `E` do nothing. README warns only of `E`, and Help of none.
+- **Undo's limit of 1,000 steps counts each note.** After 1,500 notes it stops at the 500th, as README allows. So a long spell of playing on from a tune or a link puts your earlier song out of reach.
+
+### What else I tried, and found right
+
+- **Puzzles:** all eight, solved in par by their hints, with each confession read against the notes.
+- **Storage:** blocked and full, where the page warns and plays on, and a record of puzzles that's cut short, where it starts the record again. It also plays with no Web Audio.
+- **Addresses:** a link after `index.html` or a tracking query, and links with stray punctuation, bad percent signs, or their endings repeated or out of order. Only a query with a backslash in it went wrong: the link stayed in the address after a change, so a reload opened it again.
+- **Controls:** keys while Share's dialog is open, a held Enter, and keys after the focused column or beat has gone. Double presses on Begin here, Let Contra choose, Undo, Redo and a stair. Ranking by touch, swipes from the rules, scales, tunes and wall, and forced colors.
+- **Size:** a new note is drawn in about 0.06 seconds in a song of 10,000. A session of 1,500 notes, with its history, takes 10 MB.
+- **Sound:** each channel by itself peaks at 0.71 of full scale or less, with ten keys at once or 30 notes a second. Ode to Joy keeps its rhythm to within 3 ms a note.
+
+I didn't listen by ear, or try a real phone, a screen reader or another browser.
+
 ## 2027-01-09, of e620d17
 
 Three bugs, all in the page and none in the music. Each was seen in the built page, in Chromium.
