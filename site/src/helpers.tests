@@ -1,4 +1,4 @@
-import test_tabs { BrowserTab, css }
+import test_tabs { BrowserTab, css, open_blank_tab }
 import ./sound/speaker { Speaker }
 import ./sound/synth { Chord }
 
@@ -57,3 +57,21 @@ pub fn show_beat(tab: BrowserTab, number: Int) {
 }
 
 pub fn reason(tab: BrowserTab) -> Text { tab.texts(css(".reason")).join("") }
+
+// A touch screen of this size.
+pub fn open_phone(width: Int, height: Int, address: Str = "/") -> BrowserTab {
+  tab = open_blank_tab()
+  tab.add_touch_screen()
+  tab.resize(width, height)
+  tab.visit(address)
+  tab
+}
+
+// A song that the player wouldn't want to lose, and a link that could take its place.
+pub fn play_my_song(tab: BrowserTab) { play_keys(tab, "dfgh") }
+
+pub fn has_my_song(tab: BrowserTab) -> Bool {
+  written(tab) == ["E4 over C3", "F4 over A2", "G4 over G2", "A4 over C3, breaking “Be contrary”"]
+}
+
+pub const friends_link = "/#major.ABCDEFG.7j6j5j"
