@@ -75,3 +75,24 @@ pub fn has_my_song(tab: BrowserTab) -> Bool {
 }
 
 pub const friends_link = "/#major.ABCDEFG.7j6j5j"
+
+// All that a stray press could spoil.
+pub data Work {
+  score: List<Text>,
+  settings: List<Text>,
+  is_finished: Bool,
+  can_undo: Bool,
+  can_redo: Bool,
+  kept: (Text?, Text?),
+}
+
+pub fn work_in(tab: BrowserTab) -> Work {
+  Work {
+    score: written(tab),
+    settings: tab.texts(css(".scales [aria-pressed=true], .wall .label")),
+    is_finished: is_finished(tab),
+    can_undo: tab.is_enabled("Undo"),
+    can_redo: tab.is_enabled("Redo"),
+    kept: (tab.stored(:tab, "song"), tab.stored(:local, "song")),
+  }
+}

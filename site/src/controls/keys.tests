@@ -1,7 +1,7 @@
 import test_tabs { BrowserTab, css, open_tab, role, wait }
 import ../helpers {
   SilentSpeaker, friends_link, has_my_song, heard, is_finished, line, open_phone, play_my_song,
-  tally, written,
+  tally, work_in, written,
 }
 
 with test_tabs, Speaker = SilentSpeaker {}
@@ -58,4 +58,71 @@ test "a swipe from a key leaves Redo and a friend's link alone" {
   expect written(other).size == 3
   other.close()
   expect has_my_song(open_tab("/"))
+}
+
+test "a swipe from any control changes nothing" {
+  set_time_limit(120s)
+  tab = open_phone(390, 664)
+  play_my_song(tab)
+  for key in ["e", "k", "backspace"] { tab.press(key) }
+  before = work_in(tab)
+  expect before.is_finished and before.can_undo and before.can_redo
+
+  controls = List.filled_by(10, at => css(".key:nth-child({at + 1})"))
+    + [css(".stair text", text: "G4"), css(".beat:nth-of-type(2)"), role(:switch, "Stay below")]
+    + ["Ask about C4", "Finish", "Undo", "Redo", "Clear", "Minor", "Ode to Joy"].map(Text)
+  for control in controls {
+    tab.finger_down(control, 5.0, 5.0)
+    tab.finger_move(control, 5.0, each(-200.0, 200.0))
+    tab.finger_up()
+    expect work_in(tab) == before
+  }
+}
+
+// Two fingers play F4 and then G4. None of these is a scroll.
+type Touch = land(Int) | lift(Int) | slide(Int, x: F64, y: F64) | pause(Duration)
+
+test "any other touches sound as they land, and play what the computer's keys would" {
+  set_time_limit(120s)
+  touches: List<Touch> = each(
+    [:land(1), :lift(1), :pause(400ms), :land(2), :lift(2)],
+    [:land(1), :pause(600ms), :lift(1), :pause(200ms), :land(2), :pause(2s), :lift(2)],
+    [:land(1), :slide(1, x: 18.0, y: 14.0), :lift(1), :land(2), :lift(2)],
+    [:land(1), :slide(1, x: 120.0, y: 20.0), :lift(1), :land(2), :lift(2)],
+    [:land(1), :pause(200ms), :land(2), :pause(400ms), :lift(1), :lift(2)],
+    [:land(1), :pause(200ms), :land(2), :lift(2), :pause(400ms), :lift(1)],
+  )
+  (phone, laptop) = (open_phone(390, 844), open_tab("/", browser: "laptop"))
+  mode = each("Free play", "Corner Contra")
+  for tab in [phone, laptop] {
+    tab.click(mode)
+    tab.press("d")
+  }
+
+  for touch in touches {
+    so_far = heard().size
+    match touch {
+      :land(finger) => {
+        phone.finger_down(key_under(finger), 15.0, 20.0, finger: finger)
+        laptop.press(if finger == 1 { "f" } else { "g" })
+      }
+      :lift(finger) => phone.finger_up(finger: finger)
+      :slide(finger, x, y) => phone.finger_move(key_under(finger), x, y, finger: finger)
+      :pause(time) => wait(time)
+    }
+
+    chords = heard()[so_far..]
+    expect if touch is :land(_) {
+      chords.size == 2 and chords[0] == chords[1]
+    } else {
+      chords.is_empty()
+    }
+  }
+
+  // The kept song has the rhythm too.
+  expect work_in(phone) == work_in(laptop) and written(phone).last() == "G4 over G2"
+}
+
+fn key_under(finger: Int) -> Text {
+  role(:button, if finger == 1 { "F4" } else { "G4" })
 }
