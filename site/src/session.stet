@@ -1,7 +1,7 @@
 // What's being played, and every way to change it.
 import ./draft { Draft }
 import ./keeping
-import ./music/duet { Note, Song }
+import ./music/duet { Beat, Note, Song }
 import ./music/partner
 import ./music/rulebook { Rulebook }
 import ./music/rules { Rule, Turn }
@@ -70,19 +70,38 @@ live given_notes = @puzzle.map(current => current.song().melody) else []
 pub live notes_played = @song.melody.size - @given_notes.size
 pub live is_solved = @puzzle is some(current) and @beats.any(beat => current.is_solved_by(beat))
 
-pub fn can_play(step: PlayerStep) -> Bool {
+pub fn can_play(step: PlayerStep) -> Bool { can_follow(@beats.last(), step) }
+
+fn can_follow(last: read Beat?, step: PlayerStep) -> Bool {
   current = @puzzle else return true
-  @beats.last() is some(last) and current.allows(last, step)
+  last is some(beat) and current.allows(beat, step)
 }
 
 pub fn play(step: PlayerStep) {
+  if sound_ahead([step]) { write_down(step, Clock.monotonic()) }
+}
+
+// Sounds the chord that the last of these notes would make if they were played next, and leaves the
+// song alone. Returns false if they can't be played.
+pub fn sound_ahead(steps: [PlayerStep]) -> Bool {
+  var last: Beat? = @improvised.last()
+  for step in steps {
+    if not can_follow(last, step) { return false }
+    last = duet.answer(duet.next_turn(@song.scale, last, step), @ranked)
+  }
+
+  if last is some(beat) { sound(beat.turn, beat.reply, is_cornered: beat.is_cornered()) }
+  true
+}
+
+// Adds a note to the song, once it has sounded.
+pub fn write_down(step: PlayerStep, sounded: MonotonicTime) {
   if not can_play(step) { return }
-  now = Clock.monotonic()
-  note = Note { step, delay: duet.ticks_in(now - @last_played) }
+  note = Note { step, delay: duet.ticks_in(sounded - @last_played) }
   go_to_end()
   revise(it => it.add_note(note))
-  @last_played = now
-  strike()
+  @last_played = sounded
+  @cue += 1
   if @is_solved and @puzzle is some(current) { progress.record(current, @notes_played) }
 }
 

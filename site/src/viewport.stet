@@ -1,4 +1,6 @@
-// The window's width, for the parts of the page that have to follow it.
+// The window's width and zoom, for the parts of the page that have to follow them.
+import browser
+
 pub var width = Window.size().0
 
 task follow_window {
@@ -6,4 +8,14 @@ task follow_window {
     await Window.wait_for(["resize"])
     @width = Window.size().0
   }
+}
+
+// Whether a pinch has made the page larger than the screen.
+pub var is_zoomed = false
+
+task follow_pinch {
+  await Window.wait_for(["touchstart"])
+  seen = window.visual_viewport else return
+  @is_zoomed = seen.scale > 1.0
+  seen.on_resize(_ => @is_zoomed = seen.scale > 1.0)
 }

@@ -16,10 +16,13 @@
   box-shadow: inset 0 -4px #0002;
   color: var(--paper-ink);
   line-height: 1.2;
-  touch-action: manipulation;
+  touch-action: pan-y pinch-zoom;
   user-select: none;
   transition: background 0.12s, translate 0.08s;
 }
+
+/* A finger that slides sideways is only scrolling if the page can go that way. */
+.zoomed .key { touch-action: manipulation; }
 
 .key:hover { background: #fff; }
 

@@ -2,6 +2,8 @@
 import ../music/scale { PlayerStep, player_steps }
 import ../session
 import ../sound/speaker { Speaker }
+import ../viewport
+import ./fingers
 
 // These name physical keys, so that the notes stay in a row on any layout.
 const home_row: List<Text> = [
@@ -19,8 +21,13 @@ pub fn play_key(event: KeyEvent) -> Bool {
   true
 }
 
+fn press(step: PlayerStep, event: PointerEvent) {
+  if event.button != 0 { return }
+  if event.touch or event.pen { fingers.land(event.id, step) } else { session.play(step) }
+}
+
 pub view Keys() {
-  <div class="keys" role="group" aria-label="Your notes">
+  <div class="keys" class.zoomed={viewport.is_zoomed} role="group" aria-label="Your notes">
     for position, step in player_steps key step {
       <Key step={step} cap={home_row_caps[position]}/>
     }
@@ -35,13 +42,13 @@ view Key(step: PlayerStep, cap: Str) {
   // a screen reader.
   <button
     class="plain key"
-    class.sounding={session.shown?.turn.player == step}
+    class.sounding={session.shown?.turn.player == step or fingers.is_on(step)}
     class.trap={@ways_out == 0}
     class.hinted={session.hint?.first() == step}
     aria-label={@name}
     aria-disabled={not session.can_play(step)}
     aria-describedby="ways-out-{step}"
-    on.pointerdown={if event.button == 0 { session.play(step) }}
+    on.pointerdown={press(step, event)}
     on.click={if event.click_count == 0 { session.play(step) } else { Speaker.wake() }}
   >
     <span class="name">{@name}</span>

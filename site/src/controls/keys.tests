@@ -34,10 +34,10 @@ test "a swipe from a key scrolls, and leaves a tune and Finish alone, where a ta
 
   so_far = heard().size
   tab.finger_down(role(:button, "C5"), 15.0, 20.0)
-  expect heard()[so_far..] == ["523/110"]
+  expect heard()[so_far..] == ["523/110!"]
   tab.finger_up()
-  expect heard()[so_far..] == ["523/110"]
-  expect not is_finished(tab) and line(tab) == "C3 A2 G2 C3! A2"
+  expect heard()[so_far..] == ["523/110!"]
+  expect not is_finished(tab) and line(tab) == "C3 A2 G2 C3! A2!"
   for _ in 0..2 { tab.tap("Undo") }
   expect has_my_song(tab) and not is_finished(tab) and tab.is_disabled("Undo")
 }
@@ -68,15 +68,30 @@ test "a swipe from any control changes nothing" {
   before = work_in(tab)
   expect before.is_finished and before.can_undo and before.can_redo
 
-  controls = List.filled_by(10, at => css(".key:nth-child({at + 1})"))
+  controls = List.filled_by(10, at => css(".keys > :nth-child({at + 1})"))
     + [css(".stair text", text: "G4"), css(".beat:nth-of-type(2)"), role(:switch, "Stay below")]
     + ["Ask about C4", "Finish", "Undo", "Redo", "Clear", "Minor", "Ode to Joy"].map(Text)
   for control in controls {
-    tab.finger_down(control, 5.0, 5.0)
-    tab.finger_move(control, 5.0, each(-200.0, 200.0))
-    tab.finger_up()
-    expect work_in(tab) == before
+    for distance in [-40.0, 40.0] {
+      tab.finger_down(control, 5.0, 5.0)
+      tab.finger_move(control, 5.0, 5.0 + distance)
+      tab.finger_up()
+      expect work_in(tab) == before
+    }
   }
+}
+
+test "a pinch from the keys plays nothing, and frees them to scroll sideways" {
+  tab = open_phone(390, 844)
+  play_my_song(tab)
+  tab.finger_down(css(".keys"), 130.0, 20.0)
+  tab.finger_down(css(".keys"), 240.0, 20.0, finger: 2)
+  tab.finger_move(css(".keys"), 340.0, 20.0, finger: 2)
+  tab.finger_up(finger: 2)
+  tab.finger_move(css(".keys"), 100.0, 20.0)
+  expect tab.count(css(".keys.zoomed")) == 1
+  tab.finger_up()
+  expect has_my_song(tab)
 }
 
 // Two fingers play F4 and then G4. None of these is a scroll.
