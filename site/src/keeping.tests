@@ -1,5 +1,7 @@
 import test_tabs { css, open_blank_tab, open_tab, role }
-import ./helpers { SilentSpeaker, play_keys, written }
+import ./helpers {
+  SilentSpeaker, friends_link, has_my_song, play_keys, play_my_song, tally, written,
+}
 import ./sound/speaker { Speaker }
 
 with test_tabs, Speaker = SilentSpeaker {}
@@ -55,4 +57,41 @@ test "a kept song that's damaged leaves the page ready to play" {
   tab.visit("/")
   play_keys(tab, "d")
   expect written(tab) == ["E4 over C3"]
+}
+
+test "an Undo or a Redo that lands on a tune or a link doesn't keep it" {
+  set_time_limit(120s)
+  tab = open_tab("/")
+  play_my_song(tab)
+  for button in ["Ode to Joy", "Twinkle, Twinkle", "Undo"] { tab.click(button) }
+  tab.reload()
+  expect has_my_song(tab)
+
+  other = open_tab(friends_link)
+  for button in ["Undo", "Redo"] { other.press_in(button, "enter") }
+  expect written(other).size == 3
+  other.close()
+  expect has_my_song(open_tab("/"))
+}
+
+test "a tune is kept only while it has a change that hasn't been undone" {
+  set_time_limit(120s)
+  tab = open_tab("/")
+  play_my_song(tab)
+  tab.click("Ode to Joy")
+  for shortcut in ["g", "backspace"] { tab.press(shortcut) }
+  tab.reload()
+  expect has_my_song(tab)
+
+  tab.click("Ode to Joy")
+  for shortcut in ["g", "backspace", "shift+backspace"] { tab.press(shortcut) }
+  tab.reload()
+  expect tally(tab).starts_with("31 notes") and written(tab).last() == "G4 over G3"
+}
+
+test "going back from a tune doesn't replace the song that another tab changed since" {
+  listening = open_tab("/")
+  play_my_song(open_tab("/"))
+  for button in ["Joy to the World", "Undo"] { listening.press_in(button, "enter") }
+  expect has_my_song(open_tab("/"))
 }
