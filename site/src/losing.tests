@@ -85,63 +85,96 @@ test "an opening waits during a puzzle, and outlasts a tune or a link" {
   ])
 }
 
-// `own` is the song as the player last changed it. A tune or a link isn't their own work.
-data Seen { now: Text, own: Text, earlier: List<Text> = [], later: List<Text> = [] }
+test "a tune or a link is kept only while it has a change of the player's" {
+  set_time_limit(120s)
+  other: Move = each(:change(:perform(:carol)), :change(:open_link(:dorian, :contrary, 14)))
+  after: List<Move> = each(
+    [:change(:perform(:ode)), :undo],
+    [:change(:finish), :change(:finish)],
+    [:change(:clear), :undo, :try_puzzle(:cellar, :up)],
+    [:change(:play(10)), :change(:perform(:ode)), :change(:play(11)), :undo],
+  )
+  expect_no_loss([Move.change(:play(12)), other] + after)
+}
+
+// A song that the page showed. It's borrowed if a tune or a link put it there.
+data Step { song: Text, is_borrowed: Bool = false }
+
+// `done` begins with the song that the page loaded, and ends with the one that it shows.
+data Seen { done: List<Step>, undone: List<Step> = [] }
+
+fn Seen.now(self) -> Text { @done[@done.size - 1].song }
+
+// The last song, unless that's a tune or a link as it came. Then it's their own from before that.
+fn own_song(done: [Step]) -> Text {
+  last = done[done.size - 1].song
+  at = done.find_last_where(step => step.is_borrowed) else return last
+  if done[at].song == last { own_song(done[..at]) } else { last }
+}
 
 fn expect_no_loss(moves: [Move]) {
   tab = open_tab("/")
-  blank = song_in(tab)
-  var seen = Seen { now: blank, own: blank }
+  var seen = Seen { done: [Step { song: song_in(tab) }] }
   for move in moves {
     match move {
       :change(change) => {
         make_change(tab, change)
-        changed = song_in(tab)
-        if changed == seen.now { continue }
-        if change is not (:perform(_) | :open_link(_, _, _)) { seen.own = changed }
-        seen.earlier.push(replace(edit seen.now, changed))
-        seen.later.clear()
+        song = song_in(tab)
+        if song != seen.now() {
+          seen.done.push(Step { song, is_borrowed: change is :perform(_) | :open_link(_, _, _) })
+          seen.undone.clear()
+        }
       }
       :undo => expect_undo_to_go_back(tab, edit seen)
       :redo => expect_redo_to_go_forward(tab, edit seen)
       :reload => expect_reload_to_keep(tab, edit seen)
       :try_puzzle(chosen, climb) => expect_tabs_to_keep(tab, seen, chosen, climb)
     }
+
+    expect_own_song_kept(tab, seen)
   }
 
-  while not seen.earlier.is_empty() { expect_undo_to_go_back(tab, edit seen) }
+  while seen.done.size > 1 { expect_undo_to_go_back(tab, edit seen) }
   expect tab.is_disabled("Undo")
-  while not seen.later.is_empty() { expect_redo_to_go_forward(tab, edit seen) }
+  while not seen.undone.is_empty() { expect_redo_to_go_forward(tab, edit seen) }
   expect tab.is_disabled("Redo")
+}
+
+// Only a song with notes has a link to compare. A reload checks the scale and rules of the others.
+fn expect_own_song_kept(tab: BrowserTab, seen: Seen) {
+  own = own_song(seen.done)
+  kept = tab.stored(:local, "song")
+  expect tab.stored(:tab, "song") == kept
+  match own.cut('#').1 {
+    some(linked) => expect kept == linked
+    none => expect kept?.ends_with(".") else true
+  }
 }
 
 fn expect_undo_to_go_back(tab: BrowserTab, edit seen: Seen) {
   tab.press("backspace")
-  if seen.earlier.pop() is some(before) {
-    seen.later.push(seen.now)
-    (seen.now, seen.own) = (before, before)
-  }
-
-  expect song_in(tab) == seen.now
+  if seen.done.size > 1 { seen.undone.push(seen.done.remove(seen.done.size - 1)) }
+  expect song_in(tab) == seen.now()
+  expect_own_song_kept(tab, seen)
 }
 
 fn expect_redo_to_go_forward(tab: BrowserTab, edit seen: Seen) {
   tab.press("shift+backspace")
-  if seen.later.pop() is some(after) {
-    seen.earlier.push(seen.now)
-    (seen.now, seen.own) = (after, after)
-  }
-
-  expect song_in(tab) == seen.now
+  if seen.undone.pop() is some(step) { seen.done.push(step) }
+  expect song_in(tab) == seen.now()
+  expect_own_song_kept(tab, seen)
 }
 
 // A link that's still in the address opens again, with the player's own song one Undo away.
 fn expect_reload_to_keep(tab: BrowserTab, edit seen: Seen) {
+  (shown, own) = (seen.now(), own_song(seen.done))
   tab.reload()
-  if not tab.address().has('#') { seen.now = seen.own }
-  seen.earlier = if seen.now == seen.own { [] } else { [seen.own] }
-  seen.later.clear()
-  expect song_in(tab) == seen.now
+  seen = Seen { done: [Step { song: own }] }
+  if tab.address().has('#') and shown != own {
+    seen.done.push(Step { song: shown, is_borrowed: true })
+  }
+
+  expect song_in(tab) == seen.now()
 }
 
 // No puzzle is solved in one note, so the attempt is still open.
@@ -157,7 +190,7 @@ fn expect_tabs_to_keep(tab: BrowserTab, seen: Seen, chosen: Puzzle, climb: Climb
   tab.press("shift+backspace")
   expect attempt_in(tab) == attempt
   tab.click("Free play")
-  expect song_in(tab) == seen.now
+  expect song_in(tab) == seen.now()
 }
 
 fn glance_at_free_play(tab: BrowserTab) {
