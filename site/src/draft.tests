@@ -8,14 +8,14 @@ test "after any number of Undos, as many Redos give back the song" (songs: List<
   for song in songs { draft.change(song) }
   for _ in 0..undos { _ = draft.undo() }
   for _ in 0..undos { draft.redo() }
-  expect draft.song == (songs.last() else Song {}) and not draft.can_redo()
+  expect draft.song() == (songs.last() else Song {}) and not draft.can_redo()
 }
 
 test "Undo remembers a thousand steps, and Redo retraces them all" {
   var draft = Draft(Song {})
   for notes in 1..=1003 { draft.change(song_of(notes)) }
   for _ in 0..1000 { expect draft.undo() }
-  expect draft.song == song_of(3) and not draft.can_undo()
+  expect draft.song() == song_of(3) and not draft.can_undo()
   for _ in 0..1000 { draft.redo() }
-  expect draft.song == song_of(1003) and not draft.can_redo()
+  expect draft.song() == song_of(1003) and not draft.can_redo()
 }

@@ -15,7 +15,7 @@ import ./sound/speaker { Speaker }
 import ./sound/synth { Chord }
 
 var draft = Draft(keeping.recall())
-pub live song = @draft.song
+pub live song = @draft.song()
 
 // The beat that the player has gone back to. When it's none, the last one is shown.
 var bookmark: Int? = none
@@ -84,13 +84,16 @@ pub fn play(step: PlayerStep) {
 // Sounds the chord that the last of these notes would make if they were played next, and leaves the
 // song alone. Returns false if they can't be played.
 pub fn sound_ahead(steps: [PlayerStep]) -> Bool {
-  var last: Beat? = @improvised.last()
+  var last: Beat? = copy @improvised.last()
   for step in steps {
     if not can_follow(last, step) { return false }
     last = duet.answer(duet.next_turn(@song.scale, last, step), @ranked)
   }
 
-  if last is some(beat) { sound(beat.turn, beat.reply, is_cornered: beat.is_cornered()) }
+  if last is some(beat) {
+    sound(beat.turn, beat.reply, is_cornered: beat.is_cornered())
+  }
+
   true
 }
 
@@ -135,28 +138,30 @@ pub fn set_opening(opening: PartnerStep?) {
 
 pub fn undo() {
   go_to_end()
-  if @draft.undo() { keep() }
+  redraft(it => it.undo())
 }
 
 pub fn redo() {
   if not @can_redo { return }
   go_to_end()
-  @draft.redo()
-  keep()
+  redraft(it => it.redo())
 }
 
-// Makes a change of the player's own. A tune or a link isn't one, and so isn't kept in place of
-// their song until they've changed it.
+// Makes a change of the player's own.
 fn revise(make_change: fn(edit Song)) {
   var revised = @song
   make_change(edit revised)
-  if @draft.change(revised) { keep() }
+  redraft(it => it.change(revised))
 }
 
-fn keep() {
+// The player's own song is saved only when it changes, since another tab may have saved a newer
+// one.
+fn redraft(make_change: fn(edit Draft)) {
+  (shown_before, own_before) = (@song, @draft.own_song())
+  make_change(edit @draft)
   if @puzzle is not none { return }
-  keeping.keep(@song)
-  address.drop_link()
+  if @draft.own_song() != own_before { keeping.keep(@draft.own_song()) }
+  if @song != shown_before { address.drop_link() }
 }
 
 fn go_to_end() {
@@ -176,7 +181,8 @@ pub fn review(at: Int) {
 
 pub fn perform(tune: Tune) {
   go_to_end()
-  if @draft.change(@song.with_melody(tune.melody())) { address.drop_link() }
+  borrowed = @song.with_melody(tune.melody())
+  redraft(it => it.borrow(borrowed))
   play_back()
 }
 
@@ -225,7 +231,7 @@ pub fn play_freely() {
 pub fn open(shared: Song) {
   play_freely()
   go_to_end()
-  @draft.change(shared)
+  @draft.borrow(shared)
 }
 
 pub fn give_hint() {
