@@ -96,3 +96,20 @@ pub fn work_in(tab: BrowserTab) -> Work {
     kept: (tab.stored(:tab, "song"), tab.stored(:local, "song")),
   }
 }
+
+pub fn middle_of(tab: BrowserTab, target: Str) -> (F64, F64) {
+  box = tab.bounding_box(target)
+  (box.x + box.width / 2.0, box.y + box.height / 2.0)
+}
+
+// Puts a finger on whatever is at this point of the window.
+pub fn touch_at(tab: BrowserTab, point: (F64, F64)) {
+  frame = css(if tab.count(css("dialog")) > 0 { "dialog" } else { "html" })
+  box = tab.bounding_box(frame)
+  tab.finger_down(frame, point.0 - box.x, point.1 - box.y)
+}
+
+pub fn tap_at(tab: BrowserTab, point: (F64, F64)) {
+  touch_at(tab, point)
+  tab.finger_up()
+}
