@@ -6,6 +6,7 @@ import ./controls/commands
 import ./controls/help { Help }
 import ./controls/keys { Keys }
 import ./controls/rules_panel { RulesPanel }
+import ./controls/shield
 import ./controls/tunes_panel { TunesPanel }
 import ./puzzles/panel { PuzzlePanel, Victory }
 import ./score/score { Score }

@@ -11,7 +11,7 @@ fn perform(tune: Tune) {
 pub view TunesPanel() {
   <section class="panel">
     <h2>"Or just listen"</h2>
-    <div class="tunes">
+    <div class="tunes" data-fleeting="">
       for tune in Tune.all {
         <button class="small" on.click={perform(tune)}>
           <Icon name={icons.music}/>{tune.title}

@@ -72,7 +72,7 @@ view Choice(choice: Puzzle, is_current: Bool) {
 }
 
 pub view Victory(solved: Puzzle) {
-  <div class="victory" role="status">
+  <div class="victory" role="status" data-fleeting="">
     <p>
       <strong>"Solved in {session.notes_played} notes. "</strong>
       if session.notes_played <= solved.par {
