@@ -1,3 +1,4 @@
+.backing { fill: transparent; }
 .plaque { fill: #171634; }
 .course { stroke: #ffffff17; }
 

@@ -16,6 +16,8 @@ pub view Wall(plan: Layout) {
   live labels_left = plan.left(partner_steps.size)
 
   <g class="wall">
+    // The stairs are drawn on down behind the wall, and this keeps every press from them.
+    <rect class="backing" y={top - 2} width={plan.width()} height={layout.height}/>
     <rect class="plaque" x={@labels_left} y={top - 26} width={plan.width()} height={layout.height}/>
     <text class="caption" x={@labels_left + 12} y={top - 8}>
       if session.ranked.is_empty() {
