@@ -1,5 +1,7 @@
 import test_tabs { BrowserTab, css, open_tab, role, wait }
-import ../helpers { SilentSpeaker, headline, heard, play_keys, written }
+import ../helpers {
+  SilentSpeaker, headline, heard, middle_of, open_phone, play_keys, tap_at, written,
+}
 import ../sound/speaker { Speaker }
 
 with test_tabs, Speaker = SilentSpeaker {}
@@ -129,4 +131,46 @@ test "a puzzle that's been solved doesn't wait" {
   tab.click("Free play")
   tab.click("Corner Contra")
   expect tab.texts(css(".choice[aria-current=true]")) == ["Trespass"]
+}
+
+fn is_in_sight(tab: BrowserTab, selector: Str, window_height: Int) -> Bool {
+  box = tab.bounding_box(css(selector))
+  -1.0 < box.y and box.y + box.height < F64(window_height) + 1.0
+}
+
+// Scrolls just far enough to show the keys.
+fn show_keys(tab: BrowserTab, window_height: Int) {
+  keys = tab.bounding_box(css(".keys"))
+  hidden = keys.y + keys.height - F64(window_height)
+  if hidden > 0.0 { tab.scroll_by(css(".stage"), 0.0, hidden) }
+  wait(1s)
+}
+
+fn tap_keys(tab: BrowserTab, names: Str) {
+  for name in names.words() {
+    tap_at(tab, middle_of(tab, role(:button, name)))
+    wait(600ms)
+  }
+}
+
+fn shown_beat(tab: BrowserTab) -> Text { tab.name_of(css(".beat[aria-current=true]")).cut(':').0 }
+
+test "on a phone on its side, the winning tap presses nothing else" {
+  tab = open_phone(844, 340)
+  for button in ["Corner Contra", "Wrong-footed"] { tab.tap(button) }
+  show_keys(tab, 340)
+  tap_keys(tab, "A4 F4 D4")
+  expect victory(tab).starts_with("Solved in 3 notes.") and shown_beat(tab) == "Beat 4"
+  expect headline(tab) == "Cornered! I break “Step back after a leap”."
+  tab.tap("Next puzzle")
+  expect is_in_sight(tab, ".bubble", 340)
+}
+
+test "on an upright phone, the confession stays in sight, and so does the next puzzle" {
+  tab = open_phone(390, 664)
+  tab.tap("Corner Contra")
+  tap_keys(tab, "F4 G4 A4")
+  expect headline(tab) == "Cornered! I break “Be contrary”." and is_in_sight(tab, ".bubble", 664)
+  tab.tap("Next puzzle")
+  expect is_in_sight(tab, ".bubble", 664)
 }
