@@ -174,3 +174,23 @@ test "on an upright phone, the confession stays in sight, and so does the next p
   tab.tap("Next puzzle")
   expect is_in_sight(tab, ".bubble", 664)
 }
+
+test "no note of a puzzle moves the page, and each puzzle begins with its speech in sight" {
+  set_time_limit(120s)
+  (width, height) = each((667, 331), (844, 340), (915, 356), (360, 560), (390, 664), (1280, 500))
+  tab = open_phone(width, height)
+  for button in ["Corner Contra", "The cellar door"] { tab.tap(button) }
+  for solution in ["F4 G4 A4", "B4 A4 G4 F4 E4 D4", "G4 B♭4 C5", "A4 F4 D4"] {
+    expect is_in_sight(tab, ".bubble", height)
+    show_keys(tab, height)
+    top = tab.bounding_box(css(".page")).y
+    for at, name in solution.words().list() {
+      tap_keys(tab, name)
+      expect tab.bounding_box(css(".page")).y == top and shown_beat(tab) == "Beat {at + 2}"
+    }
+
+    expect headline(tab).starts_with("Cornered!")
+    tab.tap("Next puzzle")
+    wait(1s)
+  }
+}
