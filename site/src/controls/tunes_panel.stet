@@ -1,11 +1,12 @@
 import icons { Icon }
 import ../music/tunes { Tune }
 import ../session
+import ../stage/stage
 
 // On a small screen, this panel is a long way below the stairs.
 fn perform(tune: Tune) {
   session.perform(tune)
-  Window.scroll_into_view("stage")
+  stage.bring_into_sight()
 }
 
 pub view TunesPanel() {

@@ -1,9 +1,16 @@
 // The puzzle in hand, and the list of them all.
+import browser
 import icons { Icon }
 import ../music/speech
 import ../session
+import ../stage/stage
 import ./progress
 import ./puzzle { Puzzle, clue }
+
+fn begin(chosen: Puzzle) {
+  session.start_puzzle(chosen)
+  stage.bring_into_sight()
+}
 
 pub view PuzzlePanel(current: Puzzle) {
   <section class="panel">
@@ -47,14 +54,7 @@ pub view PuzzlePanel(current: Puzzle) {
 }
 
 view Choice(choice: Puzzle, is_current: Bool) {
-  <button
-    class="plain choice"
-    aria-current={is_current}
-    on.click={
-      session.start_puzzle(choice)
-      Window.scroll_into_view("stage")
-    }
-  >
+  <button class="plain choice" aria-current={is_current} on.click={begin(choice)}>
     match progress.best(choice) {
       none => {
         <Icon name={icons.door_closed}/>
@@ -71,6 +71,9 @@ view Choice(choice: Puzzle, is_current: Bool) {
   </button>
 }
 
+// `autofocus` would scroll the page, while a finger is still on the key that won.
+fn focus_in_place(button: HTMLElement) { button.focus(prevent_scroll: true) }
+
 pub view Victory(solved: Puzzle) {
   <div class="victory" role="status" data-fleeting="">
     <p>
@@ -84,11 +87,15 @@ pub view Victory(solved: Puzzle) {
     <div class="row">
       <button class="small" on.click={session.clear()}>"Try again"</button>
       if (solved.next() else progress.first_unsolved()) is some(next) {
-        <button class="small primary" autofocus on.click={session.start_puzzle(next)}>
+        <button class="small primary" on.mount={focus_in_place(element)} on.click={begin(next)}>
           "Next puzzle"
         </button>
       } else {
-        <button class="small primary" autofocus on.click={session.play_freely()}>
+        <button
+          class="small primary"
+          on.mount={focus_in_place(element)}
+          on.click={session.play_freely()}
+        >
           "All done! Play freely"
         </button>
       }

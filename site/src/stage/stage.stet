@@ -1,4 +1,5 @@
 // The staircase, with the two doorkeepers on it.
+import browser
 import ../music/partner
 import ../music/scale { PlayerStep, Step, middle_c }
 import ../session
@@ -11,11 +12,19 @@ import ./wall { Wall }
 
 live plan = Layout.for_window(viewport.width)
 
+// Scrolls as little as it takes. If the stage is taller than the window, the speech comes first.
+// Window.scroll_into_view would do nothing for a button that its own press removes.
+pub fn bring_into_sight() {
+  for selector in [".stage", ".bubble"] {
+    document.query_selector(selector)?.scroll_into_view(block: :nearest)
+  }
+}
+
 pub view Stage() {
   live player_step: Step = session.shown?.turn.player else middle_c
   live partner_step: Step = session.shown?.reply else partner.home
 
-  <section id="stage" class="stage" class.cramped={@plan.is_cramped()} aria-label="The staircase">
+  <section class="stage" class.cramped={@plan.is_cramped()} aria-label="The staircase">
     <Bubble speaker_percent={100 * @plan.middle(@partner_step) / @plan.width()}/>
     <svg viewBox="0 0 {@plan.width()} {layout.height}">
       <Sky width={@plan.width()}/>
