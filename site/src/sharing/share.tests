@@ -1,5 +1,5 @@
 import test_tabs { css, open_tab, role, wait }
-import ../helpers { SilentSpeaker, heard, play_keys, written }
+import ../helpers { SilentSpeaker, has_my_song, heard, play_keys, play_my_song, written }
 import ../sound/speaker { Speaker }
 
 with test_tabs, Speaker = SilentSpeaker {}
@@ -52,4 +52,14 @@ test "a reload keeps what the player has added to a friend's duet" {
   tab.reload()
   expect written(tab) == ["E4 over C3", "F4 over A2", "G4 over G2"]
   expect not tab.is_visible("Someone has sent you a duet.")
+}
+
+test "a link with no notes is refused, though an empty song is still kept" {
+  play_my_song(open_tab("/"))
+  tab = open_tab("/#major.ABCDEFG.")
+  expect tab.is_visible("That link is damaged, so its duet couldn’t be opened.")
+  expect not tab.is_visible("Listen") and has_my_song(tab)
+  for button in ["Clear", "Minor"] { tab.press_in(button, "enter") }
+  tab.reload()
+  expect written(tab).is_empty() and tab.texts(css(".scales [aria-pressed=true]")) == ["Minor"]
 }
