@@ -28,6 +28,7 @@ fn offset(first: u8, places: Int) -> Text { "{Char(u8(first + places))}" }
 // but is finished or has an opening.
 pub fn decode(text: Str) -> Song? {
   claim never panics
+  claim if result is some(song) { not song.melody.is_empty() }
   claim if result is some(song) and song.is_finished { not song.melody.is_empty() }
   claim if result is some(song) and song.opening is not none { not song.melody.is_empty() }
 
