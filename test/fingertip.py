@@ -1,8 +1,8 @@
 #!/usr/bin/env -S python3 -B
 """No tap on the wall changes the song, and the stairs above it still play.
 
-A phone moves a tap to the likeliest thing under the whole fingertip. The finger of a Stet test is
-only a point, so it can't show that.
+A phone moves a tap to the likeliest thing under the whole fingertip. A Stet test can't set how wide
+that is.
 """
 import json
 import os

@@ -55,9 +55,12 @@ class Sound(unittest.TestCase):
         keys = [*"asdfghjkl;", "ArrowLeft", "[data-note=G2]", "[data-note=D4]"]
         for scale in ["major", "dorian", "minor", "harmonic"]:
             with self.subTest(scale):
-                take = self.studio.record(enumerate(keys), len(keys), link=f"{scale}.ABCDEFG.")
-                self.assertEqual(len({player for player, _ in take.shown}), 10)
-                for struck, names in enumerate(take.shown):
+                # A link needs a note, which is cleared at once.
+                presses = [(0, "n"), *enumerate(keys)]
+                take = self.studio.record(presses, len(keys), link=f"{scale}.ABCDEFG.0j")
+                chords = take.shown[1:]
+                self.assertEqual(len({player for player, _ in chords}), 10)
+                for struck, names in enumerate(chords):
                     self.expect_chord(take, struck, names)
 
     def test_mute_cuts_off_a_chord_and_unmute_does_not_bring_it_back(self):

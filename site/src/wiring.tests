@@ -1,6 +1,6 @@
 // The proofs stop at Song.duet and at Contra's speech. These tests check that the page hands those
 // the player's own song, and shows and sounds what they return.
-import test_tabs { BrowserTab, css, open_tab, role }
+import test_tabs { BrowserTab, css, open_blank_tab, role }
 import ./helpers { SilentSpeaker, heard, standing, written }
 import ./music/duet { Beat, Note, Song }
 import ./music/partner
@@ -99,8 +99,11 @@ test "the page shows the proved duet where the voices meet and cross" {
 }
 
 fn expect_page_to_follow(song: Song, moves: [Move]) {
-  tab = open_tab("/#{link.encode(song)}")
-  earlier_songs: List<Song> = if song == Song {} { [] } else { [Song {}] }
+  // A link can't carry a song with no notes, so the browser has kept that one.
+  (tab, is_kept) = (open_blank_tab(), song.melody.is_empty())
+  if is_kept { tab.store(:local, "song", link.encode(song)) }
+  tab.visit(if is_kept { "/" } else { "/#{link.encode(song)}" })
+  earlier_songs: List<Song> = if is_kept { [] } else { [Song {}] }
   var model = Model { song, earlier_songs, at: song.melody.size - 1 }
   expect_page_to_show(tab, model)
   for move in moves {

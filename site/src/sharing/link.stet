@@ -24,11 +24,19 @@ pub fn encode(song: Song) -> Text {
 
 fn offset(first: u8, places: Int) -> Text { "{Char(u8(first + places))}" }
 
-// Returns none for anything that `encode` couldn't have written, and for a song that has no notes
-// but is finished or has an opening.
+// Reads a friend's link, which is no duet without notes.
 pub fn decode(text: Str) -> Song? {
   claim never panics
   claim if result is some(song) { not song.melody.is_empty() }
+
+  song = try decode_kept(text)
+  if song.melody.is_empty() { none } else { song }
+}
+
+// The kept song may be just a scale and rules. Returns none for anything that `encode` couldn't
+// have written, and for a song that has no notes but is finished or has an opening.
+pub fn decode_kept(text: Str) -> Song? {
+  claim never panics
   claim if result is some(song) and song.is_finished { not song.melody.is_empty() }
   claim if result is some(song) and song.opening is not none { not song.melody.is_empty() }
 

@@ -9,7 +9,7 @@ test "a link is written as its comment says" {
   expect encode(Song { ..song, is_finished: true }) == "minor.ABCDEFg.2j3j4t.opening-h.finished"
 }
 
-test "any song comes back from its link" (
+test "any song comes back from being kept, and from its link if it has notes" (
   scale: Scale,
   melody: List<Note>,
   changes: List<(Rule, Rule, Bool)>,
@@ -23,7 +23,8 @@ test "any song comes back from its link" (
     song.rulebook.switch(rule, is_on)
   }
 
-  expect decode(encode(song)) == song
+  expect decode_kept(encode(song)) == song
+  expect decode(encode(song)) == if melody.is_empty() { none } else { song }
 }
 
 test "a damaged link is refused" {
@@ -53,7 +54,7 @@ test "a damaged link is refused" {
     "major.ABCDEFG.2j.opening-h.opening-h",
     "major.ABCDEFG.2j.finished.opening-h",
   )
-  expect decode(link) is none
+  expect decode(link) is none and decode_kept(link) is none
 }
 
 test "whatever is accepted is just what would have been written" (rules: Text, notes: Text) {
@@ -63,5 +64,5 @@ test "whatever is accepted is just what would have been written" (rules: Text, n
     "major.ABCDEFG.2j.{notes}",
     "major.ABCDEFG.2j.opening-{notes}",
   )
-  if decode(link) is some(song) { expect encode(song) == link }
+  if decode_kept(link) is some(song) { expect encode(song) == link }
 }
