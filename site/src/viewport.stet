@@ -10,11 +10,11 @@ task follow_window {
   }
 }
 
-// Whether a pinch has made the page larger than the screen.
+// Whether a pinch has made the page larger than its touch screen.
 pub var is_zoomed = false
 
 task follow_pinch {
-  await Window.wait_for(["touchstart"])
+  if not Window.matches_media("(any-pointer: coarse)") { return }
   seen = window.visual_viewport else return
   @is_zoomed = seen.scale > 1.0
   seen.on_resize(_ => @is_zoomed = seen.scale > 1.0)
