@@ -86,7 +86,9 @@ fn bring_up(tab: BrowserTab, going: Going) {
   }
 
   wait(1s)
-  if going.button != "" { tab.focus(going.button) }
+
+  // This scrolls to it.
+  if going.button != "" { tab.hover(going.button) }
 }
 
 test "no tap where something has just gone from changes anything" {
