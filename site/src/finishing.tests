@@ -1,6 +1,7 @@
 import test_tabs { BrowserTab, css, open_tab, role, wait }
 import ./helpers {
-  SilentSpeaker, heard, is_finished, line, play_keys, reason, show_beat, standing, tally, written,
+  SilentSpeaker, current_puzzle, heard, is_finished, line, play_keys, reason, shared_link,
+  show_beat, standing, tally, written,
 }
 import ./sound/speaker { Speaker }
 
@@ -119,9 +120,7 @@ test "Ode to Joy stays finished in a link and at a reload, until it's chosen aga
   expect not sung.contains("!") and sung.ends_with("C3 D3 E3 C3")
   expect tally(tab).ends_with(" · 0 corners · 5 changed")
   expect written(tab)[16] == "E4 over C3, improvised G2"
-  tab.click("Share")
-  (_, fragment) = (tab.copied() else "").cut('#')
-  friend = open_tab("/#{fragment else ""}", browser: "friend")
+  friend = open_tab(shared_link(tab), browser: "friend")
   expect is_finished(friend) and line(friend) == sung
   tab.reload()
   expect is_finished(tab) and line(tab) == sung
@@ -172,7 +171,7 @@ test "there's nothing to finish at first, and a link that says otherwise is refu
 test "a puzzle can't be finished, and a finished song waits for it" {
   tab = finished("dsa")
   tab.click("Corner Contra")
-  expect tab.texts(css(".choice[aria-current=true]")) == ["The cellar door"]
+  expect current_puzzle(tab) == "The cellar door"
   play_keys(tab, "efegeh")
   expect tab.is_disabled("Finish") and not is_finished(tab)
   expect tab.texts(css(".victory strong")) == ["Solved in 3 notes."]

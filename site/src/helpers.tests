@@ -1,4 +1,5 @@
 import test_tabs { BrowserTab, css, open_blank_tab }
+import ./puzzles/puzzle { Puzzle }
 import ./sound/speaker { Speaker }
 import ./sound/synth { Chord }
 
@@ -56,6 +57,38 @@ pub fn show_beat(tab: BrowserTab, number: Int) {
   tab.press_in(css(".beat:nth-of-type({number})"), "enter")
 }
 
+// The target for the beat of the score that the stage shows.
+pub const shown_beat = css(".beat[aria-current=true]")
+
+// That beat's name, as in "Beat 4: F4 over A2".
+pub fn shown_beat_name(tab: BrowserTab) -> Text { tab.name_of(shown_beat) }
+
+pub fn chosen_scale(tab: BrowserTab) -> Text {
+  tab.texts(css(".scales [aria-pressed=true]")).join(", ")
+}
+
+pub fn current_puzzle(tab: BrowserTab) -> Text {
+  tab.texts(css(".choice[aria-current=true]")).join(", ")
+}
+
+// The keys that solve a puzzle in par.
+pub table solution(puzzle: Puzzle) -> Str {
+  :cellar   => "fgh"
+  :trespass => "jhgfds"
+  :sour     => "gjk"
+  :stumble  => "hfs"
+  :hollow   => "fsk"
+  :gap      => "sdds"
+  :heresy   => ";dl"
+  :double   => "jhgda"
+}
+
+// Presses Share, and returns the link that it copies, without the site's name.
+pub fn shared_link(tab: BrowserTab) -> Text {
+  tab.press_in("Share", "enter")
+  tab.copied()?.strip_prefix("https://page.test") else panic("Share copies a link to this site")
+}
+
 pub fn reason(tab: BrowserTab) -> Text { tab.texts(css(".reason")).join("") }
 
 // A touch screen of this size.
@@ -79,7 +112,8 @@ pub const friends_link = "/#major.ABCDEFG.7j6j5j"
 // All that a stray press could spoil.
 pub data Work {
   score: List<Text>,
-  settings: List<Text>,
+  scale: Text,
+  rules: List<Text>,
   is_finished: Bool,
   can_undo: Bool,
   can_redo: Bool,
@@ -89,7 +123,8 @@ pub data Work {
 pub fn work_in(tab: BrowserTab) -> Work {
   Work {
     score: written(tab),
-    settings: tab.texts(css(".scales [aria-pressed=true], .wall .label")),
+    scale: chosen_scale(tab),
+    rules: tab.texts(css(".wall .label")),
     is_finished: is_finished(tab),
     can_undo: tab.is_enabled("Undo"),
     can_redo: tab.is_enabled("Redo"),

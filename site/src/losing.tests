@@ -1,7 +1,7 @@
 // Nothing that the player makes should be lost. These tests have no model of the page. They make
 // any changes, and compare what's there afterward with what was there before.
 import test_tabs { BrowserTab, css, open_tab, role }
-import ./helpers { SilentSpeaker, show_beat, written }
+import ./helpers { SilentSpeaker, chosen_scale, current_puzzle, shared_link, show_beat, written }
 import ./music/duet { Note, Song }
 import ./music/rules { Rule }
 import ./music/scale { PlayerStep, Scale }
@@ -198,8 +198,8 @@ fn glance_at_free_play(tab: BrowserTab) {
   tab.click("Corner Contra")
 }
 
-fn attempt_in(tab: BrowserTab) -> (List<Text>, List<Text>, Bool) {
-  (tab.texts(css(".choice[aria-current=true]")), written(tab), tab.is_enabled("Undo"))
+fn attempt_in(tab: BrowserTab) -> (Text, List<Text>, Bool) {
+  (current_puzzle(tab), written(tab), tab.is_enabled("Undo"))
 }
 
 // These use the keyboard, since a toast may be covering a button.
@@ -235,10 +235,7 @@ fn make_change(tab: BrowserTab, change: Change) {
 
 // The scale, the rules, and the melody with its rhythm and whether it's finished, as a link shows.
 fn song_in(tab: BrowserTab) -> Text {
-  settings = [".scales [aria-pressed=true]", ".rule strong", ".rule.off strong"]
-    .map(selector => tab.texts(css(selector)).join(", "))
-    .join("; ")
-  if tab.is_disabled("Share") { return settings }
-  tab.press_in("Share", "enter")
-  "{settings}; {tab.copied() else panic("Share copies a link")}"
+  rules = [".rule strong", ".rule.off strong"].map(selector => tab.texts(css(selector)).join(", "))
+  settings = "{chosen_scale(tab)}; {rules.join("; ")}"
+  if tab.is_disabled("Share") { settings } else { "{settings}; {shared_link(tab)}" }
 }

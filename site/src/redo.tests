@@ -1,13 +1,11 @@
-import test_tabs { BrowserTab, css, open_tab, role, wait }
-import ./helpers { SilentSpeaker, heard, play_keys, written }
+import test_tabs { css, open_tab, role, wait }
+import ./helpers {
+  SilentSpeaker, chosen_scale, current_puzzle, heard, play_keys, shared_link, shown_beat_name,
+  written,
+}
 import ./sound/speaker { Speaker }
 
 with test_tabs, Speaker = SilentSpeaker {}
-
-fn shared_link(tab: BrowserTab) -> Text {
-  tab.press_in("Share", "enter")
-  tab.copied() else panic("Share copies a link")
-}
 
 test "Redo brings back a melody that a held Backspace erased, with its rhythm" {
   tab = open_tab("/")
@@ -40,11 +38,11 @@ test "Redo brings back a note and then a scale, after playing back" {
   play_keys(tab, "dfgh")
   tab.click("Minor")
   for _ in 0..2 { tab.click("Undo") }
-  expect written(tab).size == 3 and tab.texts(css(".scales [aria-pressed=true]")) == ["Major"]
+  expect written(tab).size == 3 and chosen_scale(tab) == "Major"
   tab.click("Play back")
   wait(5s)
   for _ in 0..2 { tab.click("Redo") }
-  expect tab.texts(css(".scales [aria-pressed=true]")) == ["Minor"]
+  expect chosen_scale(tab) == "Minor"
   expect written(tab)
     == ["E♭4 over C3", "F4 over B♭2", "G4 over G2", "A♭4 over C3, breaking “Be contrary”"]
 }
@@ -66,7 +64,7 @@ test "free play and a puzzle each have their own Redo" {
   play_keys(tab, "gg")
   tab.click("Undo")
   tab.click("Corner Contra")
-  expect tab.texts(css(".choice[aria-current=true]")) == ["The cellar door"]
+  expect current_puzzle(tab) == "The cellar door"
   expect tab.is_disabled("Redo")
   play_keys(tab, "fgh")
   tab.click("Undo")
@@ -89,7 +87,7 @@ test "Redo stops the playback, and shows the last beat in silence" {
   tab.press("shift+backspace")
   wait(1m)
   expect heard().size == so_far and tab.is_visible("Play back")
-  expect tab.name_of(css(".beat[aria-current=true]")).starts_with("Beat 30:")
+  expect shown_beat_name(tab).starts_with("Beat 30:")
 }
 
 test "the help lists Redo's shortcut" {

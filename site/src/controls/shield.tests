@@ -1,8 +1,9 @@
 import test_tabs { BrowserTab, becomes_true, css, open_tab, role, wait }
 import ../helpers {
-  SilentSpeaker, friends_link, has_my_song, heard, line, middle_of, open_phone, play_my_song,
-  play_keys, tap_at, touch_at, work_in, written,
+  SilentSpeaker, friends_link, has_my_song, heard, line, middle_of, open_phone, play_keys,
+  play_my_song, solution, tap_at, touch_at, work_in, written,
 }
+import ../puzzles/puzzle { Puzzle }
 import ../sound/speaker { Speaker }
 
 with test_tabs, Speaker = SilentSpeaker {}
@@ -77,9 +78,9 @@ fn bring_up(tab: BrowserTab, going: Going) {
     :got_it | :beside_help => tab.press("?")
     :try_again | :all_done => {
       tab.tap("Corner Contra")
-      for solution in "fgh jhgfds gjk hfs fsk sdds ;dl jhgda".words() {
+      for puzzle in Puzzle.all {
         if tab.is_visible("Next puzzle") { tab.press_in("Next puzzle", "enter") }
-        play_keys(tab, solution)
+        play_keys(tab, solution(puzzle))
       }
     }
     :tune => {}

@@ -1,8 +1,4 @@
-import ./helpers { melody, step_named }
-
-fn replies(song: Song) -> Text {
-  song.duet().map(beat => song.scale.note_name(beat.reply)).join(" ")
-}
+import ./helpers { melody, replies, step_named }
 
 test "a rising scale drives the partner down, and then corners it" {
   song = Song { melody: melody("C4 D4 E4 F4 G4 A4 B4") }

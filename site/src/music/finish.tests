@@ -1,14 +1,10 @@
 import random
 import ./duet { Note }
-import ./helpers { melody, step_named }
+import ./helpers { melody, replies, step_named }
 import ./scale { PartnerStep, PlayerStep, Scale, partner_steps, player_steps }
 import ./tunes { Tune }
 
 fn finished(names: Str) -> Song { Song { melody: melody(names), is_finished: true } }
-
-fn replies(song: Song) -> Text {
-  song.duet().map(beat => song.scale.note_name(beat.reply)).join(" ")
-}
 
 // The numbers of the beats where the partner is cornered, counting from 1.
 fn corners(beats: [Beat]) -> List<Int> {

@@ -1,5 +1,5 @@
 // Tests name notes as in C major, so in a minor scale "E4" stands for E♭4.
-import ./duet { Note }
+import ./duet { Note, Song }
 import ./rules { Stance, Turn }
 import ./scale { Scale, Step }
 
@@ -22,4 +22,9 @@ pub fn turn_after(player: Str, partner: Str, then: Str, partner_climb: Int = 0) 
 
 pub fn melody(names: Str) -> List<Note> {
   names.words().list().map(name => Note { step: step_named(name) })
+}
+
+// The partner's notes, by name.
+pub fn replies(song: Song) -> Text {
+  song.duet().map(beat => song.scale.note_name(beat.reply)).join(" ")
 }

@@ -1,6 +1,7 @@
 import test_tabs { BrowserTab, css, open_tab, role, wait }
 import ../helpers {
-  SilentSpeaker, headline, heard, middle_of, open_phone, play_keys, tap_at, written,
+  SilentSpeaker, current_puzzle, headline, heard, middle_of, open_phone, play_keys, shown_beat_name,
+  solution, tap_at, written,
 }
 import ../sound/speaker { Speaker }
 
@@ -56,7 +57,7 @@ test "the best result is kept, even after a worse one and a reload" {
   tab.click("Corner Contra")
   expect tab.texts(css(".choice small")) == ["in par"]
   expect tab.texts(css(".solved-count")) == ["1 of 8 solved"]
-  expect tab.texts(css(".choice[aria-current=true]")) == ["Trespass"]
+  expect current_puzzle(tab) == "Trespass"
 }
 
 test "a hint names the next note, and goes when anything is played" {
@@ -71,10 +72,10 @@ test "a hint names the next note, and goes when anything is played" {
 test "all eight can be solved in par, one after another" {
   set_time_limit(120s)
   tab = open_puzzles()
-  for solution in "fgh jhgfds gjk hfs fsk sdds ;dl jhgda".words() {
+  for puzzle in Puzzle.all {
     if tab.is_visible("Next puzzle") { tab.click("Next puzzle") }
-    play_keys(tab, solution)
-    expect victory(tab) == "Solved in {solution.size} notes. Nobody could do better."
+    play_keys(tab, solution(puzzle))
+    expect victory(tab) == "Solved in {solution(puzzle).size} notes. Nobody could do better."
   }
 
   tab.click("All done! Play freely")
@@ -119,7 +120,7 @@ test "a puzzle waits as it was left, when an arrow key on the tabs leaves it" {
   tab.press_in(role(:tab, "Corner Contra"), "left")
   expect tab.is_visible("Contra’s rules")
   tab.press("right")
-  expect tab.texts(css(".choice[aria-current=true]")) == ["Trespass"]
+  expect current_puzzle(tab) == "Trespass"
   expect written(tab) == ["C5 over C3", "B4 over D3", "A4 over F3"]
   tab.click("Undo")
   expect written(tab) == ["C5 over C3", "B4 over D3"]
@@ -130,7 +131,7 @@ test "a puzzle that's been solved doesn't wait" {
   play_keys(tab, "fgh")
   tab.click("Free play")
   tab.click("Corner Contra")
-  expect tab.texts(css(".choice[aria-current=true]")) == ["Trespass"]
+  expect current_puzzle(tab) == "Trespass"
 }
 
 fn is_in_sight(tab: BrowserTab, selector: Str, window_height: Int) -> Bool {
@@ -146,21 +147,22 @@ fn show_keys(tab: BrowserTab, window_height: Int) {
   wait(1s)
 }
 
-fn tap_keys(tab: BrowserTab, names: Str) {
-  for name in names.words() {
-    tap_at(tab, middle_of(tab, role(:button, name)))
+// Taps the keys on the screen that have these letters.
+fn tap_keys(tab: BrowserTab, letters: Str) {
+  for letter in letters.bytes {
+    place = "asdfghjkl;".bytes.find(letter) else panic("it's on the home row")
+    tap_at(tab, middle_of(tab, css(".keys > :nth-child({place + 1})")))
     wait(600ms)
   }
 }
-
-fn shown_beat(tab: BrowserTab) -> Text { tab.name_of(css(".beat[aria-current=true]")).cut(':').0 }
 
 test "on a phone on its side, the winning tap presses nothing else" {
   tab = open_phone(844, 340)
   for button in ["Corner Contra", "Wrong-footed"] { tab.tap(button) }
   show_keys(tab, 340)
-  tap_keys(tab, "A4 F4 D4")
-  expect victory(tab).starts_with("Solved in 3 notes.") and shown_beat(tab) == "Beat 4"
+  tap_keys(tab, solution(:stumble))
+  expect victory(tab).starts_with("Solved in 3 notes.")
+  expect shown_beat_name(tab).starts_with("Beat 4:")
   expect headline(tab) == "Cornered! I break “Step back after a leap”."
   tab.tap("Next puzzle")
   expect is_in_sight(tab, ".bubble", 340)
@@ -169,7 +171,7 @@ test "on a phone on its side, the winning tap presses nothing else" {
 test "on an upright phone, the confession stays in sight, and so does the next puzzle" {
   tab = open_phone(390, 664)
   tab.tap("Corner Contra")
-  tap_keys(tab, "F4 G4 A4")
+  tap_keys(tab, solution(:cellar))
   expect headline(tab) == "Cornered! I break “Be contrary”." and is_in_sight(tab, ".bubble", 664)
   tab.tap("Next puzzle")
   expect is_in_sight(tab, ".bubble", 664)
@@ -180,13 +182,14 @@ test "no note of a puzzle moves the page, and each puzzle begins with its speech
   (width, height) = each((667, 331), (844, 340), (915, 356), (360, 560), (390, 664), (1280, 500))
   tab = open_phone(width, height)
   for button in ["Corner Contra", "The cellar door"] { tab.tap(button) }
-  for solution in ["F4 G4 A4", "B4 A4 G4 F4 E4 D4", "G4 B♭4 C5", "A4 F4 D4"] {
+  for puzzle in Puzzle.all[..4] {
     expect is_in_sight(tab, ".bubble", height)
     show_keys(tab, height)
     top = tab.bounding_box(css(".page")).y
-    for at, name in solution.words().list() {
-      tap_keys(tab, name)
-      expect tab.bounding_box(css(".page")).y == top and shown_beat(tab) == "Beat {at + 2}"
+    for at, letter in solution(puzzle).bytes {
+      tap_keys(tab, "{Char(letter)}")
+      expect tab.bounding_box(css(".page")).y == top
+      expect shown_beat_name(tab).starts_with("Beat {at + 2}:")
     }
 
     expect headline(tab).starts_with("Cornered!")

@@ -1,5 +1,7 @@
 import test_tabs { BrowserTab, css, open_blank_tab, open_tab, wait }
-import ../helpers { SilentSpeaker, headline, heard, play_keys, standing, written }
+import ../helpers {
+  SilentSpeaker, headline, heard, play_keys, shown_beat, shown_beat_name, standing, written,
+}
 import ../sound/speaker { Speaker }
 
 with test_tabs, Speaker = SilentSpeaker {}
@@ -47,7 +49,7 @@ test "an earlier beat can be heard and explained again, and new notes still go o
   expect standing(tab) == "F4 A2" and heard()[3..] == ["330/131", "349/110"]
   play_keys(tab, "f")
   expect written(tab).last() == "F4 over A2" and written(tab).size == 4
-  expect tab.name_of(css(".beat[aria-current=true]")) == "Beat 4: F4 over A2"
+  expect shown_beat_name(tab) == "Beat 4: F4 over A2"
 }
 
 test "Undo takes back a note or a Clear, even while an earlier beat is shown" {
@@ -90,7 +92,7 @@ test "the last beat stays in sight when the window is narrowed" {
   tab.click("Ode to Joy")
   wait(20s)
   tab.resize(390, 768)
-  expect tab.name_of(css(".beat[aria-current=true]")).starts_with("Beat 30:")
+  expect shown_beat_name(tab).starts_with("Beat 30:")
   expect is_shown_beat_in_sight(tab)
 }
 
@@ -105,7 +107,7 @@ test "whenever the window's width changes, the shown beat is in sight" {
     match handling {
       :nothing => {}
       :look_back => tab.press("left")
-      :click_shown => tab.click(css(".beat[aria-current=true]"))
+      :click_shown => tab.click(shown_beat)
       :click_earlier => tab.click(css(".beat:has(+ [aria-current=true])"))
       :scroll_to_start => tab.scroll_by(css("#beats"), -10_000.0, 0.0)
     }
@@ -134,7 +136,7 @@ fn open_score_of(notes: Size) -> BrowserTab {
 
 fn is_shown_beat_in_sight(tab: BrowserTab) -> Bool {
   sheet = tab.bounding_box(css("#beats"))
-  beat = tab.bounding_box(css(".beat[aria-current=true]"))
+  beat = tab.bounding_box(shown_beat)
   sheet.x <= beat.x and beat.x + beat.width <= sheet.x + sheet.width
 }
 
@@ -142,7 +144,7 @@ test "a duet of a thousand notes draws only what's near, wherever it's scrolled"
   set_time_limit(120s)
   tab = open_tab("/#major.ABCDEFG.{"0a2a4a7a5a".repeat(200)}")
   play_keys(tab, "l")
-  expect tab.name_of(css(".beat[aria-current=true]")).starts_with("Beat 1001: D5")
+  expect shown_beat_name(tab).starts_with("Beat 1001: D5")
   expect is_shown_beat_in_sight(tab) and tab.count(css(".beat")) <= 80
   tab.scroll_by(css("#beats"), -40_000.0, 0.0)
   tab.click("Beat 1: C4 over C3")
@@ -183,9 +185,8 @@ test "the double bar follows the last beat, and is in sight with it" {
   wait(10s)
   for width in [320, 390, 1366] {
     tab.resize(width, 1000)
-    [sheet, last, bar] = ["#beats", ".beat[aria-current=true]", ".double-bar"].map(
-      selector => tab.bounding_box(css(selector))
-    ) else panic("there are three")
+    (sheet, last) = (tab.bounding_box(css("#beats")), tab.bounding_box(shown_beat))
+    bar = tab.bounding_box(css(".double-bar"))
     expect bar.x == last.x + last.width and bar.x + bar.width <= sheet.x + sheet.width
   }
 }

@@ -1,5 +1,7 @@
 import test_tabs { css, open_tab, role, wait }
-import ../helpers { SilentSpeaker, has_my_song, heard, play_keys, play_my_song, written }
+import ../helpers {
+  SilentSpeaker, chosen_scale, has_my_song, heard, play_keys, play_my_song, shared_link, written,
+}
 import ../sound/speaker { Speaker }
 
 with test_tabs, Speaker = SilentSpeaker {}
@@ -11,9 +13,8 @@ test "a friend hears the same duet, under the same rules" {
   play_keys(tab, "dfg")
   tab.click("Share")
   expect tab.is_visible("A link to this duet has been copied.")
-  (_, fragment) = (tab.copied() else "").cut('#')
 
-  friend = open_tab("/#{fragment else ""}", browser: "friend")
+  friend = open_tab(shared_link(tab), browser: "friend")
   expect written(friend) == written(tab) and written(friend).size == 3
   expect not friend.is_checked(role(:switch, "Be contrary"))
   friend.click("Listen")
@@ -40,9 +41,7 @@ test "a link that's opened during a puzzle goes to free play, and solves nothing
 test "sharing a duet that came by a link replaces the old song in the link" {
   tab = open_tab("/#major.ABCDEFG.2j")
   tab.click("Dorian")
-  tab.click("Share")
-  (_, fragment) = (tab.copied() else "").cut('#')
-  expect fragment == "dorian.ABCDEFG.2j"
+  expect shared_link(tab) == "/#dorian.ABCDEFG.2j"
 }
 
 test "a reload keeps what the player has added to a friend's duet" {
@@ -61,5 +60,5 @@ test "a link with no notes is refused, though an empty song is still kept" {
   expect not tab.is_visible("Listen") and has_my_song(tab)
   for button in ["Clear", "Minor"] { tab.press_in(button, "enter") }
   tab.reload()
-  expect written(tab).is_empty() and tab.texts(css(".scales [aria-pressed=true]")) == ["Minor"]
+  expect written(tab).is_empty() and chosen_scale(tab) == "Minor"
 }

@@ -1,7 +1,7 @@
 import test_tabs { BrowserTab, css, open_tab, role, wait }
 import ../helpers {
-  SilentSpeaker, headline, heard, is_finished, line, play_keys, reason, show_beat, standing, tally,
-  written,
+  SilentSpeaker, current_puzzle, headline, heard, is_finished, line, play_keys, reason, shared_link,
+  show_beat, standing, tally, written,
 }
 import ../sound/speaker { Speaker }
 
@@ -21,12 +21,6 @@ fn begin_on(tab: BrowserTab, note: Str) {
 
 fn offered(tab: BrowserTab) -> List<Text> { tab.texts(css(".bubble button")) }
 
-fn shared(tab: BrowserTab) -> Text {
-  tab.press_in("Share", "enter")
-  whole_link = tab.copied() else panic("Share copies a link")
-  Text(whole_link.cut('#').1 else "")
-}
-
 test "Begin here has Contra sing the note, say why, and answer the rest afresh" {
   tab = played("dfgh")
   expect line(tab) == "C3 A2 G2 C3!"
@@ -41,11 +35,11 @@ test "Begin here has Contra sing the note, say why, and answer the rest afresh" 
 
 test "Let Contra choose gives back the old line and link, as a step for Undo" {
   tab = played("dfgh")
-  before = shared(tab)
+  before = shared_link(tab)
   begin_on(tab, "G3")
-  expect shared(tab) == "{before}.opening-h"
+  expect shared_link(tab) == "{before}.opening-h"
   tab.click("Let Contra choose")
-  expect line(tab) == "C3 A2 G2 C3!" and shared(tab) == before
+  expect line(tab) == "C3 A2 G2 C3!" and shared_link(tab) == before
   expect heard()[7..] == ["330/131"] and standing(tab) == "E4 C3"
   tab.press("backspace")
   expect line(tab) == "G3 F3 E3 D3"
@@ -92,7 +86,7 @@ test "a link and a reload keep the opening, and a tune drops it in one step" {
   sung = written(tab)
   expect line(tab).starts_with("G3 A3 F3 E3 C3")
     and tally(tab).ends_with(" · 0 corners · 9 changed")
-  friend = open_tab("/#{shared(tab)}", browser: "friend")
+  friend = open_tab(shared_link(tab), browser: "friend")
   tab.reload()
   for opened in [friend, tab] {
     show_beat(opened, 1)
@@ -113,7 +107,7 @@ test "the opening waits during a puzzle, and Clear drops it in one step" {
   tab.click("Ask about D3")
   expect offered(tab).is_empty()
   tab.click("Corner Contra")
-  expect tab.texts(css(".choice[aria-current=true]")) == ["The cellar door"]
+  expect current_puzzle(tab) == "The cellar door"
   tab.click("Ask about G3")
   expect headline(tab) == "Why not G3?" and offered(tab).is_empty() and line(tab) == "C3"
   tab.click("Free play")
