@@ -1,5 +1,5 @@
-import test_tabs { css, open_blank_tab, open_tab, role, wait }
-import ./helpers { SilentSpeaker, headline, heard, play_keys, standing }
+import test_tabs { css, open_tab, role, wait }
+import ./helpers { SilentSpeaker, headline, heard, open_phone, play_keys, standing }
 
 with test_tabs, Speaker = SilentSpeaker {}
 
@@ -131,10 +131,7 @@ test "the keys still play after the focused button has been disabled" {
 }
 
 test "the page fits a phone, where a tap plays just one note" {
-  tab = open_blank_tab()
-  tab.add_touch_screen()
-  tab.resize(360, 740)
-  tab.visit("/")
+  tab = open_phone(360, 740)
   keys_top = tab.bounding_box(css(".keys")).y
   for name in ["E4", "F4", "G4", "A4"] { tab.tap(role(:button, name)) }
   expect heard() == ["330/131", "349/110", "392/98", "440/131!"]
@@ -157,18 +154,15 @@ const scroll_bar = 12.0
 
 test "the stage, the keys and the whole score fit any laptop, with no scrolling" {
   set_time_limit(120s)
-  tab = open_blank_tab()
   has_touch_screen = each(false, true)
-  if has_touch_screen { tab.add_touch_screen() }
 
   // The last has the longest tally, with hundreds in each of its counts.
-  tab.visit(
-    each(
-      "/",
-      "/#major.ABCDEFG.{"2a3a4a5a".repeat(30)}",
-      "/#major.ABCDEFG.{"0a1a2a3a4a5a6a7a8a9a".repeat(100)}.finished",
-    )
+  address = each(
+    "/",
+    "/#major.ABCDEFG.{"2a3a4a5a".repeat(30)}",
+    "/#major.ABCDEFG.{"0a1a2a3a4a5a6a7a8a9a".repeat(100)}.finished",
   )
+  tab = if has_touch_screen { open_phone(1280, 800, address: address) } else { open_tab(address) }
   for width in [1150, 1200, 1280, 1366, 1440, 1920] {
     for height in [768, 800, 864, 1080] {
       tab.resize(width, height)

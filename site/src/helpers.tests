@@ -1,11 +1,44 @@
-import test_tabs { BrowserTab, css, open_blank_tab }
+import test_tabs { BrowserTab, css, open_blank_tab, role }
+import ./music/rules { Rule }
+import ./music/scale { PlayerStep, Scale, middle_c }
 import ./puzzles/puzzle { Puzzle }
 import ./sound/speaker { Speaker }
 import ./sound/synth { Chord }
 
+pub const home_row = "asdfghjkl;"
+
 // Plays a melody on the computer's keyboard, with one letter for each note.
 pub fn play_keys(tab: BrowserTab, letters: Str) {
   for letter in letters.chars { tab.press("{letter}") }
+}
+
+// The controls that generated sessions use.
+pub type Control =
+  | note(PlayerStep)
+  | clear
+  | finish
+  | undo
+  | redo
+  | rule(Rule)
+  | reset_rules
+  | scale(Scale)
+  | begin_here
+  | let_contra_choose
+
+// This uses the keyboard, since a toast may be covering a button.
+pub fn press(tab: BrowserTab, control: Control) {
+  match control {
+    :note(step) => tab.press("{Char(home_row[step - middle_c])}")
+    :clear => tab.press("n")
+    :finish => tab.press("e")
+    :undo => tab.press("backspace")
+    :redo => tab.press("shift+backspace")
+    :rule(rule) => tab.press_in(role(:switch, rule.title), "space")
+    :reset_rules => tab.press_in("Reset", "enter")
+    :scale(scale) => tab.press_in(scale.title, "enter")
+    :begin_here => tab.press_in("Begin here", "enter")
+    :let_contra_choose => tab.press_in("Let Contra choose", "enter")
+  }
 }
 
 pub fn headline(tab: BrowserTab) -> Text { tab.texts(css(".headline")).join("") }
@@ -137,14 +170,27 @@ pub fn middle_of(tab: BrowserTab, target: Str) -> (F64, F64) {
   (box.x + box.width / 2.0, box.y + box.height / 2.0)
 }
 
-// Puts a finger on whatever is at this point of the window.
-pub fn touch_at(tab: BrowserTab, point: (F64, F64)) {
+// A step needs a target, so this gives a point of the window as a point of whatever covers it.
+fn aim_at(tab: BrowserTab, point: (F64, F64)) -> (Text, F64, F64) {
   frame = css(if tab.count(css("dialog")) > 0 { "dialog" } else { "html" })
   box = tab.bounding_box(frame)
-  tab.finger_down(frame, point.0 - box.x, point.1 - box.y)
+  (frame, point.0 - box.x, point.1 - box.y)
+}
+
+// Puts a finger on whatever is at this point of the window.
+pub fn touch_at(tab: BrowserTab, point: (F64, F64)) {
+  (frame, x, y) = aim_at(tab, point)
+  tab.finger_down(frame, x, y)
 }
 
 pub fn tap_at(tab: BrowserTab, point: (F64, F64)) {
   touch_at(tab, point)
   tab.finger_up()
+}
+
+pub fn click_at(tab: BrowserTab, point: (F64, F64)) {
+  (frame, x, y) = aim_at(tab, point)
+  tab.point_at(frame, x, y)
+  tab.pointer_down()
+  tab.pointer_up()
 }

@@ -1,7 +1,10 @@
-// Nothing that the player makes should be lost. These tests have no model of the page. They make
-// any changes, and compare what's there afterward with what was there before.
-import test_tabs { BrowserTab, css, open_tab, role }
-import ./helpers { SilentSpeaker, chosen_scale, current_puzzle, shared_link, show_beat, written }
+// Nothing that the player makes should be lost. These tests make any changes, and note each song
+// that the page shows. Their model says which of those Undo, Redo and a reload should bring back,
+// and which should be kept. It doesn't know what a change does, which is for wiring.tests.
+import test_tabs { BrowserTab, css, open_tab }
+import ./helpers {
+  SilentSpeaker, chosen_scale, current_puzzle, press, shared_link, show_beat, written,
+}
 import ./music/duet { Note, Song }
 import ./music/rules { Rule }
 import ./music/scale { PlayerStep, Scale }
@@ -152,14 +155,14 @@ fn expect_own_song_kept(tab: BrowserTab, seen: Seen) {
 }
 
 fn expect_undo_to_go_back(tab: BrowserTab, edit seen: Seen) {
-  tab.press("backspace")
+  press(tab, :undo)
   if seen.done.size > 1 { seen.undone.push(seen.done.remove(seen.done.size - 1)) }
   expect song_in(tab) == seen.now()
   expect_own_song_kept(tab, seen)
 }
 
 fn expect_redo_to_go_forward(tab: BrowserTab, edit seen: Seen) {
-  tab.press("shift+backspace")
+  press(tab, :redo)
   if seen.undone.pop() is some(step) { seen.done.push(step) }
   expect song_in(tab) == seen.now()
   expect_own_song_kept(tab, seen)
@@ -185,9 +188,9 @@ fn expect_tabs_to_keep(tab: BrowserTab, seen: Seen, chosen: Puzzle, climb: Climb
   attempt = attempt_in(tab)
   glance_at_free_play(tab)
   expect attempt_in(tab) == attempt
-  tab.press("backspace")
+  press(tab, :undo)
   glance_at_free_play(tab)
-  tab.press("shift+backspace")
+  press(tab, :redo)
   expect attempt_in(tab) == attempt
   tab.click("Free play")
   expect song_in(tab) == seen.now()
@@ -202,28 +205,25 @@ fn attempt_in(tab: BrowserTab) -> (Text, List<Text>, Bool) {
   (current_puzzle(tab), written(tab), tab.is_enabled("Undo"))
 }
 
-// These use the keyboard, since a toast may be covering a button.
 fn make_change(tab: BrowserTab, change: Change) {
   match change {
-    :play(step) => tab.press("asdfghjkl;"[step - 10..step - 9])
-    :clear => tab.press("n")
-    :finish => tab.press("e")
+    :play(step) => press(tab, :note(step))
+    :clear => press(tab, :clear)
+    :finish => press(tab, :finish)
     :begin_elsewhere => if tab.is_enabled("Share") {
       show_beat(tab, 1)
       tab.press_in(css(".column:nth-child(1 of .legal:not(.chosen))"), "enter")
-      tab.press_in("Begin here", "enter")
+      press(tab, :begin_here)
     }
-    :let_contra_choose => if tab.is_visible("Let Contra choose") {
-      tab.press_in("Let Contra choose", "enter")
-    }
-    :switch(rule) => tab.press_in(role(:switch, rule.title), "space")
+    :let_contra_choose => if tab.is_visible("Let Contra choose") { press(tab, :let_contra_choose) }
+    :switch(rule) => press(tab, :rule(rule))
     :lower(rule) => {
       tab.press_in("Move {rule.title}", "space")
       tab.press("down")
       tab.press("space")
     }
-    :reset_rules => if tab.is_enabled("Reset") { tab.press_in("Reset", "enter") }
-    :set_scale(scale) => tab.press_in(scale.title, "enter")
+    :reset_rules => if tab.is_enabled("Reset") { press(tab, :reset_rules) }
+    :set_scale(scale) => press(tab, :scale(scale))
     :perform(tune) => tab.press_in(tune.title, "enter")
     :open_link(scale, highest, step) => {
       var song = Song { scale, melody: [Note { step }] }

@@ -1,7 +1,7 @@
 // The proofs stop at Song.duet and at Contra's speech. These tests check that the page hands those
 // the player's own song, and shows and sounds what they return.
-import test_tabs { BrowserTab, css, open_blank_tab, role }
-import ./helpers { SilentSpeaker, heard, standing, written }
+import test_tabs { BrowserTab, css, open_blank_tab }
+import ./helpers { SilentSpeaker, heard, press, standing, written }
 import ./music/duet { Beat, Note, Song }
 import ./music/partner
 import ./music/rulebook { Rulebook }
@@ -123,25 +123,25 @@ fn expect_page_to_follow(song: Song, moves: [Move]) {
 fn make_move(tab: BrowserTab, edit model: Model, move: Move) -> Bool {
   match move {
     :play(step) => {
-      tab.press("asdfghjkl;"[step - 10..step - 9])
+      press(tab, :note(step))
       model.song.is_finished = false
       model.show_end_of(model.song.melody + [Note { step }])
       return true
     }
     :switch(rule) => {
-      tab.press_in(role(:switch, rule.title), "space")
+      press(tab, :rule(rule))
       model.song.rulebook.switch(rule, not model.song.rulebook.is_on(rule))
     }
     :reset_rules => if model.song.rulebook != Rulebook() {
-      tab.click("Reset")
+      press(tab, :reset_rules)
       model.song.rulebook = Rulebook()
     }
     :set_scale(scale) => {
-      tab.click(scale.title)
+      press(tab, :scale(scale))
       model.song.scale = scale
     }
     :finish => {
-      tab.press("e")
+      press(tab, :finish)
       if model.song.melody.is_empty() { return false }
       model.song.is_finished = not model.song.is_finished
       model.show_end_of(model.song.melody)
@@ -153,7 +153,7 @@ fn make_move(tab: BrowserTab, edit model: Model, move: Move) -> Bool {
       }
     }
     :undo => {
-      tab.press("backspace")
+      press(tab, :undo)
       if model.earlier_songs.pop() is some(before) {
         model.later_songs.push(replace(edit model.song, before))
       }
@@ -161,14 +161,14 @@ fn make_move(tab: BrowserTab, edit model: Model, move: Move) -> Bool {
       model.show_end_of(model.song.melody)
     }
     :redo => {
-      tab.press("shift+backspace")
+      press(tab, :redo)
       if model.later_songs.pop() is some(after) {
         model.earlier_songs.push(replace(edit model.song, after))
         model.show_end_of(model.song.melody)
       }
     }
     :clear => {
-      tab.press("n")
+      press(tab, :clear)
       (model.song.is_finished, model.song.opening) = (false, none)
       model.show_end_of([])
     }
@@ -185,12 +185,12 @@ fn make_move(tab: BrowserTab, edit model: Model, move: Move) -> Bool {
       return model.asked is not none
     }
     :begin_here => if model.can_begin() {
-      tab.press_in("Begin here", "enter")
+      press(tab, :begin_here)
       model.song.opening = model.asked.take()
       return true
     }
     :let_contra_choose => if model.can_drop_opening() {
-      tab.press_in("Let Contra choose", "enter")
+      press(tab, :let_contra_choose)
       (model.song.opening, model.asked) = (none, none)
       return true
     }

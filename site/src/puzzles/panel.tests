@@ -1,7 +1,7 @@
 import test_tabs { BrowserTab, css, open_tab, role, wait }
 import ../helpers {
-  SilentSpeaker, current_puzzle, headline, heard, middle_of, open_phone, play_keys, shown_beat_name,
-  solution, tap_at, written,
+  SilentSpeaker, current_puzzle, headline, heard, home_row, middle_of, open_phone, play_keys,
+  shown_beat_name, solution, tap_at, written,
 }
 import ../sound/speaker { Speaker }
 
@@ -150,7 +150,7 @@ fn show_keys(tab: BrowserTab, window_height: Int) {
 // Taps the keys on the screen that have these letters.
 fn tap_keys(tab: BrowserTab, letters: Str) {
   for letter in letters.bytes {
-    place = "asdfghjkl;".bytes.find(letter) else panic("it's on the home row")
+    place = home_row.bytes.find(letter) else panic("it's on the home row")
     tap_at(tab, middle_of(tab, css(".keys > :nth-child({place + 1})")))
     wait(600ms)
   }

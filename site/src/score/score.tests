@@ -1,6 +1,7 @@
 import test_tabs { BrowserTab, css, open_blank_tab, open_tab, wait }
 import ../helpers {
-  SilentSpeaker, headline, heard, play_keys, shown_beat, shown_beat_name, standing, written,
+  SilentSpeaker, headline, heard, open_phone, play_keys, shown_beat, shown_beat_name, standing,
+  written,
 }
 import ../sound/speaker { Speaker }
 
@@ -66,9 +67,7 @@ test "Undo takes back a note or a Clear, even while an earlier beat is shown" {
 }
 
 test "the score's buttons share one line on a phone" {
-  tab = open_blank_tab()
-  tab.add_touch_screen()
-  tab.visit("/")
+  tab = open_phone(360, 800)
   for width in [360, 414, 480, 520, 580, 640] {
     tab.resize(width, 800)
     expect tab.bounding_box("Share").y == tab.bounding_box("Undo").y

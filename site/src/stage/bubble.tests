@@ -1,7 +1,7 @@
 import random
-import test_tabs { BrowserTab, css, open_blank_tab, open_tab }
-import ../helpers { SilentSpeaker, headline, show_beat }
-import ../music/duet { Beat, Note, Song }
+import test_tabs { BrowserTab, css, open_tab }
+import ../helpers { SilentSpeaker, headline, open_phone, show_beat }
+import ../music/duet { Note, Song }
 import ../music/rules { Rule }
 import ../music/scale { PartnerStep, Scale, partner_steps, player_steps }
 import ../sharing/link
@@ -26,10 +26,11 @@ test "on a phone, the bubble holds a confession of two rules" {
 
 test "at any size, the bubble holds the longest speeches, and the keys stay put" {
   set_time_limit(120s)
-  (song, at, step) = wordiest(is_asked: each(false, true), is_finished: each(false, true))
+  songs = songs_with_shuffled_rules(is_finished: each(false, true))
+  (song, at, step) = wordiest(songs, beats: 12, is_asked: each(false, true))
   beat = song.duet()[at]
   (quiet, tab) = (open_tab("/"), open_tab("/#{link.encode(song)}"))
-  tab.press_in(css(".beat:nth-of-type({at + 1})"), "enter")
+  show_beat(tab, at + 1)
   if step != beat.reply {
     tab.press_in("Ask about {song.scale.note_name(step)}", "enter")
   }
@@ -41,13 +42,10 @@ test "at any size, the bubble holds the longest speeches, and the keys stay put"
 test "at any size, the bubble holds an opening's buttons under the longest speeches" {
   set_time_limit(120s)
   is_asked = each(false, true)
-  (song, step) = wordiest_opening(is_asked)
-  (quiet, tab) = (open_blank_tab(), open_blank_tab())
+  (song, _, step) = wordiest(songs_with_openings(), beats: 1, is_asked: is_asked)
 
   // Buttons are larger on a touch screen.
-  for each_tab in [quiet, tab] { each_tab.add_touch_screen() }
-  quiet.visit("/")
-  tab.visit("/#{link.encode(song)}")
+  (quiet, tab) = (open_phone(1280, 800), open_phone(1280, 800, address: "/#{link.encode(song)}"))
   show_beat(tab, 1)
   tab.press_in("Ask about {song.scale.note_name(step)}", "enter")
   expect tab.is_visible("Let Contra choose") and tab.is_visible("Begin here") == is_asked
@@ -65,17 +63,15 @@ fn expect_fit_at_any_size(tab: BrowserTab, quiet: BrowserTab) {
   }
 }
 
-// Of many random songs, the one that has the most to say at some beat, about the reply or about a
-// step that's asked about.
-fn wordiest(is_asked: Bool, is_finished: Bool) -> (Song, Int, PartnerStep) {
-  var chance = random.new(1), best: (Song, Int, PartnerStep) = (Song {}, 0, 0), most = 0
-  for _ in 0..2000 {
-    var song = Song { scale: Scale.all[chance.below(Scale.all.size)], is_finished }
-    for rule in Rule.all { song.rulebook.move(rule, chance.below(Rule.all.size)) }
-    song.melody = List.filled_by(12, _ => Note { step: player_steps[chance.below(10)] })
-    for at, beat in song.duet() {
+// Of these songs, the one that has the most to say at one of its first `beats`, about the reply or
+// about a step that's asked about.
+fn wordiest(songs: [Song], beats: Size, is_asked: Bool) -> (Song, Int, PartnerStep) {
+  var best: (Song, Int, PartnerStep) = (Song {}, 0, 0), most = 0
+  for song in songs {
+    for at, beat in song.duet()[..beats] {
       for step in partner_steps.filter(step => (step != beat.reply) == is_asked) {
-        size = speech_size(song, beat, step)
+        said = speech.discuss(beat, song.rulebook.active(), step)
+        size = said.headline.size + said.reason.size + speech.measure(beat.turn, step).size
         if size > most { (best, most) = ((song, at, step), size) }
       }
     }
@@ -84,28 +80,22 @@ fn wordiest(is_asked: Bool, is_finished: Bool) -> (Song, Int, PartnerStep) {
   best
 }
 
-// The same, at the first beat of a finished song that has an opening.
-fn wordiest_opening(is_asked: Bool) -> (Song, PartnerStep) {
-  var chance = random.new(1), best: (Song, PartnerStep) = (Song {}, 0), most = 0
-  for _ in 0..2000 {
-    song = Song {
-      scale: Scale.all[chance.below(Scale.all.size)],
-      melody: List.filled_by(4, _ => Note { step: player_steps[chance.below(10)] }),
-      is_finished: true,
-      opening: partner_steps[chance.below(12)],
-    }
-
-    beat = song.duet()[0]
-    for step in partner_steps.filter(step => (step != beat.reply) == is_asked) {
-      size = speech_size(song, beat, step)
-      if size > most { (best, most) = ((song, step), size) }
-    }
-  }
-
-  best
+fn songs_with_shuffled_rules(is_finished: Bool) -> List<Song> {
+  var chance = random.new(1)
+  List.filled_by(2000, _ => {
+    var song = Song { scale: Scale.all[chance.below(Scale.all.size)], is_finished }
+    for rule in Rule.all { song.rulebook.move(rule, chance.below(Rule.all.size)) }
+    song.melody = List.filled_by(12, _ => Note { step: player_steps[chance.below(10)] })
+    song
+  })
 }
 
-fn speech_size(song: Song, beat: Beat, step: PartnerStep) -> Int {
-  said = speech.discuss(beat, song.rulebook.active(), step)
-  said.headline.size + said.reason.size + speech.measure(beat.turn, step).size
+fn songs_with_openings() -> List<Song> {
+  var chance = random.new(1)
+  List.filled_by(2000, _ => Song {
+    scale: Scale.all[chance.below(Scale.all.size)],
+    melody: List.filled_by(4, _ => Note { step: player_steps[chance.below(10)] }),
+    is_finished: true,
+    opening: partner_steps[chance.below(12)],
+  })
 }

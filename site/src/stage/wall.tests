@@ -1,6 +1,7 @@
 import test_tabs { BrowserTab, css, open_tab, wait }
 import ../helpers {
-  SilentSpeaker, headline, heard, is_finished, line, middle_of, play_keys, play_my_song, standing,
+  SilentSpeaker, click_at, headline, heard, is_finished, line, middle_of, play_keys, play_my_song,
+  standing,
 }
 import ../music/scale { Scale }
 import ../sound/speaker { Speaker }
@@ -68,13 +69,6 @@ test "the question goes away when it's asked again, or at the next note" {
   expect headline(tab) == "You go up, so I go down to G2."
 }
 
-fn click_at(tab: BrowserTab, x: F64, y: F64) {
-  stage = tab.bounding_box(css(".stage"))
-  tab.point_at(css(".stage"), x - stage.x, y - stage.y)
-  tab.pointer_down()
-  tab.pointer_up()
-}
-
 test "a click beside C4's column adds no note, and the stair above it does" {
   tab = open_tab("/")
   tab.resize(1366, 768)
@@ -83,7 +77,8 @@ test "a click beside C4's column adds no note, and the stair above it does" {
   wait(5s)
   (c4, level) = middle_of(tab, css("[data-note=C4] rect"))
   for neighbor in ["B3", "D4"] {
-    click_at(tab, (c4 + middle_of(tab, css("[data-note={neighbor}] rect")).0) / 2.0, level + 3.0)
+    beside = middle_of(tab, css("[data-note={neighbor}] rect")).0
+    click_at(tab, ((c4 + beside) / 2.0, level + 3.0))
     expect is_finished(tab) and line(tab) == "G3 F3 E3 C3"
   }
 
