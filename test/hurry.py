@@ -6,19 +6,19 @@ import statistics
 import time
 import unittest
 
-from studio import open_studio
+from chromium import open_chromium
 
 
 class Speed(unittest.TestCase):
     @classmethod
     def setUpClass(cls):
-        cls.studio = cls.enterClassContext(open_studio(os.environ["SITE"]))
+        cls.chromium = cls.enterClassContext(open_chromium(os.environ["SITE"]))
 
     def seconds_for(self, tab, key):
         """From the press until the page has drawn what came of it."""
         start = time.monotonic()
-        self.studio.press(tab, key)
-        self.studio.evaluate(tab, "studio.shownNotes()")
+        tab.press(key)
+        tab.wait_for_draw()
         return time.monotonic() - start
 
     def usual_seconds_to_look(self, tab):
@@ -31,14 +31,13 @@ class Speed(unittest.TestCase):
         # The rules take longest when the first few bar little, and no rules leave the most choices.
         for rules, opening in [("ABCDEFG", ""), ("BCDFAEG", ""), ("abcdefg", ""), ("aBCDEFG", ".opening-h")]:
             link = f"major.{rules}.{notes}{opening}"
-            with self.subTest(rules), self.studio.open_tab(link, 1) as tab:
+            with self.subTest(rules), self.chromium.open_tab(link) as tab:
                 improvised = self.usual_seconds_to_look(tab)
 
                 # Other scripts run beside this one, so it takes the quickest of three tries.
                 tries = [self.seconds_for(tab, "e") for _ in range(5)][::2]
                 self.assertLess(min(tries), 1)
-                tally = self.studio.evaluate(tab, "document.querySelector('.tally').textContent")
-                self.assertRegex(tally, "^1,000 notes .* changed$")
+                self.assertRegex(tab.tally(), "^1,000 notes .* changed$")
 
                 # Planning the line again at each beat would take several times as long.
                 self.assertLess(self.usual_seconds_to_look(tab), 3 * improvised)

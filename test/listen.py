@@ -5,7 +5,8 @@ import os
 import random
 import unittest
 
-from studio import open_studio
+from chromium import open_chromium
+from studio import record
 
 # A tone at least this strong is there, and one that's weaker than the second isn't.
 CLEAR, FAINT = 0.01, 0.003
@@ -34,7 +35,7 @@ def is_partial_of(note, hertz):
 class Sound(unittest.TestCase):
     @classmethod
     def setUpClass(cls):
-        cls.studio = cls.enterClassContext(open_studio(os.environ["SITE"]))
+        cls.chromium = cls.enterClassContext(open_chromium(os.environ["SITE"]))
 
     def expect_chord(self, take, struck, names):
         """Both notes sound, and no other note does. It listens once the attack is over."""
@@ -47,7 +48,7 @@ class Sound(unittest.TestCase):
                 self.assertLess(take.tone(hertz, start, end), FAINT, f"{hertz:.1f} Hz in {names}")
 
     def test_an_opening_e4_sounds_with_c3(self):
-        take = self.studio.record([(0, "d")], seconds=1)
+        take = record(self.chromium, [(0, "d")], seconds=1)
         self.assertGreater(take.tone(329.6, 0.25, 0.85), CLEAR)
         self.assertGreater(take.tone(130.8, 0.25, 0.85), CLEAR)
 
@@ -57,14 +58,14 @@ class Sound(unittest.TestCase):
             with self.subTest(scale):
                 # A link needs a note, which is cleared at once.
                 presses = [(0, "n"), *enumerate(keys)]
-                take = self.studio.record(presses, len(keys), link=f"{scale}.ABCDEFG.0j")
+                take = record(self.chromium, presses, len(keys), link=f"{scale}.ABCDEFG.0j")
                 chords = take.shown[1:]
                 self.assertEqual(len({player for player, _ in chords}), 10)
                 for struck, names in enumerate(chords):
                     self.expect_chord(take, struck, names)
 
     def test_mute_cuts_off_a_chord_and_unmute_does_not_bring_it_back(self):
-        take = self.studio.record([(0, "d"), (0.2, "m"), (0.5, "m"), (1, "f")], seconds=2)
+        take = record(self.chromium, [(0, "d"), (0.2, "m"), (0.5, "m"), (1, "f")], seconds=2)
         self.assertGreater(take.peak(0.15, 0.2), CLEAR)
         self.assertLess(take.peak(0.3, 0.99), SILENCE)
         self.expect_chord(take, 1, ["F4", "A2"])
@@ -94,12 +95,12 @@ class Sound(unittest.TestCase):
 
         key = chance.choice("asdfghjkl;")
         struck = press(["g", "m", "m", "n", key])
-        take = self.studio.record(presses, seconds=struck + 1)
+        take = record(self.chromium, presses, seconds=struck + 1)
         for start, end in silences:
             self.assertLess(take.peak(start, end), SILENCE, f"from {start:.2f} s in {presses}")
 
         # The echo colors each tone, so these would differ without it.
-        usual = self.studio.record([(1, key)], seconds=2)
+        usual = record(self.chromium, [(1, key)], seconds=2)
         self.expect_chord(take, struck, usual.shown[0])
         for hertz in map(hertz_of, usual.shown[0]):
             heard, expected = take.tone(hertz, struck, struck + 1), usual.tone(hertz, 1, 2)
