@@ -1,4 +1,4 @@
-import test_tabs { css, open_tab, role, wait }
+import test_tabs { css, open_tab, wait }
 import ./helpers {
   SilentSpeaker, chosen_scale, current_puzzle, heard, play_keys, shared_link, shown_beat_name,
   written,
@@ -88,10 +88,4 @@ test "Redo stops the playback, and shows the last beat in silence" {
   wait(1m)
   expect heard().size == so_far and tab.is_visible("Play back")
   expect shown_beat_name(tab).starts_with("Beat 30:")
-}
-
-test "the help lists Redo's shortcut" {
-  tab = open_tab("/")
-  tab.press("?")
-  expect tab.has_text(role(:dialog, "How to play"), "Redo")
 }

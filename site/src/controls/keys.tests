@@ -1,10 +1,83 @@
 import test_tabs { BrowserTab, css, open_tab, role, wait }
 import ../helpers {
-  SilentSpeaker, friends_link, has_my_song, heard, is_finished, line, open_phone, play_my_song,
-  tally, work_in, written,
+  SilentSpeaker, friends_link, has_my_song, headline, heard, is_finished, line, open_phone,
+  play_keys, play_my_song, standing, tally, work_in, written,
 }
 
 with test_tabs, Speaker = SilentSpeaker {}
+
+test "the home row plays the ten notes in order" {
+  tab = open_tab("/")
+  var played = List<Text>()
+  for letter in "asdfghjkl;".chars {
+    tab.press("{letter}")
+    played.append(tab.texts(css(".has-player")))
+  }
+
+  expect played.join(" ") == "C4 D4 E4 F4 G4 A4 B4 C5 D5 E5"
+}
+
+test "a key on the screen plays once, by pointer or by Enter" {
+  tab = open_tab("/")
+  tab.click(role(:button, "E4"))
+  expect headline(tab) == "You begin on E4, so I begin on C3."
+  tab.press_in(role(:button, "F4"), "enter")
+  expect headline(tab) == "You go up, so I go down to A2."
+}
+
+test "a held key plays once, and the browser's shortcuts play nothing" {
+  tab = open_tab("/")
+  tab.key_down("d")
+  tab.key_repeat("d")
+  tab.key_up("d")
+  tab.press("ctrl+f")
+  expect headline(tab) == "You begin on E4, so I begin on C3."
+}
+
+test "the arrows walk the stairs, and stop at the end of the range" {
+  tab = open_tab("/")
+  tab.press("up")
+  tab.press("down")
+  expect headline(tab) == "You begin on C4, so I begin on C3."
+  tab.press("up")
+  expect standing(tab) == "D4 B2"
+}
+
+test "the keys still play after the focused button has been disabled" {
+  tab = open_tab("/")
+  tab.click(role(:button, "E4"))
+  tab.click("Clear")
+  play_keys(tab, "g")
+  expect standing(tab) == "G4 C3"
+}
+
+test "each key says how many legal replies it would leave" {
+  tab = open_tab("/")
+  play_keys(tab, "dfg")
+
+  // From G2 the partner can reach no higher than D3, and when the player climbs it can only stay.
+  // It stands on an octave, which bars C3 under C4.
+  expect tab.texts(css(".ways-out")) == [
+    "1 way out",
+    "2 ways out",
+    "3 ways out",
+    "2 ways out",
+    "2 ways out",
+    "Trap!",
+    "1 way out",
+    "Trap!",
+    "1 way out",
+    "1 way out",
+  ]
+}
+
+test "while an earlier beat is shown, the keys still count ways out from the end" {
+  tab = open_tab("/")
+  play_keys(tab, "dfg")
+  at_end = tab.texts(css(".ways-out"))
+  tab.press("left")
+  expect standing(tab) == "F4 A2" and tab.texts(css(".ways-out")) == at_end
+}
 
 fn page_top(tab: BrowserTab) -> F64 { tab.bounding_box(css(".page")).y }
 

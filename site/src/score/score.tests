@@ -150,14 +150,6 @@ test "a duet of a thousand notes draws only what's near, wherever it's scrolled"
   expect standing(tab) == "C4 C3"
 }
 
-test "while an earlier beat is shown, the keys still count ways out from the end" {
-  tab = open_tab("/")
-  play_keys(tab, "dfg")
-  at_end = tab.texts(css(".ways-out"))
-  tab.press("left")
-  expect standing(tab) == "F4 A2" and tab.texts(css(".ways-out")) == at_end
-}
-
 test "a screen reader hears who is on top when the voices meet or cross" {
   tab = open_tab("/#major.GABCDEF.9j8j7j6j5j4j3j2j1j0j")
   expect written(tab)[7..] == [

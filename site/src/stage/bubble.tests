@@ -1,6 +1,6 @@
 import random
 import test_tabs { BrowserTab, css, open_tab }
-import ../helpers { SilentSpeaker, headline, open_phone, show_beat }
+import ../helpers { SilentSpeaker, headline, open_phone, play_keys, show_beat, standing }
 import ../music/duet { Note, Song }
 import ../music/rules { Rule }
 import ../music/scale { PartnerStep, Scale, partner_steps, player_steps }
@@ -8,6 +8,35 @@ import ../sharing/link
 import ../sound/speaker { Speaker }
 
 with test_tabs, Speaker = SilentSpeaker {}
+
+test "the partner answers a key at once, and says why" {
+  tab = open_tab("/")
+  expect headline(tab) == "I’m Contra, and I disagree."
+  play_keys(tab, "df")
+  expect standing(tab) == "F4 A2"
+  expect tab.texts(css(".bubble p")) == [
+    "You go up, so I go down to A2.",
+    "I wanted B2, but it would clash with your F4 (a diminished fifth). A2 is my only legal note.",
+    "A2 and F4 make a minor sixth plus an octave: 12 steps, 20 semitones.",
+  ]
+}
+
+test "the partner calls two octaves just that" {
+  tab = open_tab("/")
+  play_keys(tab, "j")
+  expect tab.texts(css(".measure")) == ["B2 and B4 make two octaves: 14 steps, 24 semitones."]
+  tab.click("Clear")
+  play_keys(tab, "d")
+  expect tab.texts(css(".measure"))
+    == ["C3 and E4 make a major third plus an octave: 9 steps, 16 semitones."]
+}
+
+test "a rising scale corners the partner, which names the rule" {
+  tab = open_tab("/")
+  play_keys(tab, "asdfgh")
+  expect headline(tab) == "Cornered! I break “Be contrary”."
+  expect standing(tab) == "A4 C3"
+}
 
 fn expect_bubble_to_hold_its_words(tab: BrowserTab) {
   bubble = tab.bounding_box(css(".bubble"))
