@@ -10,7 +10,7 @@ import ./controls/shield
 import ./controls/tunes_panel { TunesPanel }
 import ./puzzles/panel { PuzzlePanel, Victory }
 import ./score/score { Score }
-import ./session
+import ./session/session
 import ./sharing/copier { Copier, WebCopier }
 import ./sound/speaker { Speaker, WebSpeaker }
 import ./stage/stage { Stage }

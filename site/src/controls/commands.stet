@@ -1,6 +1,6 @@
 // What the computer's keyboard does, apart from playing notes.
 import widgets/shortcuts { Command }
-import ../session
+import ../session/session
 import ./keys
 
 pub type Action =

@@ -2,7 +2,7 @@
 // the song when the finger lifts.
 import browser
 import ../music/scale { PlayerStep }
-import ../session
+import ../session/session
 
 data Finger { id: Int, step: PlayerStep, landed: MonotonicTime, has_lifted: Bool = false }
 

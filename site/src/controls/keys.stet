@@ -1,6 +1,6 @@
 // The player's ten notes, on the screen and on the computer's keyboard.
 import ../music/scale { PlayerStep, player_steps }
-import ../session
+import ../session/session
 import ../sound/speaker { Speaker }
 import ../viewport
 import ./fingers

@@ -3,7 +3,7 @@ import extra/sortable { Sortable }
 import ../music/rulebook { Rulebook }
 import ../music/rules { Rule }
 import ../music/scale { Scale }
-import ../session
+import ../session/session
 
 pub view RulesPanel() {
   <section class="panel">

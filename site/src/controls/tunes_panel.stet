@@ -1,6 +1,6 @@
 import icons { Icon }
 import ../music/tunes { Tune }
-import ../session
+import ../session/session
 import ../stage/stage
 
 // On a small screen, this panel is a long way below the stairs.

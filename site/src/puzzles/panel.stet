@@ -2,7 +2,7 @@
 import browser
 import icons { Icon }
 import ../music/speech
-import ../session
+import ../session/session
 import ../stage/stage
 import ./progress
 import ./puzzle { Puzzle, clue }

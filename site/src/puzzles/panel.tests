@@ -105,14 +105,6 @@ test "an arrow key on the tabs only changes the tab" {
   expect tab.is_visible("Contra’s rules") and heard().size == 1
 }
 
-test "Undo can't bring a melody from elsewhere into a puzzle" {
-  tab = open_tab("/")
-  play_keys(tab, "asdfghj")
-  tab.click("Corner Contra")
-  tab.press("backspace")
-  expect written(tab) == ["E4 over C3"] and tab.is_disabled("Undo")
-}
-
 test "a puzzle waits as it was left, when an arrow key on the tabs leaves it" {
   tab = open_puzzles()
   tab.click("Trespass")

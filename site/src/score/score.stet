@@ -1,7 +1,7 @@
 // The duet so far, written out, with the buttons that work on it.
 import icons { Icon }
 import ../music/duet { Beat }
-import ../session
+import ../session/session
 import ../sharing/share { ShareButton }
 import ./sheet { Sheet }
 

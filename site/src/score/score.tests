@@ -53,19 +53,6 @@ test "an earlier beat can be heard and explained again, and new notes still go o
   expect shown_beat_name(tab) == "Beat 4: F4 over A2"
 }
 
-test "Undo takes back a note or a Clear, even while an earlier beat is shown" {
-  tab = open_tab("/")
-  play_keys(tab, "dfg")
-  tab.click("Beat 3: G4 over G2")
-  tab.press("backspace")
-  expect standing(tab) == "F4 A2"
-  tab.click("Clear")
-  tab.press("n")
-  expect written(tab).is_empty() and headline(tab) == "I’m Contra, and I disagree."
-  tab.click("Undo")
-  expect written(tab) == ["E4 over C3", "F4 over A2"]
-}
-
 test "the score's buttons share one line on a phone" {
   tab = open_phone(360, 800)
   for width in [360, 414, 480, 520, 580, 640] {

@@ -2,7 +2,7 @@
 import ../music/duet { Beat }
 import ../music/scale { PartnerStep }
 import ../music/speech
-import ../session
+import ../session/session
 import ../viewport
 import ./staff { BeatOnStaff, BlankStaff, Clefs, DoubleBar, beat_width }
 

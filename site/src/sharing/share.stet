@@ -4,7 +4,7 @@ import icons { Icon }
 import router
 import widgets/dialog { Dialog }
 import widgets/toasts
-import ../session
+import ../session/session
 import ./address
 import ./copier { Copier }
 import ./link

@@ -1,6 +1,6 @@
 import test_tabs { css, open_tab, role, wait }
 import ../helpers {
-  SilentSpeaker, chosen_scale, has_my_song, heard, play_keys, play_my_song, shared_link, written,
+  SilentSpeaker, has_my_song, heard, play_keys, play_my_song, shared_link, written,
 }
 import ../sound/speaker { Speaker }
 
@@ -44,21 +44,17 @@ test "sharing a duet that came by a link replaces the old song in the link" {
   expect shared_link(tab) == "/#dorian.ABCDEFG.2j"
 }
 
-test "a reload keeps what the player has added to a friend's duet" {
-  tab = open_tab("/#major.ABCDEFG.2j3j")
-  expect tab.is_visible("Someone has sent you a duet.")
-  play_keys(tab, "g")
-  tab.reload()
-  expect written(tab) == ["E4 over C3", "F4 over A2", "G4 over G2"]
-  expect not tab.is_visible("Someone has sent you a duet.")
-}
-
-test "a link with no notes is refused, though an empty song is still kept" {
+test "a link with no notes is refused" {
   play_my_song(open_tab("/"))
   tab = open_tab("/#major.ABCDEFG.")
   expect tab.is_visible("That link is damaged, so its duet couldn’t be opened.")
   expect not tab.is_visible("Listen") and has_my_song(tab)
-  for button in ["Clear", "Minor"] { tab.press_in(button, "enter") }
-  tab.reload()
-  expect written(tab).is_empty() and chosen_scale(tab) == "Minor"
+}
+
+test "a link leaves the address at the first change, and the focus stays where it is" {
+  tab = open_tab("/?from=chat#major.ABCDEFG.2j")
+  tab.press_in("Major", "enter")
+  expect tab.address() == "/?from=chat#major.ABCDEFG.2j"
+  tab.press_in(role(:button, "F4"), "enter")
+  expect tab.address() == "/?from=chat" and tab.is_focused(role(:button, "F4"))
 }

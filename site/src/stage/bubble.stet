@@ -1,6 +1,6 @@
 // The partner's speech bubble.
 import ../music/speech
-import ../session
+import ../session/session
 import ./opening { OpeningButtons }
 
 // Its tail points toward the partner, which is `speaker_percent` of the way across the stage.

@@ -1,5 +1,5 @@
 // The buttons that give the partner its first note, and take that back.
-import ../session
+import ../session/session
 
 pub view OpeningButtons() {
   if session.proposed_opening is not none or session.can_drop_opening {

@@ -2,7 +2,7 @@
 import browser
 import ../music/partner
 import ../music/scale { PlayerStep, Step, middle_c }
-import ../session
+import ../session/session
 import ../viewport
 import ./bubble { Bubble }
 import ./keepers { Cantus, Contra, Keeper }

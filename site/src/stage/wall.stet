@@ -3,7 +3,7 @@
 import ../music/duet { Beat }
 import ../music/partner
 import ../music/scale { PartnerStep, partner_steps }
-import ../session
+import ../session/session
 import ./layout { Layout }
 
 const top = layout.ground + 30

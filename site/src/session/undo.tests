@@ -1,11 +1,64 @@
-import test_tabs { css, open_tab, wait }
-import ./helpers {
-  SilentSpeaker, chosen_scale, current_puzzle, heard, play_keys, shared_link, shown_beat_name,
-  written,
+// Undo and Redo on the page, by example. losing.tests tries them after every kind of change, and
+// draft.tests tries long histories with no page.
+import test_tabs { css, open_tab, role, wait }
+import ../helpers {
+  SilentSpeaker, chosen_scale, current_puzzle, headline, heard, play_keys, shared_link,
+  shown_beat_name, standing, written,
 }
-import ./sound/speaker { Speaker }
+import ../sound/speaker { Speaker }
 
 with test_tabs, Speaker = SilentSpeaker {}
+
+test "Undo takes back a note or a Clear, even while an earlier beat is shown" {
+  tab = open_tab("/")
+  play_keys(tab, "dfg")
+  tab.click("Beat 3: G4 over G2")
+  tab.press("backspace")
+  expect standing(tab) == "F4 A2"
+  tab.click("Clear")
+  tab.press("n")
+  expect written(tab).is_empty() and headline(tab) == "I’m Contra, and I disagree."
+  tab.click("Undo")
+  expect written(tab) == ["E4 over C3", "F4 over A2"]
+}
+
+test "a tune replaces the melody, which Undo brings back" {
+  tab = open_tab("/")
+  play_keys(tab, "k")
+  tab.click("Ode to Joy")
+  wait(1s)
+  expect written(tab)[..4] == ["E4 over C3", "E4 over C3", "F4 over A2", "G4 over G2"]
+  tab.click("Undo")
+  wait(1m)
+  expect written(tab) == ["C5 over C3"] and heard().size == 4
+}
+
+test "Undo brings back the scale and the rules that a link replaced" {
+  tab = open_tab("/")
+  tab.click("Minor")
+  tab.click(role(:switch, "Be contrary"))
+  play_keys(tab, "dfg")
+  tab.visit("/#major.GFEDCBA.0j1j")
+  tab.click("Undo")
+  expect written(tab) == ["E♭4 over C3", "F4 over B♭2", "G4 over B♭2"]
+  expect tab.texts(css(".wall .label")).last() == "Step back after a leap"
+}
+
+test "Undo after Reset brings back the ranking, and leaves the melody alone" {
+  tab = open_tab("/#major.GFEDCBA.2j3j")
+  tab.click("Reset")
+  tab.click("Undo")
+  expect tab.texts(css(".wall .label")).first() == "Be contrary"
+  expect written(tab) == ["E4 over C3", "F4 over A2"]
+}
+
+test "Undo can't bring a melody from elsewhere into a puzzle" {
+  tab = open_tab("/")
+  play_keys(tab, "asdfghj")
+  tab.click("Corner Contra")
+  tab.press("backspace")
+  expect written(tab) == ["E4 over C3"] and tab.is_disabled("Undo")
+}
 
 test "Redo brings back a melody that a held Backspace erased, with its rhythm" {
   tab = open_tab("/")

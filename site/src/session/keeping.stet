@@ -1,8 +1,8 @@
 // Keeps the player's song in the browser, written as a link is. Each tab has its own copy, so that
 // two can't overwrite each other, and a new tab starts from the one that was changed last.
 import widgets/toasts
-import ./music/duet { Song }
-import ./sharing/link
+import ../music/duet { Song }
+import ../sharing/link
 
 const key = "song"
 

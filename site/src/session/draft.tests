@@ -1,5 +1,5 @@
-import ./music/duet { Note }
-import ./music/scale { middle_c }
+import ../music/duet { Note }
+import ../music/scale { middle_c }
 
 fn song_of(notes: Size) -> Song { Song { melody: List.filled(notes, Note { step: middle_c }) } }
 

@@ -1,18 +1,18 @@
 // What's being played, and every way to change it.
 import ./draft { Draft }
 import ./keeping
-import ./music/duet { Beat, Note, Song }
-import ./music/partner
-import ./music/rulebook { Rulebook }
-import ./music/rules { Rule, Turn }
-import ./music/scale { PartnerStep, PlayerStep, Scale, middle_c }
-import ./music/tunes { Tune }
-import ./puzzles/progress
-import ./puzzles/puzzle { Puzzle }
-import ./puzzles/solver
-import ./sharing/address
-import ./sound/speaker { Speaker }
-import ./sound/synth { Chord }
+import ../music/duet { Beat, Note, Song }
+import ../music/partner
+import ../music/rulebook { Rulebook }
+import ../music/rules { Rule, Turn }
+import ../music/scale { PartnerStep, PlayerStep, Scale, middle_c }
+import ../music/tunes { Tune }
+import ../puzzles/progress
+import ../puzzles/puzzle { Puzzle }
+import ../puzzles/solver
+import ../sharing/address
+import ../sound/speaker { Speaker }
+import ../sound/synth { Chord }
 
 var draft = Draft(keeping.recall())
 pub live song = @draft.song()

@@ -1,10 +1,31 @@
+// Which song a reload or a new tab gets, by example. losing.tests checks it after every change.
 import test_tabs { css, open_blank_tab, open_tab, role }
-import ./helpers {
-  SilentSpeaker, friends_link, has_my_song, play_keys, play_my_song, tally, written,
+import ../helpers {
+  SilentSpeaker, chosen_scale, friends_link, has_my_song, play_keys, play_my_song, tally, written,
 }
-import ./sound/speaker { Speaker }
+import ../sound/speaker { Speaker }
 
 with test_tabs, Speaker = SilentSpeaker {}
+
+test "the melody, the scale and the rules outlast a reload, and the tab itself" {
+  tab = open_tab("/")
+  tab.click("Minor")
+  tab.click(role(:switch, "Be contrary"))
+  play_keys(tab, "dfg")
+  tab.reload()
+  expect written(tab) == ["E♭4 over C3", "F4 over B♭2", "G4 over B♭2"]
+  tab.close()
+  expect written(open_tab("/")) == ["E♭4 over C3", "F4 over B♭2", "G4 over B♭2"]
+}
+
+test "a reload keeps what the player has added to a friend's duet" {
+  tab = open_tab("/#major.ABCDEFG.2j3j")
+  expect tab.is_visible("Someone has sent you a duet.")
+  play_keys(tab, "g")
+  tab.reload()
+  expect written(tab) == ["E4 over C3", "F4 over A2", "G4 over G2"]
+  expect not tab.is_visible("Someone has sent you a duet.")
+}
 
 const warning = "This browser won’t keep your duet. Share copies a link to it."
 
@@ -32,14 +53,6 @@ test "a link in a new tab, a tune and a puzzle all leave the kept song alone" {
   other.press("backspace")
   other.close()
   expect written(open_tab("/")) == ["C5 over C3"]
-}
-
-test "a link leaves the address at the first change, and the focus stays where it is" {
-  tab = open_tab("/?from=chat#major.ABCDEFG.2j")
-  tab.press_in("Major", "enter")
-  expect tab.address() == "/?from=chat#major.ABCDEFG.2j"
-  tab.press_in(role(:button, "F4"), "enter")
-  expect tab.address() == "/?from=chat" and tab.is_focused(role(:button, "F4"))
 }
 
 test "a browser with no room says so once, and the duet goes on" {
@@ -94,4 +107,12 @@ test "going back from a tune doesn't replace the song that another tab changed s
   play_my_song(open_tab("/"))
   for button in ["Joy to the World", "Undo"] { listening.press_in(button, "enter") }
   expect has_my_song(open_tab("/"))
+}
+
+test "an empty song is kept, though a link to it is refused" {
+  play_my_song(open_tab("/"))
+  tab = open_tab("/#major.ABCDEFG.")
+  for button in ["Clear", "Minor"] { tab.press_in(button, "enter") }
+  tab.reload()
+  expect written(tab).is_empty() and chosen_scale(tab) == "Minor"
 }

@@ -1,9 +1,9 @@
 import test_tabs { BrowserTab, css, open_tab, role, wait }
-import ./helpers {
+import ../helpers {
   SilentSpeaker, current_puzzle, heard, is_finished, line, play_keys, reason, shared_link,
   show_beat, standing, tally, written,
 }
-import ./sound/speaker { Speaker }
+import ../sound/speaker { Speaker }
 
 with test_tabs, Speaker = SilentSpeaker {}
 

@@ -2,16 +2,16 @@
 // that the page shows. Their model says which of those Undo, Redo and a reload should bring back,
 // and which should be kept. It doesn't know what a change does, which is for wiring.tests.
 import test_tabs { BrowserTab, css, open_tab }
-import ./helpers {
+import ../helpers {
   SilentSpeaker, chosen_scale, current_puzzle, press, shared_link, show_beat, written,
 }
-import ./music/duet { Note, Song }
-import ./music/rules { Rule }
-import ./music/scale { PlayerStep, Scale }
-import ./music/tunes { Tune }
-import ./puzzles/puzzle { Puzzle }
-import ./sharing/link
-import ./sound/speaker { Speaker }
+import ../music/duet { Note, Song }
+import ../music/rules { Rule }
+import ../music/scale { PlayerStep, Scale }
+import ../music/tunes { Tune }
+import ../puzzles/puzzle { Puzzle }
+import ../sharing/link
+import ../sound/speaker { Speaker }
 
 with test_tabs, Speaker = SilentSpeaker {}
 

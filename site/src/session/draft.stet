@@ -1,7 +1,7 @@
 // A song that's being worked on. Other files can only read the song, so none of them can change it
 // in a way that Undo doesn't take back.
 import extra/undo { History }
-import ./music/duet { Song }
+import ../music/duet { Song }
 
 // Past this many changes, Undo forgets the oldest.
 const steps_remembered = 1000
