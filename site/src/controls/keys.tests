@@ -1,7 +1,7 @@
 import test_tabs { BrowserTab, css, open_tab, role, wait }
 import ../helpers {
-  SilentSpeaker, friends_link, has_my_song, headline, heard, is_finished, line, open_phone,
-  play_keys, play_my_song, standing, tally, work_in, written,
+  SilentSpeaker, current_puzzle, friends_link, has_my_song, headline, heard, is_finished, line,
+  middle_of, open_phone, play_keys, play_my_song, standing, tally, tap_at, work_in, written,
 }
 
 with test_tabs, Speaker = SilentSpeaker {}
@@ -41,6 +41,18 @@ test "the arrows walk the stairs, and stop at the end of the range" {
   expect headline(tab) == "You begin on C4, so I begin on C3."
   tab.press("up")
   expect standing(tab) == "D4 B2"
+}
+
+test "Down begins a song on C4 too, and Up from the top step plays nothing" {
+  tab = open_tab("/")
+  tab.press("down")
+  expect written(tab) == ["C4 over C3"]
+  tab.click("Clear")
+  play_keys(tab, ";")
+  tab.press("up")
+  expect heard() == ["262/131", "659/131"] and written(tab) == ["E5 over C3"]
+  tab.press("down")
+  expect written(tab) == ["E5 over C3", "D5 over D3"]
 }
 
 test "the keys still play after the focused button has been disabled" {
@@ -165,6 +177,22 @@ test "a pinch from the keys plays nothing, and frees them to scroll sideways" {
   expect tab.count(css(".keys.zoomed")) == 1
   tab.finger_up()
   expect has_my_song(tab)
+}
+
+test "in a puzzle, a finger plays only if its note can follow those that landed before it" {
+  tab = open_phone(390, 844)
+  tab.tap("Corner Contra")
+  expect current_puzzle(tab) == "The cellar door"
+  so_far = heard().size
+  tap_at(tab, middle_of(tab, role(:button, "G4")))
+  expect heard().size == so_far and written(tab) == ["E4 over C3"]
+
+  // D4 could follow the E4 that's written, but not the F4 that's waiting.
+  tab.finger_down(role(:button, "F4"), 15.0, 20.0)
+  tab.finger_down(role(:button, "D4"), 15.0, 20.0, finger: 2)
+  tab.finger_up(finger: 2)
+  tab.finger_up()
+  expect heard()[so_far..] == ["349/110"] and written(tab) == ["E4 over C3", "F4 over A2"]
 }
 
 // Two fingers play F4 and then G4. None of these is a scroll.

@@ -15,6 +15,8 @@ fn open_puzzles() -> BrowserTab {
 
 fn victory(tab: BrowserTab) -> Text { tab.texts(css(".victory p")).join("") }
 
+fn hint(tab: BrowserTab) -> Text { tab.texts(css(".hint")).join("") }
+
 test "solving a puzzle opens the door, and ends the duet" {
   tab = open_puzzles()
   expect headline(tab) == "Make me break “Be contrary”? Never."
@@ -63,10 +65,24 @@ test "the best result is kept, even after a worse one and a reload" {
 test "a hint names the next note, and goes when anything is played" {
   tab = open_puzzles()
   tab.click("Hint")
-  expect tab.texts(css(".hint")) == ["Play F4. The trap is 3 notes away."]
+  expect hint(tab) == "Play F4. The trap is 3 notes away."
   expect tab.texts(css(".hinted .name")) == ["F4"]
   play_keys(tab, "s")
   expect tab.count(css(".hinted")) == 0
+}
+
+test "a hint goes at an Undo, and at a visit to free play" {
+  tab = open_puzzles()
+  play_keys(tab, "s")
+  tab.click("Hint")
+  expect hint(tab) == "Play D4. The trap is 4 notes away."
+  tab.click("Undo")
+  expect hint(tab) == "" and tab.count(css(".hinted")) == 0
+  tab.click("Hint")
+  expect hint(tab) == "Play F4. The trap is 3 notes away."
+  for button in ["Free play", "Corner Contra"] { tab.click(button) }
+  expect current_puzzle(tab) == "The cellar door"
+  expect hint(tab) == "" and tab.count(css(".hinted")) == 0
 }
 
 test "all eight can be solved in par, one after another" {

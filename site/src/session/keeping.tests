@@ -102,6 +102,27 @@ test "a tune is kept only while it has a change that hasn't been undone" {
   expect tally(tab).starts_with("31 notes") and written(tab).last() == "G4 over G3"
 }
 
+test "a change to a tune that's taken back by hand gives the kept song back" {
+  set_time_limit(120s)
+  tab = open_tab("/")
+  play_my_song(tab)
+  for button in ["Ode to Joy", "Minor"] { tab.click(button) }
+  expect tally(open_tab("/")).starts_with("30 notes")
+  tab.click("Major")
+  expect tally(tab).starts_with("30 notes") and has_my_song(open_tab("/"))
+}
+
+test "a changed tune stays the kept song while another tune is shown" {
+  set_time_limit(120s)
+  tab = open_tab("/")
+  play_my_song(tab)
+  tab.click("Ode to Joy")
+  play_keys(tab, "g")
+  tab.click("Twinkle, Twinkle")
+  tab.reload()
+  expect tally(tab).starts_with("31 notes") and written(tab).last() == "G4 over G3"
+}
+
 test "going back from a tune doesn't replace the song that another tab changed since" {
   listening = open_tab("/")
   play_my_song(open_tab("/"))

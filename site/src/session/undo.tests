@@ -2,8 +2,8 @@
 // draft.tests tries long histories with no page.
 import test_tabs { css, open_tab, role, wait }
 import ../helpers {
-  SilentSpeaker, chosen_scale, current_puzzle, headline, heard, play_keys, shared_link,
-  shown_beat_name, standing, written,
+  SilentSpeaker, chosen_scale, current_puzzle, friends_link, has_my_song, headline, heard,
+  play_keys, play_my_song, shared_link, shown_beat_name, standing, written,
 }
 import ../sound/speaker { Speaker }
 
@@ -127,6 +127,21 @@ test "free play and a puzzle each have their own Redo" {
   tab.click("Free play")
   tab.click("Redo")
   expect written(tab) == ["G4 over C3", "G4 over B2"]
+}
+
+test "a link that's opened during a puzzle leaves both songs their own Undo" {
+  tab = open_tab("/")
+  play_my_song(tab)
+  for button in ["Corner Contra", "Trespass"] { tab.click(button) }
+  play_keys(tab, "jh")
+  tab.visit(friends_link)
+  tab.press_in("Undo", "enter")
+  expect tab.is_visible("Contra’s rules") and has_my_song(tab)
+  tab.click("Corner Contra")
+  expect current_puzzle(tab) == "Trespass"
+  expect written(tab) == ["C5 over C3", "B4 over D3", "A4 over F3"]
+  tab.press_in("Undo", "enter")
+  expect written(tab) == ["C5 over C3", "B4 over D3"]
 }
 
 test "Redo stops the playback, and shows the last beat in silence" {
