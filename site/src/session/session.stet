@@ -1,6 +1,7 @@
 // What's being played, and every way to change it.
 import ./draft { Draft }
 import ./keeping
+import ./modes { Modes }
 import ../music/duet { Beat, Note, Song }
 import ../music/partner
 import ../music/rulebook { Rulebook }
@@ -14,18 +15,12 @@ import ../sharing/address
 import ../sound/speaker { Speaker }
 import ../sound/synth { Chord }
 
-var draft = Draft(keeping.recall())
-pub live song = @draft.song()
+var modes = Modes(Draft(keeping.recall()))
+pub live song = @modes.draft().song()
+pub live puzzle = @modes.puzzle()
 
 // The beat that the player has gone back to. When it's none, the last one is shown.
 var bookmark: Int? = none
-
-// While a puzzle has the stage, the player's own song waits with its history.
-pub var puzzle: Puzzle? = none
-var set_aside = Draft(Song {})
-
-// In the same way, a puzzle that isn't solved yet waits during free play.
-var unfinished: (Puzzle, Draft)? = none
 
 // The shortest way to solve the puzzle from here, once it's been asked for.
 pub var hint: List<PlayerStep>? = none
@@ -50,8 +45,8 @@ pub live improvised = if @song.is_finished { @song.improvised() } else { @beats 
 pub live position = @bookmark else @beats.size - 1
 pub live shown = @beats.get(@position)
 
-pub live can_undo = @draft.can_undo()
-pub live can_redo = @draft.can_redo()
+pub live can_undo = @modes.draft().can_undo()
+pub live can_redo = @modes.draft().can_redo()
 pub live can_clear = @notes_played > 0
 pub live can_finish = @puzzle is none and not @song.melody.is_empty()
 
@@ -157,10 +152,10 @@ fn revise(make_change: fn(edit Song)) {
 // The player's own song is saved only when it changes, since another tab may have saved a newer
 // one.
 fn redraft(make_change: fn(edit Draft)) {
-  (shown_before, own_before) = (@song, @draft.own_song())
-  make_change(edit @draft)
+  (shown_before, own_before) = (@song, @modes.draft().own_song())
+  make_change(edit @modes.draft())
   if @puzzle is not none { return }
-  if @draft.own_song() != own_before { keeping.keep(@draft.own_song()) }
+  if @modes.draft().own_song() != own_before { keeping.keep(@modes.draft().own_song()) }
   if @song != shown_before { address.drop_link() }
 }
 
@@ -202,36 +197,29 @@ pub action play_back() {
   }
 }
 
-pub fn start_puzzle(chosen: Puzzle) { stage_puzzle(chosen, Draft(chosen.song())) }
-
-pub fn return_to_puzzles() {
-  match @unfinished.take() {
-    some((waiting, attempt)) => stage_puzzle(waiting, attempt)
-    none => start_puzzle(progress.first_unsolved() else :cellar)
-  }
+pub fn start_puzzle(chosen: Puzzle) {
+  go_to_end()
+  @modes.start(chosen)
+  strike()
 }
 
-fn stage_puzzle(chosen: Puzzle, take attempt: Draft) {
+pub fn return_to_puzzles() {
   go_to_end()
-  if @puzzle is none { @set_aside = @draft }
-  @puzzle = chosen
-  @draft = attempt
+  @modes.resume(progress.first_unsolved() else :cellar)
   strike()
 }
 
 pub fn play_freely() {
-  current = @puzzle else return
   go_to_end()
-  if not @is_solved { @unfinished = (current, @draft) }
-  @puzzle = none
-  @draft = @set_aside
+  @modes.leave_puzzle(is_solved: @is_solved)
 }
 
-// Puts someone else's song in free play. Undo brings back the one that was there.
+// Puts a link's song in free play. This goes around `redraft`, which would take the link out of the
+// address before the player had changed anything. Nothing needs saving, since borrowing a song
+// never changes which is the player's own.
 pub fn open(shared: Song) {
   play_freely()
-  go_to_end()
-  @draft.borrow(shared)
+  @modes.draft().borrow(shared)
 }
 
 pub fn give_hint() {
