@@ -12,6 +12,7 @@ import ./puzzles/panel { PuzzlePanel, Victory }
 import ./score/score { Score }
 import ./session/session
 import ./sharing/copier { Copier, WebCopier }
+import ./sound/chords
 import ./sound/speaker { Speaker, WebSpeaker }
 import ./stage/stage { Stage }
 
@@ -47,9 +48,9 @@ view Page() {
         view label(tab) { {tab.title} }
       </Tabs>
       <div class="row end tools">
-        <button class="ghost" on.click={session.toggle_mute()}>
-          <Icon name={if session.is_muted { icons.volume_x } else { icons.volume_2 }}/>
-          if session.is_muted { "Unmute" } else { "Mute" }
+        <button class="ghost" on.click={chords.toggle_mute()}>
+          <Icon name={if chords.is_muted { icons.volume_x } else { icons.volume_2 }}/>
+          if chords.is_muted { "Unmute" } else { "Mute" }
         </button>
         <button class="ghost" on.click={commands.set_help(true)}>
           <Icon name={icons.circle_question_mark}/>"Help"

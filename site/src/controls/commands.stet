@@ -1,6 +1,8 @@
 // What the computer's keyboard does, apart from playing notes.
 import widgets/shortcuts { Command }
+import ../session/playhead
 import ../session/session
+import ../sound/chords
 import ./keys
 
 pub type Action =
@@ -49,14 +51,14 @@ fn run(chosen: Action) {
   match chosen {
     :step_up => session.climb(1)
     :step_down => session.climb(-1)
-    :earlier => session.review(session.position - 1)
-    :later => session.review(session.position + 1)
-    :play_back => session.toggle_playback()
+    :earlier => playhead.review(playhead.position - 1)
+    :later => playhead.review(playhead.position + 1)
+    :play_back => playhead.toggle_playback()
     :finish => session.toggle_finish()
     :undo => session.undo()
     :redo => session.redo()
     :clear => session.clear()
-    :mute => session.toggle_mute()
+    :mute => chords.toggle_mute()
     :help => @shows_help = true
   }
 }

@@ -1,5 +1,7 @@
 // The player's ten notes, on the screen and on the computer's keyboard.
 import ../music/scale { PlayerStep, player_steps }
+import ../puzzles/hint
+import ../session/playhead
 import ../session/session
 import ../sound/speaker { Speaker }
 import ../viewport
@@ -42,9 +44,9 @@ view Key(step: PlayerStep, cap: Str) {
   // a screen reader.
   <button
     class="plain key"
-    class.sounding={session.shown?.turn.player == step or fingers.is_on(step)}
+    class.sounding={playhead.shown?.turn.player == step or fingers.is_on(step)}
     class.trap={@ways_out == 0}
-    class.hinted={session.hint?.first() == step}
+    class.hinted={hint.trap?.first() == step}
     aria-label={@name}
     aria-disabled={not session.can_play(step)}
     aria-describedby="ways-out-{step}"

@@ -3,6 +3,7 @@ import extra/sortable { Sortable }
 import ../music/rulebook { Rulebook }
 import ../music/rules { Rule }
 import ../music/scale { Scale }
+import ../session/playhead
 import ../session/session
 
 pub view RulesPanel() {
@@ -48,7 +49,7 @@ pub view RulesPanel() {
 view RuleSwitch(rule: Rule) {
   live is_on = session.song.rulebook.is_on(rule)
 
-  <div class="rule" class.off={not @is_on} class.broken={session.is_broken(rule)}>
+  <div class="rule" class.off={not @is_on} class.broken={playhead.is_broken(rule)}>
     <div>
       <strong>{rule.title}</strong>
       <small>{rule.summary}</small>

@@ -2,14 +2,22 @@
 import browser
 import icons { Icon }
 import ../music/speech
+import ../session/playhead
 import ../session/session
 import ../stage/stage
+import ./hint
 import ./progress
 import ./puzzle { Puzzle, clue }
 
 fn begin(chosen: Puzzle) {
   session.start_puzzle(chosen)
   stage.bring_into_sight()
+}
+
+// A hint follows on from the last beat, so the stage has to show that one.
+fn give_hint() {
+  playhead.go_to_end()
+  hint.show()
 }
 
 pub view PuzzlePanel(current: Puzzle) {
@@ -28,12 +36,12 @@ pub view PuzzlePanel(current: Puzzle) {
       <p class="count">
         "{session.notes_played.with_noun("note", "notes")} played · par {current.par}"
       </p>
-      <button class="small" disabled={session.is_solved} on.click={session.give_hint()}>
+      <button class="small" disabled={session.is_solved} on.click={give_hint()}>
         <Icon name={icons.lightbulb}/>"Hint"
       </button>
     </header>
     <p class="hint" role="status">
-      if session.hint is some(trap) and trap.first() is some(step) {
+      if hint.trap is some(trap) and trap.first() is some(step) {
         "Play {current.scale.note_name(step)}. The trap is {trap.size.with_noun("note", "notes")} away."
       }
     </p>

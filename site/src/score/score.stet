@@ -1,6 +1,7 @@
 // The duet so far, written out, with the buttons that work on it.
 import icons { Icon }
 import ../music/duet { Beat }
+import ../session/playhead
 import ../session/session
 import ../sharing/share { ShareButton }
 import ./sheet { Sheet }
@@ -14,9 +15,9 @@ pub view Score() {
           disabled={session.beats.is_empty()}
           data-tip="Hear the whole duet"
           data-tip-keys="P"
-          on.click={session.toggle_playback()}
+          on.click={playhead.toggle_playback()}
         >
-          if session.play_back.running {
+          if playhead.play_back.running {
             <Icon name={icons.square}/>"Stop"
           } else {
             <Icon name={icons.play}/>"Play back"

@@ -2,6 +2,7 @@
 import ../music/duet { Beat }
 import ../music/scale { PartnerStep }
 import ../music/speech
+import ../session/playhead
 import ../session/session
 import ../viewport
 import ./staff { BeatOnStaff, BlankStaff, Clefs, DoubleBar, beat_width }
@@ -22,9 +23,9 @@ pub view Sheet() {
   live end = min(@leftmost + drawn_reach, session.beats.size)
 
   task follow_the_music {
-    restart on session.position
+    restart on playhead.position
 
-    if @clicked.take() != session.position { await scroll_to_shown_beat() }
+    if @clicked.take() != playhead.position { await scroll_to_shown_beat() }
   }
 
   task follow_the_window {
@@ -34,7 +35,7 @@ pub view Sheet() {
   }
 
   fn scroll_to_shown_beat() {
-    target = max(0, session.position - @beats_of_lead)
+    target = max(0, playhead.position - @beats_of_lead)
     @leftmost = target
     await next_draw()
     Window.scroll("beats", target * beat_width, 0)
@@ -55,10 +56,10 @@ pub view Sheet() {
           class="plain beat"
           tabindex="-1"
           aria-label={describe(position, beat, improvised)}
-          aria-current={position == session.position}
+          aria-current={position == playhead.position}
           on.click={
             @clicked = position
-            session.review(position)
+            playhead.review(position)
           }
         >
           <BeatOnStaff beat={beat} improvised={improvised}/>

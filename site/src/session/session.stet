@@ -2,38 +2,23 @@
 import ./draft { Draft }
 import ./keeping
 import ./modes { Modes }
+import ./playhead
 import ../music/duet { Beat, Note, Song }
 import ../music/partner
 import ../music/rulebook { Rulebook }
-import ../music/rules { Rule, Turn }
+import ../music/rules { Rule }
 import ../music/scale { PartnerStep, PlayerStep, Scale, middle_c }
 import ../music/tunes { Tune }
 import ../puzzles/progress
 import ../puzzles/puzzle { Puzzle }
-import ../puzzles/solver
 import ../sharing/address
-import ../sound/speaker { Speaker }
-import ../sound/synth { Chord }
+import ../sound/chords
 
 var modes = Modes(Draft(keeping.recall()))
 pub live song = @modes.draft().song()
 pub live puzzle = @modes.puzzle()
 
-// The beat that the player has gone back to. When it's none, the last one is shown.
-var bookmark: Int? = none
-
-// The shortest way to solve the puzzle from here, once it's been asked for.
-pub var hint: List<PlayerStep>? = none
-
 var last_played = Clock.monotonic()
-
-pub var is_muted = false
-
-// Counts the chords that have been struck, so that a repeated one can be animated too.
-pub var cue = 0
-
-// The step that the player has asked the partner about.
-pub var asked: PartnerStep? = none
 
 pub live ranked = @song.rulebook.active()
 pub live beats = @song.duet()
@@ -41,21 +26,17 @@ pub live beats = @song.duet()
 // What the duet would be with Finish off.
 pub live improvised = if @song.is_finished { @song.improvised() } else { @beats }
 
-// The beat that the staircase shows, which is none until something has been played.
-pub live position = @bookmark else @beats.size - 1
-pub live shown = @beats.get(@position)
-
 pub live can_undo = @modes.draft().can_undo()
 pub live can_redo = @modes.draft().can_redo()
 pub live can_clear = @notes_played > 0
 pub live can_finish = @puzzle is none and not @song.melody.is_empty()
 
-live can_change_opening = @puzzle is none and @position == 0
+live can_change_opening = @puzzle is none and playhead.position == 0
 pub live can_drop_opening = @can_change_opening and @song.opening is not none
 
 // The note that Begin here is offered for.
-pub live proposed_opening = if @can_change_opening and @asked != @shown?.reply {
-  @asked
+pub live proposed_opening = if @can_change_opening and playhead.asked != playhead.shown?.reply {
+  playhead.asked
 } else {
   none
 }
@@ -85,10 +66,7 @@ pub fn sound_ahead(steps: [PlayerStep]) -> Bool {
     last = duet.answer(duet.next_turn(@song.scale, last, step), @ranked)
   }
 
-  if last is some(beat) {
-    sound(beat.turn, beat.reply, is_cornered: beat.is_cornered())
-  }
-
+  if last is some(beat) { chords.sound(beat) }
   true
 }
 
@@ -96,10 +74,10 @@ pub fn sound_ahead(steps: [PlayerStep]) -> Bool {
 pub fn write_down(step: PlayerStep, sounded: MonotonicTime) {
   if not can_play(step) { return }
   note = Note { step, delay: duet.ticks_in(sounded - @last_played) }
-  go_to_end()
+  playhead.go_to_end()
   revise(it => it.add_note(note))
   @last_played = sounded
-  @cue += 1
+  playhead.act_out()
   if @is_solved and @puzzle is some(current) { progress.record(current, @notes_played) }
 }
 
@@ -111,15 +89,15 @@ pub fn climb(steps: Int) {
 
 pub fn clear() {
   if not @can_clear { return }
-  go_to_end()
+  playhead.go_to_end()
   revise(it => it = it.with_melody(@given_notes))
 }
 
 pub fn toggle_finish() {
   if not @can_finish { return }
-  go_to_end()
+  playhead.go_to_end()
   revise(it => it.is_finished = not it.is_finished)
-  if @song.is_finished { play_back() }
+  if @song.is_finished { playhead.play_back() }
 }
 
 pub fn can_begin_on(step: PartnerStep) -> Bool {
@@ -128,17 +106,17 @@ pub fn can_begin_on(step: PartnerStep) -> Bool {
 
 pub fn set_opening(opening: PartnerStep?) {
   revise(it => it.opening = opening)
-  review(0)
+  playhead.review(0)
 }
 
 pub fn undo() {
-  go_to_end()
+  playhead.go_to_end()
   redraft(it => it.undo())
 }
 
 pub fn redo() {
   if not @can_redo { return }
-  go_to_end()
+  playhead.go_to_end()
   redraft(it => it.redo())
 }
 
@@ -159,58 +137,27 @@ fn redraft(make_change: fn(edit Draft)) {
   if @song != shown_before { address.drop_link() }
 }
 
-fn go_to_end() {
-  play_back.stop()
-  @bookmark = none
-  @asked = none
-  @hint = none
-}
-
-// Shows and sounds the beat at this position, if there is one.
-pub fn review(at: Int) {
-  if not 0 <= at < @beats.size { return }
-  play_back.stop()
-  @bookmark = at
-  strike()
-}
-
 pub fn perform(tune: Tune) {
-  go_to_end()
+  playhead.go_to_end()
   borrowed = @song.with_melody(tune.melody())
   redraft(it => it.borrow(borrowed))
-  play_back()
-}
-
-pub fn toggle_playback() {
-  if play_back.running { play_back.stop() } else { play_back() }
-}
-
-// A change to the melody stops this. A change to the rules doesn't, and is heard from the next
-// beat.
-pub action play_back() {
-  restart if running
-
-  for at, note in copy @song.melody {
-    if at > 0 { await sleep(note.wait()) }
-    @bookmark = at
-    strike()
-  }
+  playhead.play_back()
 }
 
 pub fn start_puzzle(chosen: Puzzle) {
-  go_to_end()
+  playhead.go_to_end()
   @modes.start(chosen)
-  strike()
+  playhead.strike()
 }
 
 pub fn return_to_puzzles() {
-  go_to_end()
+  playhead.go_to_end()
   @modes.resume(progress.first_unsolved() else :cellar)
-  strike()
+  playhead.strike()
 }
 
 pub fn play_freely() {
-  go_to_end()
+  playhead.go_to_end()
   @modes.leave_puzzle(is_solved: @is_solved)
 }
 
@@ -222,13 +169,6 @@ pub fn open(shared: Song) {
   @modes.draft().borrow(shared)
 }
 
-pub fn give_hint() {
-  go_to_end()
-  if @puzzle is some(current) and @beats.last() is some(last) {
-    @hint = solver.shortest_trap(current, last)
-  }
-}
-
 pub fn switch_rule(rule: Rule, is_on: Bool) { revise(it => it.rulebook.switch(rule, is_on)) }
 
 pub fn move_rule(rule: Rule, rank: Size) { revise(it => it.rulebook.move(rule, rank)) }
@@ -236,11 +176,6 @@ pub fn move_rule(rule: Rule, rank: Size) { revise(it => it.rulebook.move(rule, r
 pub fn reset_rules() { revise(it => it.rulebook = Rulebook()) }
 
 pub fn set_scale(scale: Scale) { revise(it => it.scale = scale) }
-
-pub fn toggle_mute() {
-  @is_muted = not @is_muted
-  if @is_muted { Speaker.hush() }
-}
 
 // How many legal replies the partner would have, if the player played this next. That would turn
 // Finish off.
@@ -252,35 +187,4 @@ pub fn ways_out(step: PlayerStep) -> Int {
 pub fn replaced_reply(at: Int) -> PartnerStep? {
   reply = (try @improvised.get(at)).reply
   if reply == @beats[at].reply { none } else { reply }
-}
-
-pub fn is_broken(rule: Rule) -> Bool { @shown?.broken.has(rule) else false }
-
-// Sounds the shown beat as if the partner had answered with `step`. Asking again puts the question
-// away.
-pub fn ask(step: PartnerStep) {
-  beat = @shown else return
-  if @asked == step {
-    @asked = none
-  } else {
-    @asked = step
-    sound(beat.turn, step, is_cornered: false)
-  }
-}
-
-fn strike() {
-  beat = @shown else return
-  @cue += 1
-  @asked = none
-  sound(beat.turn, beat.reply, is_cornered: beat.is_cornered())
-}
-
-fn sound(turn: Turn, reply: PartnerStep, is_cornered: Bool) {
-  if @is_muted { return }
-  scale = turn.scale
-  Speaker.play(Chord {
-    player: scale.frequency(turn.player),
-    partner: scale.frequency(reply),
-    is_cornered,
-  })
 }

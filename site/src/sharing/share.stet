@@ -4,6 +4,7 @@ import icons { Icon }
 import router
 import widgets/dialog { Dialog }
 import widgets/toasts
+import ../session/playhead
 import ../session/session
 import ./address
 import ./copier { Copier }
@@ -57,5 +58,7 @@ task open_link {
   session.open(song)
 
   // A browser won't make a sound until something has been pressed.
-  if await toasts.show_with_button("Someone has sent you a duet.", "Listen") { session.play_back() }
+  if await toasts.show_with_button("Someone has sent you a duet.", "Listen") {
+    playhead.play_back()
+  }
 }

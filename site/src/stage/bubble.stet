@@ -1,5 +1,6 @@
 // The partner's speech bubble.
 import ../music/speech
+import ../session/playhead
 import ../session/session
 import ./opening { OpeningButtons }
 
@@ -9,16 +10,16 @@ pub view Bubble(speaker_percent: Int) {
     // It takes the focus from a button that goes away when it's pressed.
     <div
       class="bubble"
-      class.cornered={session.shown?.is_cornered() else false}
+      class.cornered={playhead.shown?.is_cornered() else false}
       role="status"
       tabindex="-1"
     >
       <span class="tail" style.--speaker="{speaker_percent}cqw"></span>
-      if session.puzzle is some(puzzle) and session.notes_played == 0 and session.asked is none {
+      if session.puzzle is some(puzzle) and session.notes_played == 0 and playhead.asked is none {
         <p class="headline">"Make me break {speech.quote_rules(puzzle.goal)}? Never."</p>
         <p class="reason">"Your first note has been played for you. {puzzle.gait.instruction}"</p>
-      } else if session.shown is some(beat) {
-        step = session.asked else beat.reply
+      } else if playhead.shown is some(beat) {
+        step = playhead.asked else beat.reply
         said = speech.discuss(beat, session.ranked, step)
         <p class="headline">{said.headline}</p>
         <p class="reason">{said.reason}</p>

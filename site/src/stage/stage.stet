@@ -2,6 +2,7 @@
 import browser
 import ../music/partner
 import ../music/scale { PlayerStep, Step, middle_c }
+import ../session/playhead
 import ../session/session
 import ../viewport
 import ./bubble { Bubble }
@@ -21,8 +22,8 @@ pub fn bring_into_sight() {
 }
 
 pub view Stage() {
-  live player_step: Step = session.shown?.turn.player else middle_c
-  live partner_step: Step = session.shown?.reply else partner.home
+  live player_step: Step = playhead.shown?.turn.player else middle_c
+  live partner_step: Step = playhead.shown?.reply else partner.home
 
   <section class="stage" class.cramped={@plan.is_cramped()} aria-label="The staircase">
     <Bubble speaker_percent={100 * @plan.middle(@partner_step) / @plan.width()}/>
@@ -41,8 +42,8 @@ pub view Stage() {
 // Each one faces the way that it has just moved, and otherwise they stand back to back.
 view Keepers(player_step: Step, partner_step: Step) {
   live scale = session.song.scale
-  live player_climb = session.shown.map(beat => beat.turn.player_climb()) else 0
-  live partner_climb = session.shown.map(beat => beat.stance().partner_climb) else 0
+  live player_climb = playhead.shown.map(beat => beat.turn.player_climb()) else 0
+  live partner_climb = playhead.shown.map(beat => beat.stance().partner_climb) else 0
 
   // When they share a step, they have to shuffle apart.
   live elbow_room = if player_step == partner_step { 13 } else { 0 }
@@ -52,16 +53,16 @@ view Keepers(player_step: Step, partner_step: Step) {
     x={@plan.middle(partner_step) - @elbow_room}
     y={layout.tread(@scale, partner_step)}
     faces_left={@partner_climb <= 0}
-    cue={session.cue}
+    cue={playhead.cue}
   >
-    <Contra is_cornered={session.shown?.is_cornered() else false}/>
+    <Contra is_cornered={playhead.shown?.is_cornered() else false}/>
   </Keeper>
   <Keeper
     id="player"
     x={@plan.middle(player_step) + @elbow_room}
     y={layout.tread(@scale, player_step)}
     faces_left={@player_climb < 0}
-    cue={session.cue}
+    cue={playhead.cue}
   >
     <Cantus/>
   </Keeper>

@@ -3,6 +3,7 @@
 import ../music/duet { Beat }
 import ../music/partner
 import ../music/scale { PartnerStep, partner_steps }
+import ../session/playhead
 import ../session/session
 import ./layout { Layout }
 
@@ -29,11 +30,11 @@ pub view Wall(plan: Layout) {
     for rank, rule in session.ranked key rule {
       y = row_middle(rank)
       <path class="course" d="M{plan.landing} {y}H{@labels_left + 6}"/>
-      <text class="label" class.broken={session.is_broken(rule)} x={@labels_left + 12} y={y + 4}>
+      <text class="label" class.broken={playhead.is_broken(rule)} x={@labels_left + 12} y={y + 4}>
         {rule.title}
       </text>
     }
-    if session.shown is some(beat) {
+    if playhead.shown is some(beat) {
       <LegalCount
         x={(@labels_left + labels_width + plan.width()) / 2}
         count={partner.legal_replies(beat.turn, session.ranked).size}
@@ -62,12 +63,12 @@ view Column(plan: Layout, beat: Beat, step: PartnerStep) {
     role="button"
     tabindex="0"
     aria-label="Ask about {@name}"
-    aria-pressed={session.asked == step}
+    aria-pressed={playhead.asked == step}
     data-note={@name}
     data-tip="Hear {@name}, and ask about it"
-    on.click={session.ask(step)}
-    on.keydown.enter={session.ask(step)}
-    on.keydown.space.prevent={session.ask(step)}
+    on.click={playhead.ask(step)}
+    on.keydown.enter={playhead.ask(step)}
+    on.keydown.space.prevent={playhead.ask(step)}
   >
     <rect
       x={plan.left(step) + 2}
