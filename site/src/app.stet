@@ -8,6 +8,7 @@ import ./controls/keys { Keys }
 import ./controls/rules_panel { RulesPanel }
 import ./controls/shield
 import ./controls/tunes_panel { TunesPanel }
+import ./puzzles/attempt
 import ./puzzles/panel { PuzzlePanel, Victory }
 import ./score/score { Score }
 import ./session/session
@@ -28,8 +29,8 @@ live mode = if session.puzzle is none { Mode.free } else { Mode.puzzles }
 fn switch_to(chosen: Mode) {
   if chosen == @mode { return }
   match chosen {
-    :free => session.play_freely()
-    :puzzles => session.return_to_puzzles()
+    :free => attempt.play_freely()
+    :puzzles => attempt.resume()
   }
 }
 
@@ -61,7 +62,7 @@ view Page() {
       <div class="instrument">
         <Stage/>
         <Keys/>
-        if session.is_solved and session.puzzle is some(solved) { <Victory solved={solved}/> }
+        if attempt.is_solved and session.puzzle is some(solved) { <Victory solved={solved}/> }
         <Score/>
       </div>
       <aside>

@@ -1,7 +1,8 @@
 // What the computer's keyboard does, apart from playing notes.
 import widgets/shortcuts { Command }
+import ../session/changes
+import ../session/notes
 import ../session/playhead
-import ../session/session
 import ../sound/chords
 import ./keys
 
@@ -49,15 +50,15 @@ pub fn press(event: KeyEvent) {
 
 fn run(chosen: Action) {
   match chosen {
-    :step_up => session.climb(1)
-    :step_down => session.climb(-1)
+    :step_up => notes.climb(1)
+    :step_down => notes.climb(-1)
     :earlier => playhead.review(playhead.position - 1)
     :later => playhead.review(playhead.position + 1)
     :play_back => playhead.toggle_playback()
-    :finish => session.toggle_finish()
-    :undo => session.undo()
-    :redo => session.redo()
-    :clear => session.clear()
+    :finish => changes.toggle_finish()
+    :undo => changes.undo()
+    :redo => changes.redo()
+    :clear => changes.clear()
     :mute => chords.toggle_mute()
     :help => @shows_help = true
   }

@@ -2,7 +2,8 @@
 // the song when the finger lifts.
 import browser
 import ../music/scale { PlayerStep }
-import ../session/session
+import ../session/notes
+import ../sound/chords
 
 data Finger { id: Int, step: PlayerStep, landed: MonotonicTime, has_lifted: Bool = false }
 
@@ -12,9 +13,9 @@ var waiting: List<Finger> = []
 pub fn is_on(step: PlayerStep) -> Bool { @waiting.any(finger => finger.step == step) }
 
 pub fn land(id: Int, step: PlayerStep) {
-  if session.sound_ahead(@waiting.map(finger => finger.step) + [step]) {
-    @waiting.push(Finger { id, step, landed: Clock.monotonic() })
-  }
+  beat = notes.foresee(@waiting.map(finger => finger.step) + [step]) else return
+  chords.sound(beat)
+  @waiting.push(Finger { id, step, landed: Clock.monotonic() })
 }
 
 // A finger may lift anywhere. The browser cancels one that it takes over to scroll or zoom.
@@ -36,6 +37,6 @@ task follow_fingers {
 fn write_down_lifted() {
   while @waiting.first()?.has_lifted == true {
     finger = @waiting.remove(0)
-    session.write_down(finger.step, finger.landed)
+    notes.write_down(finger.step, finger.landed)
   }
 }

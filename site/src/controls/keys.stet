@@ -1,6 +1,7 @@
 // The player's ten notes, on the screen and on the computer's keyboard.
 import ../music/scale { PlayerStep, player_steps }
 import ../puzzles/hint
+import ../session/notes
 import ../session/playhead
 import ../session/session
 import ../sound/speaker { Speaker }
@@ -19,13 +20,13 @@ pub fn play_key(event: KeyEvent) -> Bool {
   if event.ctrl or event.meta or event.alt or event.in_text_field { return false }
   position = home_row.find(event.code) else return false
   event.prevent_default()
-  if not event.repeat { session.play(player_steps[position]) }
+  if not event.repeat { notes.play(player_steps[position]) }
   true
 }
 
 fn press(step: PlayerStep, event: PointerEvent) {
   if event.button != 0 { return }
-  if event.touch or event.pen { fingers.land(event.id, step) } else { session.play(step) }
+  if event.touch or event.pen { fingers.land(event.id, step) } else { notes.play(step) }
 }
 
 pub view Keys() {
@@ -38,7 +39,7 @@ pub view Keys() {
 
 view Key(step: PlayerStep, cap: Str) {
   live name = session.song.scale.note_name(step)
-  live ways_out = session.ways_out(step)
+  live ways_out = notes.ways_out(step)
 
   // An instrument sounds on the way down. A click that counts no presses came from the keyboard or
   // a screen reader.
@@ -48,10 +49,10 @@ view Key(step: PlayerStep, cap: Str) {
     class.trap={@ways_out == 0}
     class.hinted={hint.trap?.first() == step}
     aria-label={@name}
-    aria-disabled={not session.can_play(step)}
+    aria-disabled={not notes.can_play(step)}
     aria-describedby="ways-out-{step}"
     on.pointerdown={press(step, event)}
-    on.click={if event.click_count == 0 { session.play(step) } else { Speaker.wake() }}
+    on.click={if event.click_count == 0 { notes.play(step) } else { Speaker.wake() }}
   >
     <span class="name">{@name}</span>
     <span class="cap">{cap}</span>

@@ -3,6 +3,7 @@ import extra/sortable { Sortable }
 import ../music/rulebook { Rulebook }
 import ../music/rules { Rule }
 import ../music/scale { Scale }
+import ../session/changes
 import ../session/playhead
 import ../session/session
 
@@ -13,7 +14,7 @@ pub view RulesPanel() {
       <button
         class="ghost small"
         disabled={session.song.rulebook == Rulebook()}
-        on.click={session.reset_rules()}
+        on.click={changes.reset_rules()}
       >
         "Reset"
       </button>
@@ -25,7 +26,7 @@ pub view RulesPanel() {
       id={rule => rule}
       name={rule => rule.title}
       label="Rules, from the highest down"
-      on.move={session.move_rule(value.id, value.to.index)}
+      on.move={changes.move_rule(value.id, value.to.index)}
     >
       view row(rule) { <RuleSwitch rule={rule}/> }
     </Sortable>
@@ -37,7 +38,7 @@ pub view RulesPanel() {
         <button
           class="small"
           aria-pressed={scale == session.song.scale}
-          on.click={session.set_scale(scale)}
+          on.click={changes.set_scale(scale)}
         >
           {scale.title}
         </button>
@@ -59,7 +60,7 @@ view RuleSwitch(rule: Rule) {
       role="switch"
       aria-label={rule.title}
       checked={@is_on}
-      on.change={session.switch_rule(rule, checked)}
+      on.change={changes.switch_rule(rule, checked)}
     />
   </div>
 }

@@ -1,11 +1,11 @@
 import icons { Icon }
 import ../music/tunes { Tune }
-import ../session/session
+import ../session/changes
 import ../stage/stage
 
 // On a small screen, this panel is a long way below the stairs.
 fn perform(tune: Tune) {
-  session.perform(tune)
+  changes.perform(tune)
   stage.bring_into_sight()
 }
 

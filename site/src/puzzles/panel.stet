@@ -2,15 +2,16 @@
 import browser
 import icons { Icon }
 import ../music/speech
+import ../session/changes
 import ../session/playhead
-import ../session/session
 import ../stage/stage
+import ./attempt
 import ./hint
 import ./progress
 import ./puzzle { Puzzle, clue }
 
 fn begin(chosen: Puzzle) {
-  session.start_puzzle(chosen)
+  attempt.start(chosen)
   stage.bring_into_sight()
 }
 
@@ -34,9 +35,9 @@ pub view PuzzlePanel(current: Puzzle) {
     <p class="note">"{current.gait.instruction} {clue(current)}"</p>
     <header>
       <p class="count">
-        "{session.notes_played.with_noun("note", "notes")} played · par {current.par}"
+        "{attempt.notes_played.with_noun("note", "notes")} played · par {current.par}"
       </p>
-      <button class="small" disabled={session.is_solved} on.click={give_hint()}>
+      <button class="small" disabled={attempt.is_solved} on.click={give_hint()}>
         <Icon name={icons.lightbulb}/>"Hint"
       </button>
     </header>
@@ -85,15 +86,15 @@ fn focus_in_place(button: HTMLElement) { button.focus(prevent_scroll: true) }
 pub view Victory(solved: Puzzle) {
   <div class="victory" role="status" data-fleeting="">
     <p>
-      <strong>"Solved in {session.notes_played} notes. "</strong>
-      if session.notes_played <= solved.par {
+      <strong>"Solved in {attempt.notes_played} notes. "</strong>
+      if attempt.notes_played <= solved.par {
         "Nobody could do better."
       } else {
         "It can be done in {solved.par}."
       }
     </p>
     <div class="row">
-      <button class="small" on.click={session.clear()}>"Try again"</button>
+      <button class="small" on.click={changes.clear()}>"Try again"</button>
       if (solved.next() else progress.first_unsolved()) is some(next) {
         <button class="small primary" on.mount={focus_in_place(element)} on.click={begin(next)}>
           "Next puzzle"
@@ -102,7 +103,7 @@ pub view Victory(solved: Puzzle) {
         <button
           class="small primary"
           on.mount={focus_in_place(element)}
-          on.click={session.play_freely()}
+          on.click={attempt.play_freely()}
         >
           "All done! Play freely"
         </button>

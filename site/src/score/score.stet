@@ -1,6 +1,7 @@
 // The duet so far, written out, with the buttons that work on it.
 import icons { Icon }
 import ../music/duet { Beat }
+import ../session/changes
 import ../session/playhead
 import ../session/session
 import ../sharing/share { ShareButton }
@@ -25,11 +26,11 @@ pub view Score() {
         </button>
         <button
           class="small finish"
-          disabled={not session.can_finish}
+          disabled={not changes.can_finish}
           aria-pressed={session.song.is_finished}
           data-tip="Have Contra sing it with hindsight"
           data-tip-keys="E"
-          on.click={session.toggle_finish()}
+          on.click={changes.toggle_finish()}
         >
           <Icon name={icons.flag}/>"Finish"
         </button>
@@ -38,7 +39,7 @@ pub view Score() {
           disabled={not session.can_undo}
           data-tip="Take back the last change"
           data-tip-keys="Backspace"
-          on.click={session.undo()}
+          on.click={changes.undo()}
         >
           <Icon name={icons.undo_2}/>"Undo"
         </button>
@@ -47,16 +48,16 @@ pub view Score() {
           disabled={not session.can_redo}
           data-tip="Put back what Undo took"
           data-tip-keys="Shift+Backspace"
-          on.click={session.redo()}
+          on.click={changes.redo()}
         >
           <Icon name={icons.redo_2}/>"Redo"
         </button>
         <button
           class="small"
-          disabled={not session.can_clear}
+          disabled={not changes.can_clear}
           data-tip="Start a new melody"
           data-tip-keys="N"
-          on.click={session.clear()}
+          on.click={changes.clear()}
         >
           <Icon name={icons.eraser}/>"Clear"
         </button>

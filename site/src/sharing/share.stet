@@ -4,6 +4,7 @@ import icons { Icon }
 import router
 import widgets/dialog { Dialog }
 import widgets/toasts
+import ../session/changes
 import ../session/playhead
 import ../session/session
 import ./address
@@ -55,7 +56,7 @@ task open_link {
     return
   }
 
-  session.open(song)
+  changes.open(song)
 
   // A browser won't make a sound until something has been pressed.
   if await toasts.show_with_button("Someone has sent you a duet.", "Listen") {

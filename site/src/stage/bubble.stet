@@ -1,5 +1,6 @@
 // The partner's speech bubble.
 import ../music/speech
+import ../puzzles/attempt
 import ../session/playhead
 import ../session/session
 import ./opening { OpeningButtons }
@@ -15,7 +16,7 @@ pub view Bubble(speaker_percent: Int) {
       tabindex="-1"
     >
       <span class="tail" style.--speaker="{speaker_percent}cqw"></span>
-      if session.puzzle is some(puzzle) and session.notes_played == 0 and playhead.asked is none {
+      if session.puzzle is some(puzzle) and attempt.notes_played == 0 and playhead.asked is none {
         <p class="headline">"Make me break {speech.quote_rules(puzzle.goal)}? Never."</p>
         <p class="reason">"Your first note has been played for you. {puzzle.gait.instruction}"</p>
       } else if playhead.shown is some(beat) {

@@ -2,6 +2,8 @@
 import browser
 import ../music/partner
 import ../music/scale { PlayerStep, Step, middle_c }
+import ../puzzles/attempt
+import ../session/notes
 import ../session/playhead
 import ../session/session
 import ../viewport
@@ -73,7 +75,7 @@ view Landings() {
   live top = layout.tread(session.song.scale, 19)
   live bottom = layout.tread(session.song.scale, 0)
 
-  <Door class="partner-door" x={@plan.landing / 2} y={@bottom} is_open={session.is_solved}/>
+  <Door class="partner-door" x={@plan.landing / 2} y={@bottom} is_open={attempt.is_solved}/>
   <Door class="player-door" x={@plan.width() - @plan.landing / 2} y={@top}/>
   <rect
     class="stone"
@@ -100,8 +102,8 @@ view Stair(step: Step, has_player: Bool, has_partner: Bool) {
     role="presentation"
     class.has-player={has_player}
     class.has-partner={has_partner}
-    class.playable={PlayerStep.of(step) is some(note) and session.can_play(note)}
-    on.click={if PlayerStep.of(step) is some(note) { session.play(note) }}
+    class.playable={PlayerStep.of(step) is some(note) and notes.can_play(note)}
+    on.click={if PlayerStep.of(step) is some(note) { notes.play(note) }}
     style.transform="translate({@plan.left(step)}px, {layout.tread(@scale, step)}px)"
   >
     <rect class="stone" width={@plan.step_width + 1} height={layout.height}/>
