@@ -3,10 +3,10 @@ import widgets/tabs { Tabs }
 import widgets/toasts
 import widgets/tooltips
 import ./controls/commands
+import ./controls/fleeting
 import ./controls/help { Help }
 import ./controls/keys { Keys }
 import ./controls/rules_panel { RulesPanel }
-import ./controls/shield
 import ./controls/tunes_panel { TunesPanel }
 import ./puzzles/attempt
 import ./puzzles/panel { PuzzlePanel, Victory }
