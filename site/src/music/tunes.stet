@@ -25,9 +25,9 @@ pub fn Tune.melody(self) -> List<Note> {
 }
 
 test "a note waits for as long as the one before it is held" {
-  opening = Tune.carol.melody()[..4]
-  expect opening.map(note => note.step) == [17, 16, 15, 14]
-  expect opening[1..].map(note => note.wait()) == [600ms, 400ms, 200ms]
+  first_notes = Tune.carol.melody()[..4]
+  expect first_notes.map(note => note.step) == [17, 16, 15, 14]
+  expect first_notes[1..].map(note => note.wait()) == [600ms, 400ms, 200ms]
 }
 
 test "every tune can be read, and ends on C" {

@@ -30,7 +30,7 @@ test "solving a puzzle opens the door, and ends the duet" {
   expect headline(tab) == "Make me break “Stay below”? Never."
 }
 
-test "a move that's too wide is refused, and the opening note can't be taken back" {
+test "a move that's too wide is refused, and the first note can't be taken back" {
   tab = open_puzzles()
   play_keys(tab, "g")
   tab.press("backspace")

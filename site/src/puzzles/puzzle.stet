@@ -12,10 +12,10 @@ pub table Gait | reach: Int | instruction: Str {
   free         | 9          | "Jump as far as you like."
 }
 
-// `par` is the fewest notes that will do, after the opening one. The names are saved with the
-// player's progress, so renaming a puzzle would lock it again.
-pub table Puzzle | title: Str | scale: Scale | opening: PlayerStep | gait: Gait | goal: List<Rule>
-    | par: Int {
+// `par` is the fewest notes that will do, after `first_note`, which is played for the player. Best
+// results are saved by a puzzle's name, such as `cellar`, so changing that would lose its result.
+pub table Puzzle | title: Str | scale: Scale | first_note: PlayerStep | gait: Gait
+    | goal: List<Rule> | par: Int {
   cellar   | "The cellar door" | :major    | 12 | :tiptoe | [:contrary]             | 3
   trespass | "Trespass"        | :major    | 17 | :tiptoe | [:below]                | 6
   sour     | "A sour note"     | :dorian   | 14 | :stroll | [:sweet]                | 3
@@ -41,7 +41,7 @@ pub table clue(puzzle: Puzzle) -> Str {
 pub fn Puzzle.song(self) -> Song {
   var rulebook = Rulebook()
   for rule in @goal { rulebook.move(rule, Rule.all.size - 1) }
-  Song { scale: @scale, rulebook, melody: [Note { step: @opening }] }
+  Song { scale: @scale, rulebook, melody: [Note { step: @first_note }] }
 }
 
 pub fn Puzzle.is_solved_by(self, beat: Beat) -> Bool { @goal.all(rule => beat.broken.has(rule)) }

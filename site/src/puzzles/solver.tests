@@ -1,8 +1,6 @@
 import ../music/duet { Note, Song }
 
-fn last_beat(song: Song) -> Beat {
-  song.duet().last() else panic("a puzzle has an opening note")
-}
+fn last_beat(song: Song) -> Beat { song.duet().last() else panic("a puzzle has a first note") }
 
 fn followed_by(song: Song, step: PlayerStep) -> Song {
   Song { ..song, melody: song.melody + [Note { step }] }

@@ -14,7 +14,7 @@ pub fn recall() -> Song {
 
   // If there's no room, `keep` will say so at the first change.
   _ = Storage.set(:tab, key, text)
-  link.decode_kept(text) else Song {}
+  link.decode(text) else Song {}
 }
 
 pub fn keep(song: Song) {

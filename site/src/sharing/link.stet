@@ -24,18 +24,10 @@ pub fn encode(song: Song) -> Text {
 
 fn offset(first: u8, places: Int) -> Text { "{Char(u8(first + places))}" }
 
-// Reads a friend's link, which is no duet without notes.
+// Reads a link or the kept song, which may be just a scale and rules. Returns none for anything
+// that `encode` couldn't have written, and for a song that has no notes but is finished or has an
+// opening.
 pub fn decode(text: Str) -> Song? {
-  claim never panics
-  claim if result is some(song) { not song.melody.is_empty() }
-
-  song = try decode_kept(text)
-  if song.melody.is_empty() { none } else { song }
-}
-
-// The kept song may be just a scale and rules. Returns none for anything that `encode` couldn't
-// have written, and for a song that has no notes but is finished or has an opening.
-pub fn decode_kept(text: Str) -> Song? {
   claim never panics
   claim if result is some(song) and song.is_finished { not song.melody.is_empty() }
   claim if result is some(song) and song.opening is not none { not song.melody.is_empty() }
@@ -53,6 +45,15 @@ pub fn decode_kept(text: Str) -> Song? {
 
   needs_notes = song.is_finished or song.opening is not none
   if needs_notes and song.melody.is_empty() { none } else { song }
+}
+
+// A friend's link has to have notes too, or it's no duet.
+pub fn decode_shared(text: Str) -> Song? {
+  claim never panics
+  claim if result is some(song) { not song.melody.is_empty() }
+
+  song = try decode(text)
+  if song.melody.is_empty() { none } else { song }
 }
 
 fn decode_opening(letters: [u8]) -> PartnerStep? {

@@ -23,8 +23,8 @@ test "any song comes back from being kept, and from its link if it has notes" (
     song.rulebook.switch(rule, is_on)
   }
 
-  expect decode_kept(encode(song)) == song
-  expect decode(encode(song)) == if melody.is_empty() { none } else { song }
+  expect decode(encode(song)) == song
+  expect decode_shared(encode(song)) == if melody.is_empty() { none } else { song }
 }
 
 test "a damaged link is refused" {
@@ -54,7 +54,7 @@ test "a damaged link is refused" {
     "major.ABCDEFG.2j.opening-h.opening-h",
     "major.ABCDEFG.2j.finished.opening-h",
   )
-  expect decode(link) is none and decode_kept(link) is none
+  expect decode_shared(link) is none and decode(link) is none
 }
 
 test "whatever is accepted is just what would have been written" (rules: Text, notes: Text) {
@@ -64,5 +64,5 @@ test "whatever is accepted is just what would have been written" (rules: Text, n
     "major.ABCDEFG.2j.{notes}",
     "major.ABCDEFG.2j.opening-{notes}",
   )
-  if decode_kept(link) is some(song) { expect encode(song) == link }
+  if decode(link) is some(song) { expect encode(song) == link }
 }

@@ -51,7 +51,7 @@ task open_link {
   restart on router.fragment()
 
   if router.fragment().is_empty() { return }
-  song = link.decode(router.fragment()) else {
+  song = link.decode_shared(router.fragment()) else {
     toasts.show("That link is damaged, so its duet couldn’t be opened.", kind: :error)
     return
   }
