@@ -2,8 +2,10 @@
 // the player's own song, and shows and sounds what they return.
 import test_tabs { BrowserTab, css, open_blank_tab }
 import ./helpers { SilentSpeaker, heard, press, standing, written }
-import ./music/duet { Beat, Note, Song }
+import ./music/beat { Beat }
+import ./music/duet { Song }
 import ./music/partner
+import ./music/rhythm { Note }
 import ./music/rulebook { Rulebook }
 import ./music/rules { Rule }
 import ./music/scale { PartnerStep, PlayerStep, Scale, partner_steps, player_steps }

@@ -1,5 +1,6 @@
 // The line that the partner sings with hindsight.
-import ./duet { Beat, Song, is_faithful, next_turn }
+import ./beat { Beat, is_faithful, next_turn }
+import ./duet { Song }
 import ./judging {
   breaks_from, count, goes_on_from, is_best_after, is_better, is_made_of_choices, is_tastier_at,
   is_worse_by, line_of, spot_on,

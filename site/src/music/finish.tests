@@ -1,6 +1,6 @@
 import random
-import ./duet { Note }
 import ./helpers { melody, replies, step_named }
+import ./rhythm { Note }
 import ./scale { PartnerStep, PlayerStep, Scale, partner_steps, player_steps }
 import ./tunes { Tune }
 

@@ -1,5 +1,6 @@
 // Tests name notes as in C major, so in a minor scale "E4" stands for E♭4.
-import ./duet { Note, Song }
+import ./duet { Song }
+import ./rhythm { Note }
 import ./rules { Stance, Turn }
 import ./scale { Scale, Step }
 

@@ -1,6 +1,7 @@
 // How README.md judges a whole line, worded a second time for claims to use. Like promises.stet, it
 // looks only at bare notes, and knows nothing of how the partner finds its line.
-import ./duet { Beat, Song }
+import ./beat { Beat }
+import ./duet { Song }
 import ./outlook { Flaw }
 import ./promises { Pair, Spot }
 import ./rulebook { Rulebook }

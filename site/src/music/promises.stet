@@ -1,7 +1,8 @@
 // What README.md promises, worded a second time for claims to use. Nothing here runs. It's written
 // in bare notes, and the only code that it calls is Scale.pitch and Rulebook.is_on, which have
 // their own claims. Keep it that way, or one slip would change both the code and its judge.
-import ./duet { Beat, Song }
+import ./beat { Beat }
+import ./duet { Song }
 import ./rulebook { Rulebook }
 import ./rules { Rule }
 import ./scale { PartnerStep, PlayerStep, Scale, Step }

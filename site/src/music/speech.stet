@@ -1,5 +1,6 @@
 // What the partner says about its choices.
-import ./duet { Beat, Song }
+import ./beat { Beat }
+import ./duet { Song }
 import ./partner
 import ./promises { Spot, spot_at }
 import ./rules { Rule, Turn, turn_for }

@@ -1,9 +1,9 @@
-import ./duet
+import ./beat { answer }
 import ./helpers { first_turn, melody, step_named, turn_after }
 import ./tunes { Tune }
 
 fn said(turn: Turn, ranked: [Rule]) -> Text {
-  speech = explain(duet.answer(turn, ranked), ranked)
+  speech = explain(answer(turn, ranked), ranked)
   "{speech.headline} {speech.reason}"
 }
 
@@ -59,7 +59,7 @@ test "in the harmonic minor, it spells the flats and hears the augmented second"
 }
 
 test "it can say why it passed over any step" {
-  beat = duet.answer(turn_after("E4", "C3", then: "D4"), Rule.all)
+  beat = answer(turn_after("E4", "C3", then: "D4"), Rule.all)
   expect discuss(beat, Rule.all, step_named("D3")).headline == "You go down, so I go up to D3."
   expect discuss(beat, Rule.all, step_named("F3"))
     == Speech { headline: "Why not F3?", reason: "It’s perfectly legal. I just like D3 better." }
@@ -85,7 +85,7 @@ test "it measures the harmony both ways" {
 }
 
 test "it names just the rules that it breaks" (turn: Turn, ranked: List<Rule>) {
-  beat = duet.answer(turn, ranked)
+  beat = answer(turn, ranked)
   headline = explain(beat, ranked).headline
   for rule in Rule.all {
     expect headline.contains(rule.title) == (ranked.has(rule) and turn.breaks(rule, beat.reply))

@@ -1,7 +1,7 @@
 // Each sentence that the partner can say, with what has to be so for it to be true. Like
 // promises.stet, this is only for claims. It takes the names of notes and intervals from the code,
 // and tests check every one of those.
-import ./duet { Beat }
+import ./beat { Beat }
 import ./interval { Interval }
 import ./promises { Spot }
 import ./rules { Rule }

@@ -1,5 +1,5 @@
 // Well-known melodies, for hearing the duet without playing it.
-import ./duet { Note, one_beat }
+import ./rhythm { Note, one_beat }
 import ./scale { player_steps }
 
 // Each character of `notes` lasts half a beat. A digit is a note of the scale, and a dash holds it.

@@ -1,6 +1,8 @@
 // The puzzles. Each fixes the rules and the first note, and asks for a melody that makes the
 // partner break a particular rule.
-import ../music/duet { Beat, Note, Song }
+import ../music/beat { Beat }
+import ../music/duet { Song }
+import ../music/rhythm { Note }
 import ../music/rulebook { Rulebook }
 import ../music/rules { Rule }
 import ../music/scale { PlayerStep, Scale }

@@ -1,5 +1,5 @@
 // Finds the shortest way to solve a puzzle, for hints.
-import ../music/duet { Beat }
+import ../music/beat { Beat, answer, next_turn }
 import ../music/rules { Stance }
 import ../music/scale { PlayerStep, player_steps }
 import ./puzzle { Puzzle }
@@ -15,7 +15,7 @@ pub fn shortest_trap(puzzle: Puzzle, last: Beat) -> List<PlayerStep>? {
     if not seen.add(beat.stance()) { continue }
     for step in player_steps {
       if not puzzle.allows(beat, step) { continue }
-      next = duet.answer(duet.next_turn(puzzle.scale, beat, step), ranked)
+      next = answer(next_turn(puzzle.scale, beat, step), ranked)
       waiting.push_back((next, path + [step]))
     }
   }

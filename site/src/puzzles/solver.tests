@@ -1,4 +1,5 @@
-import ../music/duet { Note, Song }
+import ../music/duet { Song }
+import ../music/rhythm { Note }
 
 fn last_beat(song: Song) -> Beat { song.duet().last() else panic("a puzzle has a first note") }
 

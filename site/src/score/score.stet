@@ -1,6 +1,6 @@
 // The duet so far, written out, with the buttons that work on it.
 import icons { Icon }
-import ../music/duet { Beat }
+import ../music/beat { Beat }
 import ../session/changes
 import ../session/playhead
 import ../session/session

@@ -1,5 +1,5 @@
 // The staff, which scrolls sideways to follow the music.
-import ../music/duet { Beat }
+import ../music/beat { Beat }
 import ../music/scale { PartnerStep }
 import ../music/speech
 import ../session/playhead

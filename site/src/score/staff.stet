@@ -1,5 +1,5 @@
 // A grand staff, on which every step of the staircase is the same height above the last.
-import ../music/duet { Beat }
+import ../music/beat { Beat }
 import ../music/scale { Scale, Step, middle_c }
 
 pub const beat_width = 36

@@ -1,4 +1,4 @@
-import ../music/duet { Note }
+import ../music/rhythm { Note }
 import ../music/scale { middle_c }
 
 fn song_of(notes: Size) -> Song { Song { melody: List.filled(notes, Note { step: middle_c }) } }

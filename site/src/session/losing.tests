@@ -5,7 +5,8 @@ import test_tabs { BrowserTab, css, open_tab }
 import ../helpers {
   SilentSpeaker, chosen_scale, current_puzzle, press, shared_link, show_beat, written,
 }
-import ../music/duet { Note, Song }
+import ../music/duet { Song }
+import ../music/rhythm { Note }
 import ../music/rules { Rule }
 import ../music/scale { PlayerStep, Scale }
 import ../music/tunes { Tune }

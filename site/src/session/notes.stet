@@ -1,6 +1,7 @@
 // Playing a note: whether it may be played, what it would bring, and adding it to the song.
-import ../music/duet { Beat, Note }
+import ../music/beat { Beat, answer, next_turn }
 import ../music/partner
+import ../music/rhythm { Note, ticks_in }
 import ../music/scale { PlayerStep, middle_c }
 import ../puzzles/attempt
 import ../sound/chords
@@ -22,7 +23,7 @@ pub fn foresee(steps: [PlayerStep]) -> Beat? {
   var last: Beat? = copy session.improvised.last()
   for step in steps {
     if not can_follow(last, step) { return none }
-    last = duet.answer(duet.next_turn(session.song.scale, last, step), session.ranked)
+    last = answer(next_turn(session.song.scale, last, step), session.ranked)
   }
 
   last
@@ -30,7 +31,7 @@ pub fn foresee(steps: [PlayerStep]) -> Beat? {
 
 // How many legal replies the partner would have, if the player played this next.
 pub fn ways_out(step: PlayerStep) -> Int {
-  turn = duet.next_turn(session.song.scale, session.improvised.last(), step)
+  turn = next_turn(session.song.scale, session.improvised.last(), step)
   partner.legal_replies(turn, session.ranked).size
 }
 
@@ -50,7 +51,7 @@ pub fn climb(steps: Int) {
 // has been resting on the key.
 pub fn write_down(step: PlayerStep, sounded: MonotonicTime) {
   if not can_play(step) { return }
-  note = Note { step, delay: duet.ticks_in(sounded - @last_played) }
+  note = Note { step, delay: ticks_in(sounded - @last_played) }
   playhead.go_to_end()
   session.revise(it => it.add_note(note))
   @last_played = sounded

@@ -4,7 +4,8 @@
 // each note is a digit for its step and a letter for its delay. An opening adds a letter for its
 // step, as in ".opening-h", and a finished song's link ends in ".finished". The partner's notes
 // aren't in it, and the rules outrank an opening, so a link can't put a wrong reply in its mouth.
-import ../music/duet { Note, Song, Ticks }
+import ../music/duet { Song }
+import ../music/rhythm { Note, Ticks }
 import ../music/rulebook { Rulebook }
 import ../music/rules { Rule }
 import ../music/scale { PartnerStep, PlayerStep, Scale, middle_c }

@@ -1,5 +1,5 @@
 // Sounds the two voices together, unless the page is muted.
-import ../music/duet { Beat }
+import ../music/beat { Beat }
 import ../music/rules { Turn }
 import ../music/scale { PartnerStep }
 import ./speaker { Speaker }

@@ -1,7 +1,8 @@
 import random
 import test_tabs { BrowserTab, css, open_tab }
 import ../helpers { SilentSpeaker, headline, open_phone, play_keys, show_beat, standing }
-import ../music/duet { Note, Song }
+import ../music/duet { Song }
+import ../music/rhythm { Note }
 import ../music/rules { Rule }
 import ../music/scale { PartnerStep, Scale, partner_steps, player_steps }
 import ../sharing/link

@@ -1,6 +1,6 @@
 // The wall under the stairs shows the partner's reasoning. It has a row for each active rule and a
 // column for each step in the partner's range, with a cross wherever the rule bars the step.
-import ../music/duet { Beat }
+import ../music/beat { Beat }
 import ../music/partner
 import ../music/scale { PartnerStep, partner_steps }
 import ../session/playhead
