@@ -6,7 +6,8 @@ import ./judging {
   is_worse_by, line_of, spot_on,
 }
 import ./outlook {
-  Flaw, Outlook, adds_up, are_outlooks, flaws, is_ending, is_fewest, is_wise, outlooks,
+  Flaw, Outlook, adds_up, are_outlooks, flaws, is_ending, is_fewest, is_wise, largest_count,
+  outlooks,
 }
 import ./partner
 import ./rulebook { Rulebook }
@@ -61,7 +62,7 @@ spec fn is_planned_answer(beat: Beat, ranked: [Rule], ahead: Outlook) -> Bool {
 }
 
 fn answer(turn: Turn, ranked: [Rule], ahead: Outlook) -> Beat {
-  proved require ranked.size <= 7, ahead.is_within(ranked, 1 << 56)
+  proved require ahead.is_within(ranked, largest_count)
   claim never panics
   claim result.turn == turn and result.opening is none and is_planned_answer(result, ranked, ahead)
 

@@ -350,7 +350,6 @@ spec fn pick(turn: Turn, ranked: [Rule], ahead: Outlook) -> PartnerStep {
 }
 
 proof fn there_is_a_pick(turn: Turn, ranked: [Rule], ahead: Outlook) {
-  require ranked.size <= 7
   claim is_pick(turn, ranked, ahead, pick(turn, ranked, ahead))
 
   prove is_pick(turn, ranked, ahead, best_choice(turn, ranked, ahead))

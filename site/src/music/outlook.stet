@@ -3,7 +3,9 @@
 import ./duet { Song }
 import ./partner
 import ./rules { Rule, Stance, Turn, shortest_leap }
-import ./scale { PartnerStep, PlayerStep, Scale, is_c }
+import ./scale { PartnerStep, PlayerStep, Scale, is_c, partner_steps }
+
+part outlook_lemmas
 
 // What can be wrong with a line.
 pub type Flaw = breaks(Rule) | no_last_c | no_step_to_last_c
@@ -21,103 +23,41 @@ pub fn flaws(ranked: [Rule]) -> List<Flaw> {
 pub type Counts = List<Int>
 
 // Of the move that brought the partner to its note, all that matters later is which of these it's
-// like: a leap up, a leap down, a step or none of those.
-const arrivals: List<Int> = [shortest_leap, -shortest_leap, 1, 0]
-
-fn arrival_of(climb: Int) -> Int {
-  if climb >= shortest_leap { return 0 }
-  if climb <= -shortest_leap { return 1 }
-  if climb.abs() == 1 { 2 } else { 3 }
+// like. `climb` is one such move, which stands for them all.
+table Arrival | climb: Int {
+  leap_up     | shortest_leap
+  leap_down   | -shortest_leap
+  step        | 1
+  other       | 0
 }
 
-// A footing is one of the partner's twelve notes, with one of the four ways of arriving there.
-const footings = 48
+fn arrival_of(climb: Int) -> Arrival {
+  if climb >= shortest_leap { return :leap_up }
+  if climb <= -shortest_leap { return :leap_down }
+  if climb.abs() == 1 { :step } else { :other }
+}
+
+// A footing is one of the partner's notes, with one of the ways of arriving there.
+const arrivals = Arrival.all.size
+const footings = partner_steps.size * arrivals
+
+fn footing_of(stance: Stance) -> Int {
+  arrivals * stance.partner + Int(arrival_of(stance.partner_climb))
+}
 
 fn stance_on(footing: Int, player: PlayerStep) -> Stance {
-  Stance { player, partner: footing / 4, partner_climb: arrivals[footing % 4] }
+  arrival = Arrival.all[footing % arrivals]
+  Stance { player, partner: footing / arrivals, partner_climb: arrival.climb }
 }
 
 // For each footing at one beat, the flaws of the best way to go on from there.
 pub type Outlook { by_footing: List<Counts> }
   claim @by_footing.size == footings
 
-pub fn Outlook.from(self, stance: Stance) -> [Int] {
-  @by_footing[4 * stance.partner + arrival_of(stance.partner_climb)]
-}
+pub fn Outlook.from(self, stance: Stance) -> [Int] { @by_footing[footing_of(stance)] }
 
 pub fn Outlook.after(self, turn: Turn, reply: PartnerStep) -> [Int] {
   @from(turn.stance_after(reply))
-}
-
-// It counts each flaw, and none more than `most` times.
-pub spec fn Outlook.is_within(self, ranked: [Rule], most: Int) -> Bool {
-  every counts in @by_footing { is_within(counts, ranked, most) }
-}
-
-spec fn is_within(counts: [Int], ranked: [Rule], most: Int) -> Bool {
-  counts.size == ranked.size + 2 and every count in counts { 0 <= count <= most }
-}
-
-// No choice leads to fewer flaws than this one.
-pub spec fn is_wise(turn: Turn, ranked: [Rule], ahead: Outlook, reply: PartnerStep) -> Bool {
-  partner.is_choice(turn, ranked, reply) and every other: PartnerStep {
-    if partner.is_choice(turn, ranked, other) {
-      ahead.after(turn, reply) <= ahead.after(turn, other)
-    }
-  }
-}
-
-// `counts` has the rules that this reply breaks, on top of the flaws that come later.
-pub spec fn adds_up(
-  turn: Turn,
-  ranked: [Rule],
-  reply: PartnerStep,
-  later: [Int],
-  counts: [Int],
-) -> Bool {
-  counts.size == later.size and every rank in 0..counts.size {
-    counts[rank] == later[rank] + Int(rank < ranked.size and turn.breaks(ranked[rank], reply))
-  }
-}
-
-pub spec fn is_fewest(turn: Turn, ranked: [Rule], ahead: Outlook, counts: [Int]) -> Bool {
-  opaque
-
-  any best: PartnerStep {
-    is_wise(turn, ranked, ahead, best)
-      and adds_up(turn, ranked, best, ahead.after(turn, best), counts)
-  }
-}
-
-pub spec fn is_ending(ranked: [Rule], last: Stance, counts: [Int]) -> Bool {
-  counts.size == ranked.size + 2
-    and every rank in 0..ranked.size { counts[rank] == 0 }
-    and counts[ranked.size] == Int(not is_c(last.partner))
-    and counts[ranked.size + 1] == Int(not (is_c(last.partner) and last.partner_climb.abs() == 1))
-}
-
-// The outlook at a beat follows from the next one, or else from how a line should end.
-pub spec fn foresees(song: Song, at: Int, here: Outlook, next: Outlook?) -> Bool {
-  opaque
-
-  ranked = song.rulebook.active()
-  0 <= at < song.melody.size and every stance: Stance {
-    if stance.player == song.melody[at].step {
-      if at == song.melody.size - 1 {
-        is_ending(ranked, stance, here.from(stance))
-      } else {
-        turn = Turn { scale: song.scale, before: stance, player: song.melody[at + 1].step }
-        next is some(ahead) and is_fewest(turn, ranked, ahead, here.from(stance))
-      }
-    }
-  }
-}
-
-pub spec fn are_outlooks(song: Song, found: [Outlook]) -> Bool {
-  found.size == song.melody.size and every at, here in found {
-    here.is_within(song.rulebook.active(), found.size - at)
-      and foresees(song, at, here, found.get(at + 1))
-  }
 }
 
 // There's one for each beat.
@@ -155,7 +95,6 @@ fn at_the_end(song: Song, ranked: [Rule]) -> Outlook {
 }
 
 fn ending(ranked: [Rule], last: Stance) -> Counts {
-  proved require ranked.size <= 7
   claim never panics
   claim is_within(result, ranked, 1) and is_ending(ranked, last, result)
 
@@ -198,7 +137,7 @@ fn ahead_of(song: Song, ranked: [Rule], at: Size, next: Outlook) -> Outlook {
 
 // The flaws of the best line that starts with this turn.
 fn fewest_flaws(turn: Turn, ranked: [Rule], ahead: Outlook) -> Counts {
-  proved require ahead.is_within(ranked, 1 << 56)
+  proved require ahead.is_within(ranked, largest_count)
   claim never panics
   claim is_fewest(turn, ranked, ahead, result)
   claim every most: Size {
@@ -216,38 +155,4 @@ fn fewest_flaws(turn: Turn, ranked: [Rule], ahead: Outlook) -> Counts {
 
   prove is_wise(turn, ranked, ahead, best)
   counts
-}
-
-pub proof fn foreseen_from(song: Song, found: [Outlook], at: Int, stance: Stance) {
-  require are_outlooks(song, found), 0 <= at < found.size, stance.player == song.melody[at].step
-
-  spec (ranked, counts) = (song.rulebook.active(), found[at].from(stance))
-  claim counts.size == ranked.size + 2
-  claim if at + 1 == found.size {
-    is_ending(ranked, stance, counts)
-  } else {
-    turn = Turn { scale: song.scale, before: stance, player: song.melody[at + 1].step }
-    is_fewest(turn, ranked, found[at + 1], counts)
-  }
-}
-
-proof fn only_the_footing_matters(
-  scale: Scale,
-  stance: Stance,
-  player: PlayerStep,
-  ranked: [Rule],
-  ahead: Outlook,
-  counts: [Int],
-) {
-  spec like = stance_on(4 * stance.partner + arrival_of(stance.partner_climb), stance.player)
-  spec (turn, other) =
-    (Turn { scale, before: stance, player }, Turn { scale, before: like, player })
-
-  require is_fewest(other, ranked, ahead, counts)
-
-  claim is_fewest(turn, ranked, ahead, counts)
-
-  prove like.partner == stance.partner and turn.owed_climb() == other.owed_climb()
-  partner.same_choices(turn, other, ranked)
-  prove every reply: PartnerStep { turn.stance_after(reply) == other.stance_after(reply) }
 }
