@@ -1,8 +1,28 @@
 // The page as a whole. Each part of it has its tests beside its code.
 import test_tabs { css, open_tab, role, wait }
-import ./helpers { SilentSpeaker, heard, open_phone }
+import ./helpers { SilentSpeaker, headline, heard, line, open_phone, reason, standing, written }
 
 with test_tabs, Speaker = SilentSpeaker {}
+
+test "README's first duet runs as shown" {
+  tab = open_tab("/")
+  var said = List<Text>()
+  for letter in "dfghe".chars {
+    tab.press("{letter}")
+    said.push("{standing(tab)}: {headline(tab)} {reason(tab)}")
+  }
+
+  expect said == [
+    "E4 C3: You begin on E4, so I begin on C3. Of my 7 legal notes, I like C3 best.",
+    "F4 A2: You go up, so I go down to A2. I wanted B2, but it would clash with your F4 (a diminished fifth). A2 is my only legal note.",
+    "G4 G2: You go up, so I go down to G2. G2 is my only legal note.",
+    "A4 C3: Cornered! I break “Be contrary”. No note is legal. C3 does the least harm, though it has to follow you up.",
+    "E4 G3: You begin on E4, so I begin on G3. With C3, I’d break “Be contrary” more often.",
+  ]
+  expect line(tab) == "G3 F3 E3 C3"
+  tab.press("n")
+  expect written(tab).is_empty()
+}
 
 test "the page fits a phone, where a tap plays just one note" {
   tab = open_phone(360, 740)
